@@ -1,0 +1,37 @@
+# Notes
+
+## Open questions about the spec
+1. **When does the ending "near"?** We say: when there are as many open threads as passages left. That's the last moment at which they can all still be resolved.
+2. **Who else may read a finished tale?** The spec names its authors, so nobody else may, not even the moderator who started it. Moderators therefore can't review what's written.
+3. **May a writer give a story back?** We allow it, or a writer who is stuck would stall the story. They've seen its last passage by then, so someone who claimed it and handed it back after every passage could follow it all. Nothing stops that.
+4. **What if a writer never returns?** Each story has a time for a turn. After that, another writer may take the story over.
+
+## Rules that must always hold
+### Who may do what
+- A visitor can join or sign in, and sees no story.
+- A writer can claim a story, write its next passage or hand it back, and read the finished tales that they helped to write.
+- A moderator is a writer who can also start a story, free one from its holder, delete an unfinished one, and invite or disable writers. They read no more than any other writer.
+- An admin is a moderator who can also give out roles.
+
+### Stories
+- Only a moderator starts a story, and its title and number of passages never change.
+- A story never has more passages than that number.
+- A passage is never changed, and a finished tale is never deleted.
+
+### Turns
+- Only one writer holds a story at a time, and only they can add its next passage.
+- Nobody loses a story before their time is up, unless a moderator frees it or deletes it.
+- Nobody writes twice in a row in one story.
+
+### Threads
+- A passage opens at most one thread, and resolves at most one that's open.
+- A new thread is refused if too few passages would remain to resolve them all.
+- When there are as many open threads as passages left, the next passage has to resolve the oldest.
+- No tale ends with a thread open, and the threads never leave a writer without a passage that's allowed.
+
+### Secrets
+- Until the end, a writer can read only their own passages, and the last passage and open threads of the story that they hold.
+- A finished tale can be read by all of its authors, and by nobody else.
+
+## Other rules
+- Everyone who is signed in sees each story's title, who wrote each passage and when, who holds it, and how many threads are open.
