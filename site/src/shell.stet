@@ -1,0 +1,36 @@
+// The frame around the screens that need an account.
+import avatar { Avatar }
+import icons { Icon }
+import router
+import widgets/dialog
+import widgets/toasts
+import ../../src/account
+import ./layout { Layout }
+
+pub view Shell(children: view()) in Layout {
+  live name = await Server.account.my_name()
+  live section = router.segments().first() else ""
+
+  // Shows what the other writers do, as they do it.
+  task live { await Server.follow_changes() }
+
+  <div class="shell">
+    <header>
+      <a class="brand" href="/"><Icon name={icons.spool}/>"Loose Ends Relay"</a>
+      <nav>
+        <a href="/" aria-current={if @section is "" | "stories" { "page" }}>
+          <Icon name={icons.feather}/>"Stories"
+        </a>
+      </nav>
+      <div class="row">
+        <a class="account-link" href="/account" aria-label="Your account">
+          <Avatar name={@name}/><span class="wide-only">{@name}</span>
+        </a>
+        <button class="ghost small" on.click={Server.sign_out("/")}>"Sign out"</button>
+      </div>
+    </header>
+    <main class="flow">children()</main>
+  </div>
+  <dialog.ConfirmDialog/>
+  <toasts.ToastList/>
+}
