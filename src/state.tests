@@ -6,7 +6,7 @@ fn sample_story() -> Story {
 }
 
 // Returns the name of the rule that stops `user_id` from making this edit, or none if they may.
-fn broken_rule(user_id: Str, role: Role = :member, make_edit: fn(edit State)) -> Text? {
+fn broken_rule(user_id: Str, role: Role = :writer, make_edit: fn(edit State)) -> Text? {
   var before = State {}
   before.stories.insert("key", sample_story())
   var after = copy before, tx = saved_state.fake_tx(user_id, Moment.epoch(), role.rank())
@@ -15,17 +15,17 @@ fn broken_rule(user_id: Str, role: Role = :member, make_edit: fn(edit State)) ->
   tx.broken_rule.map(rule => "{rule.text()}")
 }
 
-test "only staff can set someone else's name" {
+test "only a moderator can set someone else's name" {
   expect broken_rule("ann", db => db.names.put("ann", "Ann")) is none
   expect broken_rule("bo", db => db.names.put("ann", "Ann")) is not none
-  expect broken_rule("bo", :staff, db => db.names.put("ann", "Ann")) is none
+  expect broken_rule("bo", :moderator, db => db.names.put("ann", "Ann")) is none
 }
 
 test "only a moderator starts or deletes a story" {
   rule = "only a moderator starts or deletes a story"
   expect broken_rule("ann", db => db.stories.put("new", sample_story())) == rule
   expect broken_rule("ann", db => db.stories.remove("key")) == rule
-  expect broken_rule("mo", :staff, db => db.stories.put("new", sample_story())) is none
+  expect broken_rule("mo", :moderator, db => db.stories.put("new", sample_story())) is none
 }
 
 test "not even an admin changes a story's title or length" {

@@ -6,7 +6,7 @@ import ./start_story { StartStory }
 
 view LobbyScreen() at "/" in Shell {
   live unfinished = await Server.stories.lobby()
-  live is_moderator = await Server.account.is_staff()
+  live is_moderator = await Server.account.is_moderator()
 
   <header>
     <h1>"Pick up a story"</h1>
