@@ -1,4 +1,10 @@
-// A story as the game sees it. Everyone who is signed in may know all that's in these types.
+// A story as the game sees it, and the moves that change one. Everyone who is signed in may know
+// all that's in these types, since the words themselves are saved elsewhere.
+//
+// Passages are numbered from 1, and a thread goes by the number of the passage that opened it.
+import server/store
+import ../share/threads { Room }
+import ./refusal { Refusal }
 
 // A form shows the message that follows each `where`.
 pub type Title = Text
@@ -6,4 +12,150 @@ pub type Title = Text
 
 pub type Length = Int where 2 <= it <= 40, "Choose from 2 to 40 passages."
 
-pub data Story { title: Title, length: Length, started_at: Moment }
+// How long a writer has for a turn.
+pub table Pace | duration: Duration | label: Str {
+  brisk        | 15m                | "15 minutes"
+  steady       | 1h                 | "1 hour"
+  leisurely    | 24h                | "1 day"
+}
+
+// A hold doesn't end at `until`. The writer can still finish, unless someone takes it over first.
+pub data Hold { writer_id: Text, until: Moment }
+
+// One passage, without its words.
+pub data Turn { author_id: Text, written_at: Moment, opens: Bool, resolves: Int? }
+
+pub type Story {
+  pub readonly title: Title,
+  pub readonly length: Length,
+  pub readonly pace: Pace,
+  pub readonly started_at: Moment,
+  pub readonly turns: List<Turn> = [],
+  pub readonly open_threads: List<Int> = [],
+  pub readonly hold: Hold? = none,
+}
+  // There's a passage left for each open thread. So a story never overruns, and ends with none
+  // open.
+  claim @turns.size + @open_threads.size <= @length
+  // Nobody has written twice in a row, and the holder isn't about to.
+  claim every i in 1..@turns.size { @turns[i].author_id != @turns[i - 1].author_id }
+  claim if @hold is some(held) {
+    @turns.size < @length and @turns.last()?.author_id != held.writer_id
+  }
+  // The open threads were really opened, and are listed once each, oldest first.
+  claim every thread in @open_threads { 1 <= thread <= @turns.size and @turns[thread - 1].opens }
+  claim every i in 1..@open_threads.size { @open_threads[i - 1] < @open_threads[i] }
+  // No thread is forgotten: each is either still open, or was resolved by a later passage.
+  // allow(slow-guard): A story has at most 40 passages.
+  claim every i in 0..@turns.size {
+    if @turns[i].opens {
+      @open_threads.has(i + 1) or any j in i + 1..@turns.size { @turns[j].resolves == i + 1 }
+    }
+  }
+
+pub Story is store.Row
+
+pub fn Story.new(title: Title, length: Length, pace: Pace, started_at: Moment) -> Story {
+  Story { title, length, pace, started_at }
+}
+
+pub fn Story.is_finished(self) -> Bool { @turns.size == @length }
+pub fn Story.next_number(self) -> Int { @turns.size + 1 }
+pub fn Story.is_held_by(self, writer_id: Str) -> Bool { @hold?.writer_id == writer_id }
+
+pub fn Story.room(self) -> Room {
+  Room { open_threads: @open_threads.size, passages_left: @length - @turns.size }
+}
+
+// ## Claiming
+
+// Returns why this writer can't claim the story, or none if they can.
+pub fn Story.claim_refusal(self, writer_id: Str, now: Moment) -> Refusal? {
+  if @is_finished() { return :finished }
+  if @turns.last()?.author_id == writer_id { return :wrote_last }
+  if @is_held_by(writer_id) { return :already_yours }
+  if @hold is some(held) and now < held.until { return :held }
+  none
+}
+
+pub fn Story.give_to(edit self, writer_id: Str, now: Moment) {
+  spec is_free = match old @hold {
+    some(held) => held.writer_id != writer_id and held.until <= now
+    none => true
+  }
+
+  claim succeeds
+    == (is_free and old @turns.size < @length and (old @turns).last()?.author_id != writer_id)
+  claim if succeeds { @hold == Hold { writer_id, until: now + @pace.duration } }
+
+  if @claim_refusal(writer_id, now) is some(reason) { fail reason }
+  @hold = Hold { writer_id, until: now + @pace.duration }
+}
+
+// ## Writing
+
+// Returns why the threads don't allow this of the next passage, or none if they do.
+fn Story.thread_refusal(self, opens: Bool, resolves: Int?) -> Refusal? {
+  if resolves is some(thread) and not @open_threads.has(thread) { return :thread_not_open }
+  if @room().must_resolve_oldest() and resolves != @open_threads.first() {
+    return :must_resolve_oldest
+  }
+
+  if opens and not @room().may_open(also_resolves: resolves is not none) {
+    return :no_room_for_thread
+  }
+
+  none
+}
+
+// Adds the holder's passage, which ends their hold.
+pub fn Story.add(edit self, turn: Turn) {
+  claim succeeds == (old @hold?.writer_id == turn.author_id and is_fair(old self, turn))
+  claim if succeeds {
+    @turns == old @turns + [turn] and @hold is none
+  } else {
+    identical(self, old self)
+  }
+
+  claim if succeeds and turn.resolves is some(resolved) { not @open_threads.has(resolved) }
+
+  if not @is_held_by(turn.author_id) { fail Refusal.not_holder }
+  if @thread_refusal(turn.opens, turn.resolves) is some(reason) { fail reason }
+
+  if turn.resolves is some(thread) and @open_threads.find(thread) is some(position) {
+    _ = @open_threads.remove(position)
+  }
+
+  @turns.push(turn)
+  if turn.opens { @open_threads.push(@turns.size) }
+  @hold = none
+}
+
+// The spec's rules about threads, stated without the code's helpers.
+spec fn is_fair(story: Story, turn: Turn) -> Bool {
+  open = story.open_threads
+  left = story.length - story.turns.size
+  still_open = if turn.resolves is none { open.size } else { open.size - 1 }
+
+  (if turn.resolves is some(thread) { open.has(thread) })
+    and (if open.size == left {
+      turn.resolves is some(oldest) and every other in open { oldest <= other }
+    })
+    and (if turn.opens { still_open + 1 <= left - 1 })
+}
+
+// The threads never leave a writer stuck: resolving the oldest, if there is one, is always allowed.
+pub proof fn can_always_go_on(story: Story) {
+  claim story.thread_refusal(opens: false, resolves: story.open_threads.first()) is none
+}
+
+// A reader never reaches the end and wonders what became of the missing key.
+pub proof fn ends_with_no_loose_end(story: Story) {
+  claim if story.is_finished() {
+    every i in 0..story.turns.size {
+      if story.turns[i].opens {
+        any j in i + 1..story.turns.size { story.turns[j].resolves == i + 1 }
+      }
+    }
+  }
+}

@@ -3,6 +3,7 @@ import icons { Icon }
 import widgets/dialog
 import widgets/toasts
 import ../../src/moderation
+import ../../src/story { Pace }
 import ./layout { Field }
 
 pub view StartStory() {
@@ -29,6 +30,12 @@ view StoryForm(on.close) {
     <h2>"A new story"</h2>
     <Field label="Title" name="title" required autofocus autocomplete="off"/>
     <Field label="Passages" name="length" inputmode="numeric" value="8" required/>
+    <label>
+      "Time for a turn"
+      <select name="pace" value="steady">
+        for pace in Pace.all { <option value={pace.name}>{pace.label}</option> }
+      </select>
+    </label>
     <p class="muted">
       "The title is all that the first writer has to go on. None of this can be changed later."
     </p>
