@@ -38,3 +38,4 @@
 - A story has 2 to 40 passages, a title of up to 80 characters, and turns of 15 minutes, an hour or a day.
 - A writer whose time is up can still add their passage, unless someone has taken the story over.
 - Until the oldest thread is compulsory, a writer may resolve any open thread, or none. A passage can't resolve the thread that it opens.
+- A writer holds one story at a time, so that nobody can hoard them.

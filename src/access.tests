@@ -5,6 +5,7 @@ import ./account { joined, signed_in }
 import ./main { play }
 import ./people { invited }
 import ./moderation
+import ./turns
 
 // This fails if a user can see or change what's another's, or use what's only for staff. It finds
 // each export by itself.
@@ -14,6 +15,7 @@ test "each route keeps users apart" with scenarios {
     :shared("/_calls/account/join"),
     :shared("/_calls/reset/*"),
     :shared("/_calls/stories/lobby"),
+    :shared("/_calls/turns/claim_story"),
   ])
 }
 
@@ -47,7 +49,10 @@ fn set_up_users(name: Str) -> Customer {
   expect signed_out.post("/_calls/sign_out", "").status() == 204
   ((clerk, _), (leaver, leaver_id)) =
     (invited("clerk-{name}", :moderator), invited("left-{name}", :moderator))
-  _ = clerk.send(Server.moderation.start("The Key", 4))
+  id = clerk.send(Server.moderation.start("The Key", 4))
+  user.send(Server.turns.claim_story(id))
+  user.send(Server.turns.hand_back(id, 1))
+  user.send(Server.turns.claim_story(id))
   Customer {
     people: [user],
     staff: [copy admin, copy clerk],  // They may see every user's data.

@@ -1,11 +1,16 @@
 // Why the game may refuse a move, in words for the writer.
+import calls { CallError }
+
 pub table Refusal     | message: Str {
   finished            | "That story has just been finished."
   wrote_last          | "You wrote the last passage, so someone else has to write the next."
   already_yours       | "You already hold this story."
   held                | "Another writer has just claimed this story."
+  holds_another       | "You can hold one story at a time. Write your passage or hand that story back first."
   not_holder          | "You no longer hold this story."
   thread_not_open     | "That thread isn't open."
   must_resolve_oldest | "The ending is near, so this passage has to resolve the oldest thread."
   no_room_for_thread  | "Too few passages remain to resolve another thread."
 }
+
+pub fn Refusal.for_page(self) -> CallError { calls.invalid(@message).with_code(@name) }

@@ -4,16 +4,28 @@ import server/members
 import server/saved_state
 import server/store
 import ./roles { Role }
+import ./rules
 import ./story { Story }
 
 // A form shows the message that follows each `where`.
 pub type UserName = Text
   where not it.is_blank() and it.char_count() <= 100, "Enter a name of up to 100 characters."
 
+pub data StoryIndexes { unfinished: store.Index<Moment>, holder: store.Index<Text> }
+
+pub StoryIndexes is store.Indexes<Text, Story> {
+  fn add_keys(edit self, _id: Text, story: Story) {
+    if not story.is_finished() { @unfinished.add(story.last_written_at()) }
+
+    // This key is unique, so nobody can hoard stories.
+    if story.hold is some(hold) { @holder.add_unique(hold.writer_id) }
+  }
+}
+
 pub type State {
   // By user id. Show these to others, and not email addresses.
   pub names: store.Table<Text, UserName> = store.Table(),
-  pub stories: store.Table<Text, Story> = store.Table(),  // by id
+  pub stories: store.Table<Text, Story, store.InMemory, StoryIndexes> = store.Table(),  // by id
 }
 
 pub State is store.Tables
@@ -40,24 +52,51 @@ pub State is saved_state.Stored {
   // nothing is saved.
   fn rules(before: State, after: State, edit tx: saved_state.Tx) {
     State { names, stories } = after
+    (user_id, is_moderator, time) = (copy tx.user_id, tx.role >= Role.moderator.rank(), tx.now)
 
     only_own_name = names.all_changes(before.names, (member_id, _, _) => member_id == tx.user_id)
-    tx.guard_rule(
-      "only a moderator can set someone else's name",
-      only_own_name or tx.role >= Role.moderator.rank(),
-    )
+    tx.guard_rule("only a moderator can set someone else's name", only_own_name or is_moderator)
 
-    moderators_start = tx.role >= Role.moderator.rank()
+    moderators_start = is_moderator
       or stories.all_changes(before.stories, (_, was, now) => was is not none and now is not none)
     kept_moderators = tx.keeps_rule("only a moderator starts or deletes a story", moderators_start)
     proved require kept_moderators
 
-    plan_is_fixed = stories.all_changes(before.stories, (_, old_story, new_story) => {
-      (some(was), some(now)) = (old_story, new_story) else return true
-      now.title == was.title and now.length == was.length
-    })
-
+    plan_is_fixed = all_edits(before, after, rules.keeps_plan)
     kept_plan = tx.keeps_rule("a story's title and length never change", plan_is_fixed)
     proved require kept_plan
+
+    holds_are_own = stories.all_new_values(
+      before.stories,
+      story => story.hold,
+      hold => hold is none or hold?.writer_id == user_id,
+    )
+    kept_own_holds = tx.keeps_rule("a writer claims only for themselves", holds_are_own)
+    proved require kept_own_holds
+
+    holds_last = all_edits(
+      before,
+      after,
+      (was, now) => rules.respects_hold(was, now, user_id, is_moderator, time),
+    )
+    kept_holds = tx.keeps_rule("nobody loses a story before their time is up", holds_last)
+    proved require kept_holds
+
+    holders_write =
+      all_edits(before, after, (was, now) => rules.only_holder_adds(was, now, user_id))
+    kept_turns = tx.keeps_rule("only its holder adds to a story", holders_write)
+    proved require kept_turns
+
+    oldest_first = all_edits(before, after, rules.resolves_oldest_in_time)
+    kept_oldest = tx.keeps_rule("near the end, the oldest thread is resolved", oldest_first)
+    proved require kept_oldest
   }
+}
+
+// Tests each story that a change has edited, as it was and as it is now.
+fn all_edits(before: State, after: State, rule: fn(Story, Story) -> Bool) -> Bool {
+  after.stories.all_changes(before.stories, (_, old_story, new_story) => {
+    (some(was), some(now)) = (old_story, new_story) else return true
+    rule(was, now)
+  })
 }

@@ -1,12 +1,31 @@
 // These tests break each rule in `State.rules` on purpose. The mutations never do, so nothing else
 // would notice if a rule were weakened or removed.
-import ./story { new_story }
+import ./story { new_story, take_turn }
+
+// Ann and Bo have each opened a thread in a story of four passages, and Cy holds it for an hour.
+fn sample_state() -> State {
+  var db = State {}, story = two_passages()
+  story.give_to("cy", Moment.epoch())
+  db.stories.insert("key", story)
+  db
+}
+
+fn two_passages(length: Int = 4) -> Story {
+  var story = new_story(length)
+  take_turn(edit story, "ann", opens: true)
+  take_turn(edit story, "bo", opens: true)
+  story
+}
 
 // Returns the name of the rule that stops `user_id` from making this edit, or none if they may.
-fn broken_rule(user_id: Str, role: Role = :writer, make_edit: fn(edit State)) -> Text? {
-  var before = State {}
-  before.stories.insert("key", new_story(4))
-  var after = copy before, tx = saved_state.fake_tx(user_id, Moment.epoch(), role.rank())
+fn broken_rule(
+  user_id: Str,
+  role: Role = :writer,
+  delay: Duration = 0s,
+  make_edit: fn(edit State),
+) -> Text? {
+  before = sample_state()
+  var after = copy before, tx = saved_state.fake_tx(user_id, Moment.epoch() + delay, role.rank())
   make_edit(edit after)
   saved_state.run_rules(before, after, edit tx)
   tx.broken_rule.map(rule => "{rule.text()}")
@@ -29,4 +48,38 @@ test "not even an admin changes a story's title or length" {
   changed = each(new_story(5), new_story(4, "Other"))
   expect broken_rule("mo", :admin, db => db.stories.put("key", changed))
     == "a story's title and length never change"
+}
+
+test "a writer claims only for themselves, and only once the holder's time is up" {
+  var taken = two_passages()
+  taken.give_to("di", Moment.epoch())
+  expect broken_rule("di", delay: 1h, db => db.stories.put("key", taken)) is none
+  expect broken_rule("ed", delay: 1h, db => db.stories.put("key", taken))
+    == "a writer claims only for themselves"
+  expect broken_rule("di", each(:writer, :admin), db => db.stories.put("key", taken))
+    == "nobody loses a story before their time is up"
+}
+
+test "only its holder or a moderator frees a story early" {
+  freed = two_passages()
+  expect broken_rule("cy", db => db.stories.put("key", freed)) is none
+  expect broken_rule("mo", :moderator, db => db.stories.put("key", freed)) is none
+  expect broken_rule("ann", db => db.stories.put("key", freed))
+    == "nobody loses a story before their time is up"
+}
+
+test "only its holder adds to a story, in their own name, and nobody takes a turn away" {
+  var longer = two_passages()
+  take_turn(edit longer, "di", resolves: 1)
+  changed = each(longer, new_story(4))
+  expect broken_rule(each("cy", "di"), delay: 2h, db => db.stories.put("key", changed))
+    == "only its holder adds to a story"
+}
+
+test "near the end, the oldest thread is resolved" {
+  // Only a longer story will take these turns.
+  var longer = two_passages(9)
+  resolves: Int? = each(none, some(1), some(2))
+  take_turn(edit longer, "cy", resolves: resolves)
+  expect rules.resolves_oldest_in_time(two_passages(), longer) == (resolves == 1)
 }

@@ -1,11 +1,41 @@
 // What every writer may know about the stories.
-import server/backend { User }
+import server/backend { Now, User }
 import ./access
+import ./account { name_of }
+import ./refusal { Refusal }
 import ./state { State }
+import ./story { Pace, Story }
 
-pub data Summary { key id: Text, title: Text, length: Int }
+pub data Holder { name: Text, until: Moment }
 
-export query lobby(user: User, db: State) -> List<Summary> {
-  access.unfinished_stories(db, user)
-    .map(((id, story)) => Summary { id, title: story.title, length: story.length })
+pub data Summary {
+  key id: Text,
+  title: Text,
+  length: Int,
+  pace: Pace,
+  written: Int,
+  open_threads: Int,
+  last_author: Text?,
+  last_written_at: Moment,
+  holder: Holder?,
+  claim_refusal: Refusal?,  // It's none if the user may claim the story.
+}
+
+fn summarize(db: State, user: User, id: Str, story: Story, now: Moment) -> Summary {
+  Summary {
+    id,
+    title: story.title,
+    length: story.length,
+    pace: story.pace,
+    written: story.turns.size,
+    open_threads: story.open_threads.size,
+    last_author: story.turns.last().map(turn => name_of(db, turn.author_id)),
+    last_written_at: story.last_written_at(),
+    holder: story.hold.map(hold => Holder { name: name_of(db, hold.writer_id), until: hold.until }),
+    claim_refusal: access.claim_refusal(db, user, story, now),
+  }
+}
+
+export query lobby(user: User, db: State, now: Now) -> List<Summary> {
+  access.unfinished_stories(db, user).map(((id, story)) => summarize(db, user, id, story, now))
 }

@@ -63,6 +63,8 @@ pub fn Story.is_finished(self) -> Bool { @turns.size == @length }
 pub fn Story.next_number(self) -> Int { @turns.size + 1 }
 pub fn Story.is_held_by(self, writer_id: Str) -> Bool { @hold?.writer_id == writer_id }
 
+pub fn Story.last_written_at(self) -> Moment { @turns.last()?.written_at else @started_at }
+
 pub fn Story.room(self) -> Room {
   Room { open_threads: @open_threads.size, passages_left: @length - @turns.size }
 }
@@ -91,6 +93,8 @@ pub fn Story.give_to(edit self, writer_id: Str, now: Moment) {
   if @claim_refusal(writer_id, now) is some(reason) { fail reason }
   @hold = Hold { writer_id, until: now + @pace.duration }
 }
+
+pub fn Story.free(edit self) { @hold = none }
 
 // ## Writing
 

@@ -1,0 +1,36 @@
+// How one change may alter a story. `State.rules` holds every mutation to these. What's true of a
+// story at rest is claimed on its type, in story.stet.
+import ./story { Story }
+
+pub fn keeps_plan(was: Story, now: Story) -> Bool {
+  now.title == was.title and now.length == was.length and now.pace == was.pace
+}
+
+// A moderator may free a story, but has no more right than anyone else to take it over.
+pub fn respects_hold(
+  was: Story,
+  now: Story,
+  user_id: Str,
+  is_moderator: Bool,
+  time: Moment,
+) -> Bool {
+  held = was.hold else return true
+  now.hold == was.hold
+    or held.writer_id == user_id
+    or held.until <= time
+    or (is_moderator and now.hold is none)
+}
+
+pub fn only_holder_adds(was: Story, now: Story, user_id: Str) -> Bool {
+  if now.turns == was.turns { return true }
+  now.turns.size == was.turns.size + 1
+    and now.turns[..was.turns.size] == was.turns
+    and was.hold?.writer_id == user_id
+    and now.turns.last()?.author_id == user_id
+}
+
+pub fn resolves_oldest_in_time(was: Story, now: Story) -> Bool {
+  is_compulsory = was.open_threads.size == was.length - was.turns.size
+  added = now.turns.get(was.turns.size) else return true
+  not is_compulsory or added.resolves == was.open_threads.first()
+}
