@@ -39,3 +39,4 @@
 - A writer whose time is up can still add their passage, unless someone has taken the story over.
 - Until the oldest thread is compulsory, a writer may resolve any open thread, or none. A passage can't resolve the thread that it opens.
 - A writer holds one story at a time, so that nobody can hoard them.
+- A passage has up to 2,000 characters, and a thread's name up to 80.

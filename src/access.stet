@@ -2,6 +2,7 @@
 // test the user themselves.
 import calls
 import server/backend { User }
+import server/private_rows
 import ./refusal { Refusal }
 import ./state { State }
 import ./story { Story }
@@ -29,10 +30,57 @@ pub fn claim_refusal(db: State, user: User, wanted: Story, now: Moment) -> Refus
 // Returns the story if `user` holds it for this passage. Without the number, a tab that was left
 // open could act on one of their later turns.
 pub fn held_story(db: State, user: User, id: Str, number: Int) -> Story {
-  held = story(db, id)
-  if not held.is_held_by(user.id) or held.next_number() != number {
-    fail Refusal.not_holder.for_page()
+  if story_if_held(db, user, id) is some(held) and held.next_number() == number { return held }
+  fail Refusal.not_holder.for_page()
+}
+
+pub fn story_if_held(db: State, user: User, id: Str) -> Story? {
+  saved = story(db, id)
+  if saved.is_held_by(user.id) { saved } else { none }
+}
+
+// ## Words
+// These two are the only functions that can look inside a saved passage, as main.stet claims.
+
+// Returns none unless `user` may read the passage.
+pub fn passage_text(db: State, user: User, id: Str, number: Int) -> Text? {
+  spec is_theirs_to_read = db.stories.row(id) is some(told)
+    and (wrote(told, user.id, number)
+      or shares_finished(told, user.id)
+      or (told.hold?.writer_id == user.id and number == told.turns.size))
+  claim (result is not none) == (is_theirs_to_read and db.passages.has((id, number)))
+
+  saved = try db.stories.get(id)
+  is_handed_on = saved.is_held_by(user.id) and number == saved.turns.size
+  if not (is_handed_on or may_read_as_author(user, saved, number)) { return none }
+  stored = try db.passages.get((id, number))
+  stored.read(private_rows.read_as(stored.owner))?.text
+}
+
+// Returns none unless the passage opened a thread, and `user` may know what it is.
+pub fn thread_text(db: State, user: User, id: Str, number: Int) -> Text? {
+  claim if result is not none {
+    db.stories.row(id) is some(told)
+      and (wrote(told, user.id, number)
+        or shares_finished(told, user.id)
+        or (told.hold?.writer_id == user.id and told.open_threads.has(number)))
   }
 
-  held
+  saved = try db.stories.get(id)
+  is_handed_on = saved.is_held_by(user.id) and saved.open_threads.has(number)
+  if not (is_handed_on or may_read_as_author(user, saved, number)) { return none }
+  stored = try db.passages.get((id, number))
+  try stored.read(private_rows.read_as(stored.owner))?.thread
+}
+
+fn may_read_as_author(user: User, saved: Story, number: Int) -> Bool {
+  if saved.is_finished() { saved.has_author(user.id) } else { saved.author_of(number) == user.id }
+}
+
+spec fn wrote(told: Story, writer_id: Str, number: Int) -> Bool {
+  1 <= number <= told.turns.size and told.turns[number - 1].author_id == writer_id
+}
+
+spec fn shares_finished(told: Story, writer_id: Str) -> Bool {
+  told.turns.size == told.length and any turn in told.turns { turn.author_id == writer_id }
 }

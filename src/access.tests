@@ -4,6 +4,7 @@ import server/two_worlds
 import ./account { joined, signed_in }
 import ./main { play }
 import ./people { invited }
+import ./turns { add_passage, ready_to_write, started }
 import ./moderation
 import ./turns
 
@@ -14,14 +15,13 @@ test "each route keeps users apart" with scenarios {
   access_test.run(play, set_up_users, [
     :shared("/_calls/account/join"),
     :shared("/_calls/reset/*"),
-    :shared("/_calls/stories/lobby"),
+    :shared("/_calls/stories/*"),
     :shared("/_calls/turns/claim_story"),
   ])
 }
 
-// The test above lets a `:shared` route send anything. This one plays a scene twice, changing only
-// a secret, and fails if any route then sends an outsider something different. Copy it for each
-// thing that your app hides, such as a private title or a bid.
+// The test above lets a `:shared` route send anything. Each of the next ones plays a scene twice,
+// changing only a secret, and fails if any route then sends an outsider something different.
 test "only a moderator can tell what a member's email address is" with scenarios {
   set_time_limit(5m)
   two_worlds.run(play, worlds => {
@@ -32,6 +32,43 @@ test "only a moderator can tell what a member's email address is" with scenarios
       outsiders: [bo, anonymous()],
       () => admin.post_call(Server.people.invite("Ann", "ann@example.com", :writer)),
       () => admin.post_call(Server.people.invite("Ann", "amy@example.com", :writer)),
+    )
+  })
+}
+
+test "nobody else can tell what an earlier passage or a resolved thread says" with scenarios {
+  set_time_limit(5m)
+  two_worlds.run(play, worlds => {
+    (id, ann, bo, cy) = (started(6), joined("ann"), joined("bo"), joined("cy"))
+    _ = worlds.secretly_either(
+      owner: ann,
+      outsiders: [cy, signed_in("admin"), anonymous()],
+      () => ann.post_call(ready_to_write(ann, id, "The butler did it.", opens: "A key")),
+      () => ann.post_call(
+        ready_to_write(ann, id, "It was the cook, in the end.", opens: "A ladle")
+      ),
+    )
+    add_passage(bo, id, "Two.", resolves: 1)
+    cy.send(Server.turns.claim_story(id))
+    cy.send(Server.turns.hand_back(id, 3))
+    cy.send(Server.turns.claim_story(id))
+  })
+}
+
+test "without claiming a story, nobody can tell its last passage or open threads" with scenarios {
+  set_time_limit(5m)
+  two_worlds.run(play, worlds => {
+    (id, ann, bo) = (started(6), joined("ann"), joined("bo"))
+    bo.send(Server.turns.claim_story(id))
+    bo.send(Server.turns.hand_back(id, 1))
+    add_passage(bo, id, "One.")
+    _ = worlds.secretly_either(
+      owner: ann,
+      outsiders: [bo, signed_in("admin")],
+      () => ann.post_call(ready_to_write(ann, id, "The butler did it.", opens: "A key")),
+      () => ann.post_call(
+        ready_to_write(ann, id, "It was the cook, in the end.", opens: "A ladle")
+      ),
     )
   })
 }
@@ -52,6 +89,8 @@ fn set_up_users(name: Str) -> Customer {
   id = clerk.send(Server.moderation.start("The Key", 4))
   user.send(Server.turns.claim_story(id))
   user.send(Server.turns.hand_back(id, 1))
+  add_passage(user, id, "There was a {name}.", opens: "The {name}'s nest")
+  add_passage(clerk, id, "It flew away.")
   user.send(Server.turns.claim_story(id))
   Customer {
     people: [user],

@@ -1,8 +1,10 @@
 // What the server saves, and the rules that it follows. Rows are held in memory, and each change is
 // synced to a log on disk before the reply is sent.
 import server/members
+import server/private_rows { Private }
 import server/saved_state
 import server/store
+import ../share/limits { max_passage_size }
 import ./roles { Role }
 import ./rules
 import ./story { Story }
@@ -10,6 +12,16 @@ import ./story { Story }
 // A form shows the message that follows each `where`.
 pub type UserName = Text
   where not it.is_blank() and it.char_count() <= 100, "Enter a name of up to 100 characters."
+
+pub type PassageText = Text
+  where not it.is_blank() and it.char_count() <= max_passage_size,
+    "Write a passage of up to 2,000 characters."
+
+pub type ThreadText = Text
+  where not it.is_blank() and it.char_count() <= 80, "Name the thread in up to 80 characters."
+
+// `thread` is the one that this passage opens.
+pub data Passage { text: PassageText, thread: ThreadText? }
 
 pub data StoryIndexes { unfinished: store.Index<Moment>, holder: store.Index<Text> }
 
@@ -26,6 +38,9 @@ pub type State {
   // By user id. Show these to others, and not email addresses.
   pub names: store.Table<Text, UserName> = store.Table(),
   pub stories: store.Table<Text, Story, store.InMemory, StoryIndexes> = store.Table(),  // by id
+
+  // By story and number. Each belongs to its author, and only access.stet can look inside one.
+  pub passages: store.Table<(Text, Int), Private<Passage>> = store.Table(),
 }
 
 pub State is store.Tables
@@ -51,7 +66,7 @@ pub State is saved_state.Stored {
   // This runs after every change, whichever mutation, job or sign-up made it. If a rule is broken,
   // nothing is saved.
   fn rules(before: State, after: State, edit tx: saved_state.Tx) {
-    State { names, stories } = after
+    State { names, stories, passages } = after
     (user_id, is_moderator, time) = (copy tx.user_id, tx.role >= Role.moderator.rank(), tx.now)
 
     only_own_name = names.all_changes(before.names, (member_id, _, _) => member_id == tx.user_id)
@@ -90,6 +105,30 @@ pub State is saved_state.Stored {
     oldest_first = all_edits(before, after, rules.resolves_oldest_in_time)
     kept_oldest = tx.keeps_rule("near the end, the oldest thread is resolved", oldest_first)
     proved require kept_oldest
+
+    words_stay = passages.all_changes(
+      before.passages,
+      (key, was, now) => was is none or (now is none and not stories.has(key.0)),
+    )
+    kept_words =
+      tx.keeps_rule("a passage is never changed, and only goes with its story", words_stay)
+    proved require kept_words
+  }
+
+  fn invariants(before: State, after: State, edit checks: saved_state.Checks) {
+    State { stories, passages, .. } = after
+
+    turns_have_words = stories.all_changes(
+      before.stories,
+      (id, _, story) => passages.count_under(id) == (story?.turns.size else 0),
+    )
+    checks.guard_rule("a story has a passage for each turn", turns_have_words)
+
+    words_have_turns = passages.all_changes(before.passages, (key, _, passage) => {
+      passage is none or stories.get(key.0)?.author_of(key.1) == passage?.owner
+    })
+
+    checks.guard_rule("a passage belongs to the author of its turn", words_have_turns)
   }
 }
 

@@ -7,7 +7,13 @@ fn sample_state() -> State {
   var db = State {}, story = two_passages()
   story.give_to("cy", Moment.epoch())
   db.stories.insert("key", story)
+  add_words(edit db, 1, "ann")
+  add_words(edit db, 2, "bo")
   db
+}
+
+fn add_words(edit db: State, number: Int, author_id: Str, text: Str = "Once.") {
+  db.passages.put(("key", number), Private(author_id, Passage { text, thread: none }))
 }
 
 fn two_passages(length: Int = 4) -> Story {
@@ -82,4 +88,23 @@ test "near the end, the oldest thread is resolved" {
   resolves: Int? = each(none, some(1), some(2))
   take_turn(edit longer, "cy", resolves: resolves)
   expect rules.resolves_oldest_in_time(two_passages(), longer) == (resolves == 1)
+}
+
+test "not even its author changes or removes a passage" {
+  rule = "a passage is never changed, and only goes with its story"
+  expect broken_rule("ann", db => add_words(edit db, 1, "ann", "Twice.")) == rule
+  expect broken_rule("ann", db => db.passages.remove(("key", 1))) == rule
+}
+
+test "a turn and its words are saved together" {
+  var longer = two_passages()
+  take_turn(edit longer, "cy", resolves: 1)
+  expect broken_rule("cy", db => db.stories.put("key", longer))
+    == "a story has a passage for each turn"
+  expect broken_rule("cy", db => add_words(edit db, 3, "cy"))
+    == "a passage belongs to the author of its turn"
+  expect broken_rule("cy", db => {
+    db.stories.put("key", longer)
+    add_words(edit db, 3, "cy")
+  }) is none
 }

@@ -21,6 +21,11 @@ pub data Summary {
   claim_refusal: Refusal?,  // It's none if the user may claim the story.
 }
 
+// One writer's leg of the relay. It has `text` only if the user may read that.
+pub data Leg { key number: Int, author: Text, written_at: Moment, text: Text? }
+
+pub data Progress { summary: Summary, legs: List<Leg> }
+
 fn summarize(db: State, user: User, id: Str, story: Story, now: Moment) -> Summary {
   Summary {
     id,
@@ -38,4 +43,21 @@ fn summarize(db: State, user: User, id: Str, story: Story, now: Moment) -> Summa
 
 export query lobby(user: User, db: State, now: Now) -> List<Summary> {
   access.unfinished_stories(db, user).map(((id, story)) => summarize(db, user, id, story, now))
+}
+
+export query progress(user: User, db: State, now: Now, id: Text) -> Progress {
+  story = access.story(db, id)
+  var legs = List<Leg>()
+  for index, turn in story.turns {
+    number = index + 1
+    text = access.passage_text(db, user, id, number)
+    legs.push(Leg {
+      number,
+      author: name_of(db, turn.author_id),
+      written_at: turn.written_at,
+      text,
+    })
+  }
+
+  Progress { summary: summarize(db, user, id, story, now), legs }
 }

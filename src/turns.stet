@@ -1,7 +1,33 @@
 // A writer's turn, from claiming a story to passing it on.
 import server/backend { Tx, User }
+import server/private_rows { Private }
+import ../share/threads { Room }
 import ./access
-import ./state { State }
+import ./account { name_of }
+import ./state { Passage, PassageText, State, ThreadText }
+import ./story { Turn }
+
+pub data OpenThread { key opened_in: Int, text: Text }
+
+// All that a story's holder gets to write from. The first writer has no `last_passage`.
+pub data Desk { number: Int, last_passage: Text?, threads: List<OpenThread>, room: Room }
+
+pub data Submission { text: PassageText, opens: ThreadText? = none, resolves: Int? = none }
+
+// Returns none unless the user holds the story.
+export query desk(user: User, db: State, id: Text) -> Desk? {
+  story = try access.story_if_held(db, user, id)
+  Desk {
+    number: story.next_number(),
+    last_passage: access.passage_text(db, user, id, story.turns.size),
+    threads: story.open_threads.map(opened_in => OpenThread {
+      opened_in,
+      text: access.thread_text(db, user, id, opened_in)
+        else panic("a holder sees each open thread"),
+    }),
+    room: story.room(),
+  }
+}
 
 export mutation claim_story(user: User, edit db: State, edit tx: Tx, id: Text) {
   var story = access.story(db, id)
@@ -14,4 +40,20 @@ export mutation hand_back(user: User, edit db: State, id: Text, number: Int) {
   var story = access.held_story(db, user, id, number)
   story.free()
   db.stories.put(id, story)
+}
+
+export mutation write(
+  user: User,
+  edit db: State,
+  edit tx: Tx,
+  id: Text,
+  number: Int,
+  submission: Submission,
+) {
+  Submission { text, opens, resolves } = submission
+  var story = access.held_story(db, user, id, number)
+  turn = Turn { author_id: user.id, written_at: tx.now, opens: opens is not none, resolves }
+  story.add(turn) catch reason { fail reason.for_page() }
+  db.stories.put(id, story)
+  db.passages.insert((id, number), Private(user.id, Passage { text, thread: opens }))
 }

@@ -1,4 +1,5 @@
 // These call the server directly, as anyone could.
+import calls { ExportCall }
 import tasks
 import server/scenarios { TestClient, anonymous, kill, start, wait }
 import ./account { joined, signed_in }
@@ -11,6 +12,27 @@ with scenarios
 // Has the admin start a story, and returns its id.
 pub fn started(length: Int, title: Str = "The Key") -> Text {
   signed_in("admin").send(Server.moderation.start(title, length))
+}
+
+// Claims a story, and returns the call that would add this passage to it.
+pub fn ready_to_write(
+  writer: TestClient,
+  id: Str,
+  text: Str,
+  opens: Str = "",
+  resolves: Int? = none,
+) -> ExportCall<()> {
+  writer.send(Server.turns.claim_story(id))
+  submission = Submission { text, opens: ThreadText.of(opens), resolves }
+  Server.turns.write(id, desk_of(writer, id).number, submission)
+}
+
+pub fn add_passage(writer: TestClient, id: Str, text: Str, opens: Str = "", resolves: Int? = none) {
+  writer.send(ready_to_write(writer, id, text, opens, resolves))
+}
+
+fn desk_of(writer: TestClient, id: Str) -> Desk {
+  writer.send(Server.turns.desk(id)) else panic("they don't hold it")
 }
 
 fn holder_seen_by(writer: TestClient) -> Text? {
@@ -59,5 +81,102 @@ test "a visitor can't see or claim a story" {
     id = started(4)
     expect anonymous().send(Server.stories.lobby()) fails e and e.kind is :signed_out
     expect anonymous().send(Server.turns.claim_story(id)) fails e and e.kind is :signed_out
+  })
+}
+
+test "the holder gets the last passage and the open threads, and nobody else gets a desk" {
+  play(() => {
+    (id, ann, bo, cy) = (started(8), joined("ann"), joined("bo"), joined("cy"))
+    add_passage(ann, id, "One.", opens: "The key")
+    add_passage(bo, id, "Two.", opens: "The dog")
+    add_passage(ann, id, "Three.", opens: "The boat", resolves: 2)
+    cy.send(Server.turns.claim_story(id))
+    expect desk_of(cy, id) == Desk {
+      number: 4,
+      last_passage: "Three.",
+      threads: [
+        OpenThread { opened_in: 1, text: "The key" },
+        OpenThread { opened_in: 3, text: "The boat" },
+      ],
+      room: Room { open_threads: 2, passages_left: 5 },
+    }
+
+    for other in [ann, bo, signed_in("admin")] { expect other.send(Server.turns.desk(id)) is none }
+  })
+}
+
+test "only the holder can write, and never twice in a row" {
+  play(() => {
+    (id, ann, bo) = (started(4), joined("ann"), joined("bo"))
+    writing = ready_to_write(ann, id, "One.")
+    expect bo.send(writing) fails e and e.code == "not_holder"
+    ann.send(writing)
+    expect ann.send(Server.turns.write(id, 2, Submission { text: "Two." })) fails e
+      and e.code == "not_holder"
+
+    // Bo's claim doesn't count as a passage between Ann's.
+    bo.send(Server.turns.claim_story(id))
+    bo.send(Server.turns.hand_back(id, 2))
+    expect ann.send(Server.turns.claim_story(id)) fails e and e.code == "wrote_last"
+  })
+}
+
+test "a call from an earlier turn can't spend a later one" {
+  play(() => {
+    (id, ann, bo) = (started(4), joined("ann"), joined("bo"))
+    first = ready_to_write(ann, id, "One.")
+    ann.send(first)
+    add_passage(bo, id, "Two.")
+    ann.send(Server.turns.claim_story(id))
+    expect ann.send(first) fails e and e.code == "not_holder"
+    expect ann.send(Server.turns.hand_back(id, 1)) fails e and e.code == "not_holder"
+    expect desk_of(ann, id).number == 3
+  })
+}
+
+test "the server holds a writer to the threads, and a refusal leaves them the story" {
+  play(() => {
+    (id, ann, bo) = (started(4), joined("ann"), joined("bo"))
+    add_passage(ann, id, "One.", opens: "The key")
+    add_passage(bo, id, "Two.", opens: "The dog")
+    expect add_passage(ann, id, "Three.", resolves: 2) fails e and e.code == "must_resolve_oldest"
+    greedy = Submission { text: "Three.", opens: "The boat", resolves: 1 }
+    expect ann.send(Server.turns.write(id, 3, greedy)) fails e and e.code == "no_room_for_thread"
+    ann.send(Server.turns.write(id, 3, Submission { text: "Three.", resolves: 1 }))
+  })
+}
+
+test "if a late writer finishes just as another takes over, they don't both get that passage" {
+  play(() => {
+    (id, ann, bo) = (started(4), joined("ann"), joined("bo"))
+    writing = ready_to_write(ann, id, "One.")
+    wait(2h)
+    simulate(only: [], () => {
+      replies = tasks.map_index(2, i => if i == 0 {
+        ann.post_call(writing)
+      } else {
+        bo.post_call(Server.turns.claim_story(id))
+      })
+
+      Desk { number, last_passage, .. } = desk_of(bo, id)
+      if replies[0].status() == 200 {
+        expect number == 2 and last_passage == "One."
+      } else {
+        expect number == 1 and replies[0].contains("You no longer hold this story.")
+      }
+    })
+  })
+}
+
+test "a passage is saved once, even if the server crashes or its disk fails" {
+  play(() => {
+    (id, ann, bo) = (started(4), joined("ann"), joined("bo"))
+    writing = ready_to_write(ann, id, "One.", opens: "The key")
+    same_call = ann.with_header("idempotency-key", "first-passage")
+    _ = simulate(() => same_call.post_call(writing))
+    same_call.send(writing)
+    bo.send(Server.turns.claim_story(id))
+    Desk { number, last_passage, threads, .. } = desk_of(bo, id)
+    expect number == 2 and last_passage == "One." and threads.size == 1
   })
 }
