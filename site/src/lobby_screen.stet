@@ -1,18 +1,64 @@
 // The first screen, with every story that's still being written.
 import ../../src/account
-import ../../src/stories
+import ../../src/stories { Summary }
 import ./shell { Shell }
 import ./start_story { StartStory }
+import ./story_parts { ClaimButton, Facts, Standing, Stitches }
 
 view LobbyScreen() at "/" in Shell {
   live unfinished = await Server.stories.lobby()
   live is_moderator = await Server.account.is_moderator()
+  live held = @unfinished.first_where(story => story.claim_refusal is some(:already_yours))
+  live waiting = @unfinished.filter(story => story.claim_refusal is none | some(:holds_another))
+  live elsewhere =
+    @unfinished.filter(story => story.claim_refusal is some(:held) | some(:wrote_last))
 
   <header>
-    <h1>"Pick up a story"</h1>
+    <hgroup>
+      <h1>"Pick up a story"</h1>
+      <p>"You'll see its last passage and its open threads, and nothing else."</p>
+    </hgroup>
     if @is_moderator { <StartStory/> }
   </header>
-  <ul>
-    for story in @unfinished { <li class="card story-card"><h3>{story.title}</h3></li> }
+  if @held is some(story) { <YourTurn story={story}/> }
+
+  <section id="waiting">
+    <h2>"Waiting for a writer"</h2>
+    if @waiting.is_empty() {
+      <p class="empty">
+        "No story needs you just now. One will appear here as soon as it's started or passed on."
+      </p>
+    } else {
+      if @held is not none {
+        <p class="muted">"You can claim another once you've passed yours on."</p>
+      }
+      <StoryCards listed={@waiting}/>
+    }
+  </section>
+  if not @elsewhere.is_empty() {
+    <section id="elsewhere"><h2>"In other hands"</h2><StoryCards listed={@elsewhere}/></section>
+  }
+}
+
+view YourTurn(story: Summary) {
+  <div class="banner" id="your-turn">
+    <div>
+      <p class="eyebrow">"Your turn · passage {story.written + 1} of {story.length}"</p>
+      <h2>{story.title}</h2>
+    </div>
+    <a class="button primary" href="/stories/{story.id}">"Keep writing"</a>
+  </div>
+}
+
+view StoryCards(listed: List<Summary>) {
+  <ul class="cards">
+    for story in listed {
+      <li class="card story-card">
+        <h3><a href="/stories/{story.id}">{story.title}</a></h3>
+        <Stitches story={story}/>
+        <Facts story={story}/>
+        <footer><Standing story={story}/><ClaimButton story={story}/></footer>
+      </li>
+    }
   </ul>
 }

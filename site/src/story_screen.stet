@@ -1,0 +1,47 @@
+// One story. Its holder gets the writing desk, and everyone else sees how far the relay has come.
+import avatar { Avatar }
+import widgets/relative_time { RelativeTime }
+import ../../src/stories { Leg, Summary }
+import ./shell { Shell }
+import ./story_parts { ClaimButton, Facts, Standing, Stitches }
+
+view StoryScreen(id: Text) at "/stories/{id}" in Shell {
+  live progress = await Server.stories.progress(id)
+  live story = @progress.summary
+
+  <title>{@story.title}</title>
+  <div class="heading">
+    <h1>{@story.title}</h1>
+    <Stitches story={@story}/>
+    <Facts story={@story}/>
+  </div>
+  <NextMove story={@story}/>
+  <ol class="legs">
+    for leg in @progress.legs { <LegRow leg={leg}/> }
+  </ol>
+}
+
+view NextMove(story: Summary) {
+  <div class="banner" role="status">
+    <Standing story={story}/>
+    <ClaimButton story={story} is_primary={true}/>
+    if story.claim_refusal is some(:holds_another) { <a href="/">"You hold another story"</a> }
+  </div>
+}
+
+view LegRow(leg: Leg) {
+  <li>
+    <Avatar name={leg.author}/>
+    <div>
+      <p>
+        <strong>"{leg.number}. {leg.author}"</strong>
+        <small class="muted">" · " <RelativeTime at={leg.written_at} is_past={true}/></small>
+      </p>
+      if leg.text is some(text) {
+        <p class="prose">{text}</p>
+      } else {
+        <p class="prose folded">"Folded away"</p>
+      }
+    </div>
+  </li>
+}

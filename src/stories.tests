@@ -1,0 +1,83 @@
+// What the lobby and a story's own screen show.
+import test_tabs { css }
+import server/scenarios { becomes_true, wait }
+import ./account { joined }
+import ./main { play }
+import ./turns { add_passage, started }
+
+with scenarios, test_tabs
+
+test "the lobby sorts stories by what the writer can do, longest wait first" {
+  play(() => {
+    (ann, bo) = (joined("ann"), joined("bo"))
+    (passed_on, written, held) =
+      (started(6, "Passed on"), started(3, "Written"), started(4, "Held"))
+    _ = started(5, "Blank")
+    add_passage(ann, passed_on, "One.", opens: "The key")
+    add_passage(bo, passed_on, "Two.")
+    add_passage(ann, written, "One.")
+    bo.send(Server.turns.claim_story(held))
+    wait(5m)
+
+    tab = ann.open_tab("/")
+    expect tab.texts(css("#waiting h3")) == ["Blank", "Passed on"]
+    expect tab.texts(css("#waiting .facts span")) == [
+      "0 of 5 passages", "0 open threads", "1 hour a turn",
+      "2 of 6 passages", "1 open thread", "1 hour a turn",
+    ]
+    expect tab.count(css("#waiting .stitches span")) == 11 and tab.count(css("#waiting .sewn")) == 2
+    expect tab.texts(css("#elsewhere h3")) == ["Held", "Written"]
+    expect tab.count(css("#elsewhere button")) == 0 and not tab.is_visible("Start a story")
+    expect tab.texts(css(".standing")) == [
+      "A blank page, waiting for its first line.",
+      "bo passed it on 5 minutes ago.",
+      "bo is writing passage 1.",
+      "You wrote the last passage, so it's someone else's turn.",
+    ]
+
+    tab.click("Claim Passed on")
+    expect tab.address() == "/stories/{passed_on}"
+    tab.click("Stories")
+    expect tab.is_visible("Your turn · passage 3 of 6") and not tab.is_visible("Claim Blank")
+  })
+}
+
+test "an open lobby gains a new story, and one whose holder runs out of time" {
+  play(() => {
+    tab = joined("ann").open_tab("/")
+    expect tab.has_text(css("#waiting"), "No story needs you just now.")
+    id = started(4)
+    expect becomes_true(10s, () => tab.is_visible("Claim The Key"))
+
+    joined("bo").send(Server.turns.claim_story(id))
+    wait(59m)
+    expect not tab.is_visible("Claim The Key")
+    wait(2m)
+    expect tab.is_visible("bo has run out of time, so it can be taken over.")
+    expect tab.is_visible("Claim The Key")
+  })
+}
+
+test "of two writers who both see a story as waiting, the slower is told why they missed it" {
+  play(() => {
+    _ = started(4)
+    (ann, bo) = (joined("ann").open_tab("/"), joined("bo").open_tab("/"))
+    bo.set_network(:late_request(2s))
+    bo.click("Claim The Key")
+    ann.click("Claim The Key")
+    expect becomes_true(10s, () => bo.is_visible("Another writer has just claimed this story."))
+    expect bo.address() == "/"
+  })
+}
+
+test "a story's screen names each author, and unfolds only the reader's own passages" {
+  play(() => {
+    (id, ann, bo) = (started(5), joined("ann"), joined("bo"))
+    add_passage(ann, id, "One.")
+    add_passage(bo, id, "Two.")
+    add_passage(ann, id, "Three.")
+    tab = bo.open_tab("/stories/{id}")
+    expect tab.texts(css(".legs strong")) == ["1. ann", "2. bo", "3. ann"]
+    expect tab.texts(css(".legs .prose")) == ["Folded away", "Two.", "Folded away"]
+  })
+}
