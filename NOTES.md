@@ -40,3 +40,4 @@
 - Until the oldest thread is compulsory, a writer may resolve any open thread, or none. A passage can't resolve the thread that it opens.
 - A writer holds one story at a time, so that nobody can hoard them.
 - A passage has up to 2,000 characters, and a thread's name up to 80.
+- What a writer has typed is kept on their device. If they lose the story, its screen offers their words to copy.

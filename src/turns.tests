@@ -1,6 +1,7 @@
-// These call the server directly, as anyone could.
+// The first scenes call the server directly, as anyone could. The rest use the page.
 import calls { ExportCall }
 import tasks
+import test_tabs { BrowserTab, css }
 import server/scenarios { TestClient, anonymous, kill, start, wait }
 import ./account { joined, signed_in }
 import ./main { play }
@@ -178,5 +179,113 @@ test "a passage is saved once, even if the server crashes or its disk fails" {
     bo.send(Server.turns.claim_story(id))
     Desk { number, last_passage, threads, .. } = desk_of(bo, id)
     expect number == 2 and last_passage == "One." and threads.size == 1
+  })
+}
+
+// ## At the writing desk
+
+// Claims a story, and opens its screen.
+fn at_desk(writer: TestClient, id: Str) -> BrowserTab {
+  writer.send(Server.turns.claim_story(id))
+  writer.open_tab("/stories/{id}")
+}
+
+test "a writer follows on from the last passage, and chooses a thread" with test_tabs {
+  play(() => {
+    (id, ann, bo) = (started(8), joined("ann"), joined("bo"))
+    first = at_desk(ann, id)
+    first.type("Your passage", "One café.")
+    first.type("Open a thread", "The key")
+    expect first.is_visible("9 of 2,000 characters")
+    first.click("Pass it on")
+    expect first.is_visible("You wrote the last passage, so it's someone else's turn.")
+    expect first.is_visible("Your passage is in.")
+    add_passage(bo, id, "Two.", opens: "The dog")
+
+    tab = at_desk(joined("cy"), id)
+    expect tab.texts(css(".last-passage p")) == ["Where bo left off", "Two."]
+    expect not tab.screen().contains("One café.")
+    expect tab.texts(css(".thread strong")) == ["The key", "The dog"]
+    tab.type("Your passage", "Three.")
+    tab.click("The dog")
+    changes_mind = each(false, true)
+    if changes_mind { tab.click("Not this time") }
+    tab.click("Pass it on")
+
+    expected: List<Text> = if changes_mind { ["The key", "The dog"] } else { ["The key"] }
+    expect at_desk(bo, id).texts(css(".thread strong")) == expected
+  })
+}
+
+test "near the end, the desk refuses a new thread, and then insists on the oldest" with test_tabs {
+  play(() => {
+    (id, ann, bo) = (started(5), joined("ann"), joined("bo"))
+    add_passage(ann, id, "One.", opens: "The key")
+    add_passage(bo, id, "Two.", opens: "The dog")
+    third = at_desk(ann, id)
+    expect third.is_visible("There's only room for a new thread if you resolve one too.")
+    third.type("Your passage", "Three.")
+    third.type("Open a thread", "The boat")
+    third.click("Pass it on")
+    expect third.is_visible("Too few passages remain to resolve another thread.")
+    third.click("The key")
+    third.click("Pass it on")
+
+    fourth = at_desk(bo, id)
+    expect fourth.is_checked("The dog") and fourth.is_disabled("The boat")
+    expect not fourth.is_visible("Not this time") and not fourth.is_visible("Open a thread")
+    fourth.type("Your passage", "Four.")
+    fourth.click("Pass it on")
+    expect at_desk(ann, id).texts(css(".thread strong")) == ["The boat"]
+  })
+}
+
+test "a blank or overlong passage is explained, and what was typed stays" with test_tabs {
+  play(() => {
+    (tab, typed) = (at_desk(joined("ann"), started(4)), each(" ".repeat(3), "é".repeat(2_001)))
+    tab.type("Your passage", typed)
+    tab.click("Pass it on")
+    expect tab.is_visible("Write a passage of up to 2,000 characters.")
+    expect tab.value("Your passage") == typed
+  })
+}
+
+test "a passage is added once, whatever the network does" with test_tabs {
+  play(() => {
+    tab = at_desk(joined("ann"), started(4))
+    tab.type("Your passage", "One.")
+    tab.set_network(each(:lost_request(1), :lost_reply(1), :repeat(5s)))
+    tab.click("Pass it on")
+    wait(45s)
+    expect tab.texts(css(".legs .prose")) == ["One."]
+    expect not tab.screen().contains("no longer hold")
+  })
+}
+
+test "a writer's words outlast a reload, their time, and even the loss of the story"
+    with test_tabs {
+  play(() => {
+    id = started(4)
+    tab = at_desk(joined("ann"), id)
+    tab.type("Your passage", "Hard-won words.")
+    wait(20m + 30s)
+    tab.reload()
+    expect tab.value("Your passage") == "Hard-won words."
+    expect tab.is_visible("It's yours for 40 more minutes.")
+    wait(40m)
+    expect tab.has_text(css("[role=timer]"), "Your time is up.")
+
+    joined("bo").send(Server.turns.claim_story(id))
+    wait(10s)
+    expect tab.is_visible("bo is writing passage 1.") and tab.screen().contains("Hard-won words.")
+  })
+}
+
+test "a writer hands a story back, after being asked" with test_tabs {
+  play(() => {
+    tab = at_desk(joined("ann"), started(4))
+    tab.click("Hand it back")
+    tab.click("Yes, hand it back")
+    expect tab.address() == "/" and tab.is_visible("Claim The Key")
   })
 }

@@ -2,11 +2,14 @@
 import avatar { Avatar }
 import widgets/relative_time { RelativeTime }
 import ../../src/stories { Leg, Summary }
+import ../../src/turns
 import ./shell { Shell }
 import ./story_parts { ClaimButton, Facts, Standing, Stitches }
+import ./writing_desk { WritingDesk }
 
 view StoryScreen(id: Text) at "/stories/{id}" in Shell {
   live progress = await Server.stories.progress(id)
+  live desk = await Server.turns.desk(id)
   live story = @progress.summary
 
   <title>{@story.title}</title>
@@ -15,10 +18,14 @@ view StoryScreen(id: Text) at "/stories/{id}" in Shell {
     <Stitches story={@story}/>
     <Facts story={@story}/>
   </div>
-  <NextMove story={@story}/>
-  <ol class="legs">
-    for leg in @progress.legs { <LegRow leg={leg}/> }
-  </ol>
+  if @desk is some(desk) {
+    <WritingDesk story={@story} desk={desk}/>
+  } else {
+    <NextMove story={@story}/>
+    <ol class="legs">
+      for leg in @progress.legs { <LegRow leg={leg}/> }
+    </ol>
+  }
 }
 
 view NextMove(story: Summary) {

@@ -1,0 +1,63 @@
+// The part of the writing desk where threads are resolved and opened.
+import editing { Draft }
+import ../../src/turns { Desk, Submission }
+import ./story_parts { thread_color }
+
+pub view ResolveChoice(desk: Desk, edit draft: Draft<Submission>) {
+  live is_compulsory = desk.room.must_resolve_oldest()
+
+  <fieldset>
+    <legend class="eyebrow">"Resolve a thread"</legend>
+    if @is_compulsory {
+      <p class="alert warning">
+        "The ending is near, so your passage has to resolve the oldest thread."
+      </p>
+    }
+    for index, thread in desk.threads {
+      <label class="choice thread {thread_color(thread.opened_in)}">
+        <input
+          type="radio"
+          value={thread.opened_in}
+          checked={edit @draft.resolves}
+          disabled={@is_compulsory and index > 0}
+          aria-label={thread.text}
+        />
+        <span>
+          <strong>{thread.text}</strong><small>"Open since passage {thread.opened_in}"</small>
+        </span>
+      </label>
+    }
+    if desk.threads.is_empty() {
+      <p class="muted">"No thread is open."</p>
+    } else if not @is_compulsory {
+      <label class="choice">
+        <input type="radio" value="" checked={edit @draft.resolves}/>"Not this time"
+      </label>
+    }
+  </fieldset>
+}
+
+pub view NewThreadField(desk: Desk, edit draft: Draft<Submission>) {
+  <div>
+    if desk.room.may_open(also_resolves: not desk.threads.is_empty()) {
+      <label>
+        <span class="eyebrow">"Open a thread"</span>
+        <input
+          value={edit @draft.opens}
+          aria-label="Open a thread"
+          placeholder="The missing key"
+          autocomplete="off"
+        />
+        <small>
+          if desk.room.may_open(also_resolves: false) {
+            "If you like, name something that a later writer has to explain."
+          } else {
+            "There's only room for a new thread if you resolve one too."
+          }
+        </small>
+      </label>
+    } else {
+      <p class="muted">"It's too late to open a new thread."</p>
+    }
+  </div>
+}

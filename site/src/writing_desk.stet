@@ -1,0 +1,91 @@
+// Where a story's holder writes its next passage.
+import drafts
+import editing { Draft }
+import icons { Icon }
+import router
+import widgets/dialog
+import widgets/toasts
+import ../../share/limits { max_passage_size }
+import ../../src/stories { Summary }
+import ../../src/turns { Desk, Submission }
+import ./countdown { Countdown }
+import ./thread_fields { NewThreadField, ResolveChoice }
+
+pub view WritingDesk(story: Summary, desk: Desk) {
+  live is_ending = desk.number == story.length
+  var draft = Draft<Submission>.blank().preset((edit new) => {
+    if desk.room.must_resolve_oldest() { new.resolves.set(desk.threads.first()?.opened_in) }
+  })
+
+  <form
+    class="desk"
+    edits={edit @draft}
+    key={desk.number}
+    on.submit={
+      await Server.turns.write(story.id, desk.number, form)
+      toasts.show("Your passage is in.", kind: :success)
+    }
+  >
+    <div class="card sheet">
+      <LastPassage text={desk.last_passage} author={story.last_author else ""}/>
+      <div>
+        <label>
+          <span class="eyebrow">
+            if @is_ending { "Your ending" } else { "Your passage" }
+          </span>
+          <textarea class="prose" value={edit @draft.text} required></textarea>
+        </label>
+      </div>
+      <SizeCount text={@draft.text.text()}/>
+    </div>
+    <aside class="stack">
+      if story.holder is some(holder) { <Countdown until={holder.until}/> }
+      <ResolveChoice desk={desk} draft={edit @draft}/>
+      <NewThreadField desk={desk} draft={edit @draft}/>
+      <div class="row">
+        <button class="primary">
+          <Icon name={icons.send}/>
+          if @is_ending { "Finish the tale" } else { "Pass it on" }
+        </button>
+        <HandBackButton id={story.id} number={desk.number}/>
+      </div>
+      <drafts.Autosave name="passage {desk.number}"/>
+    </aside>
+  </form>
+}
+
+view LastPassage(text: Text?, author: Str) {
+  <div class="last-passage">
+    if text is some(words) {
+      <p class="eyebrow">"Where {author} left off"</p>
+      <p class="prose">{words}</p>
+    } else {
+      <p class="eyebrow">"A blank page"</p>
+      <p class="prose muted">"You're first, with only the title to go on."</p>
+    }
+  </div>
+}
+
+view SizeCount(text: Str) {
+  live size = text.char_count()
+
+  <small class="size muted" class.danger={@size > max_passage_size}>
+    "{@size.with_commas()} of {max_passage_size.with_commas()} characters"
+  </small>
+}
+
+view HandBackButton(id: Str, number: Int) {
+  <button
+    type="button"
+    class="ghost"
+    on.click={
+      detail = "Nothing that you've typed will be added, and another writer can claim it."
+      if await dialog.confirm("Hand this story back?", detail, accept: "Yes, hand it back") {
+        await Server.turns.hand_back(id, number)
+        router.push("/")
+      }
+    }
+  >
+    "Hand it back"
+  </button>
+}
