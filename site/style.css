@@ -33,9 +33,9 @@ h2 { font-size: 1.4rem }
 
 .cards { display: grid; grid-template-columns: repeat(auto-fill, minmax(min(22rem, 100%), 1fr)); gap: 1rem; list-style: none; padding: 0 }
 .cards > li { display: flex; flex-direction: column; gap: .55rem; margin: 0; background: var(--paper) }
-.cards h3 { font-size: 1.35rem }
-.cards h3 a { color: inherit; text-decoration: none }
-.cards h3 a:hover { color: var(--primary-text); text-decoration: underline }
+.cards :is(h2, h3) { font-size: 1.35rem }
+.cards :is(h2, h3) a { color: inherit; text-decoration: none }
+.cards :is(h2, h3) a:hover { color: var(--primary-text); text-decoration: underline }
 .cards footer { display: flex; align-items: center; justify-content: space-between; gap: 1rem; margin-top: auto; padding-top: .4rem }
 
 .account-link { display: flex; align-items: center; gap: .5rem; color: inherit; text-decoration: none }

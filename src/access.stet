@@ -39,6 +39,24 @@ pub fn story_if_held(db: State, user: User, id: Str) -> Story? {
   if saved.is_held_by(user.id) { saved } else { none }
 }
 
+// ## Finished tales
+
+pub fn own_tales(db: State, user: User) -> List<(Text, Story)> {
+  db.stories.all_with_key(it => it.tale_author, user.id).to_list()
+}
+
+pub fn own_tale(db: State, user: User, id: Str) -> Story {
+  claim succeeds == (db.stories.row(id) is some(told) and shares_finished(told, user.id))
+
+  saved = story(db, id)
+  if not saved.is_finished() {
+    fail calls.forbidden("No peeking! That tale isn't finished yet.")
+  }
+
+  if not saved.has_author(user.id) { fail calls.forbidden("Only its authors can read that tale.") }
+  saved
+}
+
 // ## Words
 // These two are the only functions that can look inside a saved passage, as main.stet claims.
 

@@ -7,6 +7,7 @@ import ./people { invited }
 import ./turns { add_passage, ready_to_write, started }
 import ./moderation
 import ./turns
+import ./tales
 
 // This fails if a user can see or change what's another's, or use what's only for staff. It finds
 // each export by itself.
@@ -17,6 +18,7 @@ test "each route keeps users apart" with scenarios {
     :shared("/_calls/reset/*"),
     :shared("/_calls/stories/*"),
     :shared("/_calls/turns/claim_story"),
+    :shared_input("/_calls/turns/desk", "id"),  // Anyone may ask, but only the holder gets one.
   ])
 }
 
@@ -73,6 +75,22 @@ test "without claiming a story, nobody can tell its last passage or open threads
   })
 }
 
+test "only its authors can tell what a finished tale says" with scenarios {
+  set_time_limit(5m)
+  two_worlds.run(play, worlds => {
+    (id, ann, bo, cy) = (started(2), joined("ann"), joined("bo"), joined("cy"))
+    cy.send(Server.turns.claim_story(id))
+    cy.send(Server.turns.hand_back(id, 1))
+    add_passage(ann, id, "One.")
+    _ = worlds.secretly_either(
+      owner: ann,
+      outsiders: [cy, signed_in("admin")],
+      () => bo.post_call(ready_to_write(bo, id, "The butler did it.")),
+      () => bo.post_call(ready_to_write(bo, id, "It was the cook, in the end.")),
+    )
+  })
+}
+
 // List what a lower role may use after `except`, so that a route that's added later is refused too.
 const only_for_admins = """
   /_calls/people/* except /_calls/people/list /_calls/people/invite /_calls/people/withdraw
@@ -86,6 +104,11 @@ fn set_up_users(name: Str) -> Customer {
   expect signed_out.post("/_calls/sign_out", "").status() == 204
   ((clerk, _), (leaver, leaver_id)) =
     (invited("clerk-{name}", :moderator), invited("left-{name}", :moderator))
+  tale = clerk.send(Server.moderation.start("The Nest", 2))
+  add_passage(user, tale, "A {name} built a nest.")
+  add_passage(clerk, tale, "The {name} slept in it.")
+  user.send(Server.tales.mark_opened(tale))
+
   id = clerk.send(Server.moderation.start("The Key", 4))
   user.send(Server.turns.claim_story(id))
   user.send(Server.turns.hand_back(id, 1))

@@ -23,11 +23,19 @@ pub type ThreadText = Text
 // `thread` is the one that this passage opens.
 pub data Passage { text: PassageText, thread: ThreadText? }
 
-pub data StoryIndexes { unfinished: store.Index<Moment>, holder: store.Index<Text> }
+pub data StoryIndexes {
+  unfinished: store.Index<Moment>,
+  holder: store.Index<Text>,
+  tale_author: store.Index<Text>,
+}
 
 pub StoryIndexes is store.Indexes<Text, Story> {
   fn add_keys(edit self, _id: Text, story: Story) {
-    if not story.is_finished() { @unfinished.add(story.last_written_at()) }
+    if story.is_finished() {
+      for author_id in story.author_ids() { @tale_author.add(author_id) }
+    } else {
+      @unfinished.add(story.last_written_at())
+    }
 
     // This key is unique, so nobody can hoard stories.
     if story.hold is some(hold) { @holder.add_unique(hold.writer_id) }
@@ -41,6 +49,9 @@ pub type State {
 
   // By story and number. Each belongs to its author, and only access.stet can look inside one.
   pub passages: store.Table<(Text, Int), Private<Passage>> = store.Table(),
+
+  // When each author first opened a finished tale, by user and story.
+  pub opened: store.Table<(Text, Text), Moment> = store.Table(),
 }
 
 pub State is store.Tables
@@ -66,7 +77,7 @@ pub State is saved_state.Stored {
   // This runs after every change, whichever mutation, job or sign-up made it. If a rule is broken,
   // nothing is saved.
   fn rules(before: State, after: State, edit tx: saved_state.Tx) {
-    State { names, stories, passages } = after
+    State { names, stories, passages, opened: _ } = after
     (user_id, is_moderator, time) = (copy tx.user_id, tx.role >= Role.moderator.rank(), tx.now)
 
     only_own_name = names.all_changes(before.names, (member_id, _, _) => member_id == tx.user_id)

@@ -24,7 +24,7 @@ pub data Summary {
 // One writer's leg of the relay. It has `text` only if the user may read that.
 pub data Leg { key number: Int, author: Text, written_at: Moment, text: Text? }
 
-pub data Progress { summary: Summary, legs: List<Leg> }
+pub data Progress { summary: Summary, legs: List<Leg>, is_author: Bool }
 
 fn summarize(db: State, user: User, id: Str, story: Story, now: Moment) -> Summary {
   Summary {
@@ -59,5 +59,9 @@ export query progress(user: User, db: State, now: Now, id: Text) -> Progress {
     })
   }
 
-  Progress { summary: summarize(db, user, id, story, now), legs }
+  Progress {
+    summary: summarize(db, user, id, story, now),
+    legs,
+    is_author: story.has_author(user.id),
+  }
 }

@@ -73,6 +73,16 @@ pub fn Story.has_author(self, writer_id: Str) -> Bool {
   @turns.any(turn => turn.author_id == writer_id)
 }
 
+// Lists each author once, in the order that they joined in.
+pub fn Story.author_ids(self) -> List<Text> {
+  var ids = List<Text>()
+  for turn in @turns {
+    if not ids.has(turn.author_id) { ids.push(turn.author_id) }
+  }
+
+  ids
+}
+
 pub fn Story.room(self) -> Room {
   Room { open_threads: @open_threads.size, passages_left: @length - @turns.size }
 }

@@ -55,5 +55,5 @@ export mutation write(
   turn = Turn { author_id: user.id, written_at: tx.now, opens: opens is not none, resolves }
   story.add(turn) catch reason { fail reason.for_page() }
   db.stories.put(id, story)
-  db.passages.insert((id, number), Private(user.id, Passage { text, thread: opens }))
+  db.passages.insert((id, number), Private(user.id, Passage { text: text.trim(), thread: opens }))
 }

@@ -7,8 +7,10 @@ import ./account_screen
 import ./lobby_screen
 import ./people_screen
 import ./reset_screens
+import ./shelf_screen
 import ./sign_in { SignInForm }
 import ./story_screen
+import ./tale_screen
 
 // The page's settings, which an ordinary app leaves as they are.
 const config = site.Config {}

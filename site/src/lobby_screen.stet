@@ -1,6 +1,7 @@
 // The first screen, with every story that's still being written.
 import ../../src/account
 import ../../src/stories { Summary }
+import ../../src/tales { Cover }
 import ./shell { Shell }
 import ./start_story { StartStory }
 import ./story_parts { ClaimButton, Facts, Standing, Stitches }
@@ -8,6 +9,7 @@ import ./story_parts { ClaimButton, Facts, Standing, Stitches }
 view LobbyScreen() at "/" in Shell {
   live unfinished = await Server.stories.lobby()
   live is_moderator = await Server.account.is_moderator()
+  live shelf = await Server.tales.shelf()
   live held = @unfinished.first_where(story => story.claim_refusal is some(:already_yours))
   live waiting = @unfinished.filter(story => story.claim_refusal is none | some(:holds_another))
   live elsewhere =
@@ -21,6 +23,7 @@ view LobbyScreen() at "/" in Shell {
     if @is_moderator { <StartStory/> }
   </header>
   if @held is some(story) { <YourTurn story={story}/> }
+  if @shelf.first_where(cover => cover.is_new) is some(cover) { <JustFinished cover={cover}/> }
 
   <section id="waiting">
     <h2>"Waiting for a writer"</h2>
@@ -47,6 +50,13 @@ view YourTurn(story: Summary) {
       <h2>{story.title}</h2>
     </div>
     <a class="button primary" href="/stories/{story.id}">"Keep writing"</a>
+  </div>
+}
+
+view JustFinished(cover: Cover) {
+  <div class="banner" id="just-finished">
+    <div><p class="eyebrow">"A tale of yours is finished"</p><h2>{cover.title}</h2></div>
+    <a class="button" href="/tales/{cover.id}">"See how it turned out"</a>
   </div>
 }
 

@@ -6,10 +6,13 @@ import router
 import widgets/dialog
 import widgets/toasts
 import ../../src/account
+import ../../src/tales
 import ./layout { Layout }
 
 pub view Shell(children: view()) in Layout {
   live name = await Server.account.my_name()
+  live shelf = await Server.tales.shelf()
+  live new_tales = @shelf.count(cover => cover.is_new)
   live section = router.segments().first() else ""
 
   // Shows what the other writers do, as they do it.
@@ -21,6 +24,13 @@ pub view Shell(children: view()) in Layout {
       <nav>
         <a href="/" aria-current={if @section is "" | "stories" { "page" }}>
           <Icon name={icons.feather}/>"Stories"
+        </a>
+        <a href="/tales" aria-current={if @section == "tales" { "page" }}>
+          <Icon name={icons.book_open}/>
+          <span>
+            "Your tales"
+            if @new_tales > 0 { " " <span class="badge primary">"{@new_tales} new"</span> }
+          </span>
         </a>
       </nav>
       <div class="row">

@@ -20,6 +20,8 @@ view StoryScreen(id: Text) at "/stories/{id}" in Shell {
   </div>
   if @desk is some(desk) {
     <WritingDesk story={@story} desk={desk}/>
+  } else if @story.written == @story.length {
+    <Finished id={id} is_author={@progress.is_author}/>
   } else {
     <NextMove story={@story}/>
     <ol class="legs">
@@ -33,6 +35,17 @@ view NextMove(story: Summary) {
     <Standing story={story}/>
     <ClaimButton story={story} is_primary={true}/>
     if story.claim_refusal is some(:holds_another) { <a href="/">"You hold another story"</a> }
+  </div>
+}
+
+view Finished(id: Str, is_author: Bool) {
+  <div class="banner" role="status">
+    if is_author {
+      <p>"The tale is finished, with every thread tied up."</p>
+      <a class="button primary" href="/tales/{id}">"Unfold the whole tale"</a>
+    } else {
+      <p>"This tale is finished. Only its authors can read it."</p>
+    }
   </div>
 }
 

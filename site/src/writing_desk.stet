@@ -24,6 +24,7 @@ pub view WritingDesk(story: Summary, desk: Desk) {
     on.submit={
       await Server.turns.write(story.id, desk.number, form)
       toasts.show("Your passage is in.", kind: :success)
+      if @is_ending { router.push("/tales/{story.id}") }
     }
   >
     <div class="card sheet">

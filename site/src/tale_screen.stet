@@ -1,0 +1,47 @@
+// A finished tale, with its authors and its threads in the margin.
+import icons { Icon }
+import locale
+import ../../src/tales { Tale, TalePassage }
+import ./shell { Shell }
+import ./story_parts { thread_color }
+
+view TaleScreen(id: Text) at "/tales/{id}" in Shell {
+  live tale = await Server.tales.read(id)
+  live cover = @tale.cover
+
+  task mark_opened {
+    if @cover.is_new { await Server.tales.mark_opened(id) }
+  }
+
+  <title>{@cover.title}</title>
+  <article class="card tale">
+    <div class="title-page">
+      <p class="eyebrow">"Finished {locale.moment_date(@cover.finished_at, :long)}"</p>
+      <h1>{@cover.title}</h1>
+      <p class="byline">"By {locale.list(@cover.authors)}"</p>
+    </div>
+    for passage in @tale.passages { <PassageRow tale={@tale} passage={passage}/> }
+    <p class="the-end">"The End"</p>
+  </article>
+  <div class="row keepsakes">
+    <button class="ghost" on.click={Window.print()}><Icon name={icons.printer}/>"Print"</button>
+  </div>
+}
+
+view PassageRow(tale: Tale, passage: TalePassage) {
+  <div class="passage" id="passage-{passage.number}">
+    <p class="prose">{passage.text}</p>
+    <div class="margin">
+      <p><strong>"{passage.number}. {passage.author}"</strong></p>
+      for thread in tale.threads {
+        color = thread_color(thread.opened_in)
+        if thread.resolved_in == passage.number {
+          <p class="note {color}">"Resolves: {thread.text}"</p>
+        }
+        if thread.opened_in == passage.number {
+          <p class="note opens {color}">"Opens: {thread.text}"</p>
+        }
+      }
+    </div>
+  </div>
+}

@@ -1,0 +1,72 @@
+// Finished tales, as their authors read them.
+import unicode
+import server/backend { Tx, User }
+import ./access
+import ./account { name_of }
+import ./state { State }
+import ./story { Story }
+
+// `is_new` lasts until the user has opened the tale.
+pub data Cover {
+  key id: Text,
+  title: Text,
+  authors: List<Text>,
+  opening: Text,
+  finished_at: Moment,
+  is_new: Bool,
+}
+
+pub data TalePassage { key number: Int, author: Text, text: Text }
+pub data Thread { key opened_in: Int, resolved_in: Int, text: Text }
+
+// The oldest thread comes first.
+pub data Tale { cover: Cover, passages: List<TalePassage> = [], threads: List<Thread> = [] }
+
+const opening_size = 150
+
+// The newest comes first.
+export query shelf(user: User, db: State) -> List<Cover> {
+  covers = access.own_tales(db, user).map(((id, story)) => cover_of(db, user, id, story))
+  covers.sorted_by(cover => cover.finished_at).reversed()
+}
+
+export query read(user: User, db: State, id: Text) -> Tale {
+  story = access.own_tale(db, user, id)
+  var tale = Tale { cover: cover_of(db, user, id, story) }
+  for index, turn in story.turns {
+    number = index + 1
+    tale.passages.push(TalePassage {
+      number,
+      author: name_of(db, turn.author_id),
+      text: text_of(db, user, id, number),
+    })
+
+    if turn.resolves is some(opened_in) {
+      text = access.thread_text(db, user, id, opened_in) else panic("an author sees each thread")
+      tale.threads.push(Thread { opened_in, resolved_in: number, text })
+    }
+  }
+
+  tale.threads.sort_by(thread => thread.opened_in)
+  tale
+}
+
+export mutation mark_opened(user: User, edit db: State, edit tx: Tx, id: Text) {
+  _ = access.own_tale(db, user, id)
+  if not db.opened.has((user.id, id)) { db.opened.insert((user.id, id), tx.now) }
+}
+
+fn cover_of(db: State, user: User, id: Str, story: Story) -> Cover {
+  Cover {
+    id,
+    title: story.title,
+    authors: story.author_ids().map(author_id => name_of(db, author_id)),
+    opening: unicode.truncate(text_of(db, user, id, 1).words().list().join(" "), opening_size),
+    finished_at: story.last_written_at(),
+    is_new: not db.opened.has((user.id, id)),
+  }
+}
+
+fn text_of(db: State, user: User, id: Str, number: Int) -> Text {
+  access.passage_text(db, user, id, number) else panic("an author sees each passage")
+}

@@ -1,0 +1,92 @@
+import test_tabs { css }
+import server/scenarios { TestClient, becomes_true, kill, start, wait }
+import ./account { joined, signed_in }
+import ./main { play }
+import ./turns { add_passage, started }
+
+with scenarios, test_tabs
+
+// The second thread is resolved before the first.
+fn write_tale(ann: TestClient, bo: TestClient) -> Text {
+  id = started(5)
+  add_passage(bo, id, "One.", opens: "The key")
+  add_passage(ann, id, "Two.", opens: "The dog")
+  add_passage(bo, id, "Three.", opens: "The boat", resolves: 2)
+  add_passage(ann, id, "Four.", resolves: 1)
+  add_passage(bo, id, "Five.", resolves: 3)
+  id
+}
+
+test "each author reads the whole tale, with who wrote what, even after a restart" {
+  play(() => {
+    (ann, bo) = (joined("ann"), joined("bo"))
+    id = write_tale(ann, bo)
+    kill()
+    start([])
+    for author in [ann, bo] {
+      tab = author.open_tab("/stories/{id}")
+      tab.click("Unfold the whole tale")
+      expect tab.is_visible("By bo and ann")
+      expect tab.texts(css(".passage .prose")) == ["One.", "Two.", "Three.", "Four.", "Five."]
+      expect tab.texts(css(".margin p")) == [
+        "1. bo", "Opens: The key",
+        "2. ann", "Opens: The dog",
+        "3. bo", "Resolves: The dog", "Opens: The boat",
+        "4. ann", "Resolves: The key",
+        "5. bo", "Resolves: The boat",
+      ]
+    }
+  })
+}
+
+test "the last writer is taken to the tale, and it's new to the others until they open it" {
+  play(() => {
+    (id, ann) = (started(2), joined("ann"))
+    add_passage(ann, id, "One.")
+    (lobby, last) = (ann.open_tab("/"), joined("bo").open_tab("/"))
+    last.click("Claim The Key")
+    last.type("Your ending", "Two.")
+    last.click("Finish the tale")
+    expect last.address() == "/tales/{id}"
+
+    expect becomes_true(10s, () => lobby.is_visible("1 new"))
+    expect lobby.count(css(".story-card")) == 0
+    lobby.click("See how it turned out")
+    lobby.click("Stories")
+    expect not lobby.is_visible("1 new") and lobby.count(css("#just-finished")) == 0
+  })
+}
+
+test "the shelf has only a writer's own finished tales, the last to be finished first" {
+  play(() => {
+    (ann, bo, cy) = (joined("ann"), joined("bo"), joined("cy"))
+    (slow, theirs) = (started(2, "Slow"), started(2, "Theirs"))
+    add_passage(ann, slow, "Slowly.")
+    add_passage(ann, started(2, "Unfinished"), "One.")
+    expect ann.open_tab("/tales").count(css(".empty")) == 1
+    _ = write_tale(ann, bo)
+    add_passage(bo, theirs, "One.")
+    add_passage(cy, theirs, "Two.")
+    wait(24h)
+    add_passage(cy, slow, "Two.")
+
+    tab = ann.open_tab("/tales")
+    expect tab.texts(css(".cards h2")) == ["Slow", "The Key"]
+    expect tab.texts(css(".cards p")) == ["By ann and cy", "Slowly.", "By bo and ann", "One."]
+    expect tab.texts(css(".cards small")) == ["Finished Mar 2, 2027", "Finished Mar 1, 2027"]
+  })
+}
+
+test "nobody reads a tale early, and not even the moderator reads one that isn't theirs" {
+  play(() => {
+    (ann, admin, unfinished) = (joined("ann"), signed_in("admin"), started(2))
+    add_passage(ann, unfinished, "One.")
+    expect ann.open_tab("/tales/{unfinished}")
+      .is_visible("No peeking! That tale isn't finished yet.")
+
+    id = write_tale(ann, joined("bo"))
+    expect admin.open_tab("/tales/{id}").is_visible("Only its authors can read that tale.")
+    expect not admin.open_tab("/stories/{id}").is_visible("Unfold the whole tale")
+    expect admin.send(Server.turns.claim_story(id)) fails e and e.code == "finished"
+  })
+}
