@@ -90,3 +90,33 @@ test "nobody reads a tale early, and not even the moderator reads one that isn't
     expect admin.send(Server.turns.claim_story(id)) fails e and e.code == "finished"
   })
 }
+
+test "the weave joins the two ends of each thread, oldest first" {
+  play(() => {
+    ann = joined("ann")
+    tab = ann.open_tab("/tales/{write_tale(ann, joined("bo"))}")
+    expect tab.texts(css("figure strong")) == ["The key", "The dog", "The boat"]
+    expect tab.texts(css("figure small")) == [
+      "From passage 1 to passage 4",
+      "From passage 2 to passage 3",
+      "From passage 3 to passage 5",
+    ]
+
+    // The passages are drawn at 30, 90, 150, 210 and 270.
+    expect tab.texts(css("figure text")) == ["1", "2", "3", "4", "5"]
+    expect tab.attribute(css("figure text", text: "4"), "x") == "210"
+    expect tab.attribute(css("path.yarn-1"), "d") == "M 30 0 A 90 68 0 0 1 210 0"
+    expect tab.attribute(css("path.yarn-3"), "d") == "M 150 0 A 60 54 0 0 1 270 0"
+  })
+}
+
+test "an author downloads the tale as text" {
+  play(() => {
+    ann = joined("ann")
+    tab = ann.open_tab("/tales/{write_tale(ann, joined("bo"))}")
+    tab.click("Download")
+    file = tab.downloads()[0]
+    expect file.name == "The Key.txt"
+    expect file.text() == "The Key\nBy bo and ann\n\nOne.\n\nTwo.\n\nThree.\n\nFour.\n\nFive.\n"
+  })
+}

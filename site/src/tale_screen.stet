@@ -1,9 +1,11 @@
 // A finished tale, with its authors and its threads in the margin.
+import browser
 import icons { Icon }
 import locale
 import ../../src/tales { Tale, TalePassage }
 import ./shell { Shell }
 import ./story_parts { thread_color }
+import ./weave { Weave }
 
 view TaleScreen(id: Text) at "/tales/{id}" in Shell {
   live tale = await Server.tales.read(id)
@@ -22,9 +24,18 @@ view TaleScreen(id: Text) at "/tales/{id}" in Shell {
     </div>
     for passage in @tale.passages { <PassageRow tale={@tale} passage={passage}/> }
     <p class="the-end">"The End"</p>
+    if not @tale.threads.is_empty() {
+      <Weave length={@tale.passages.size} threads={@tale.threads}/>
+    }
   </article>
   <div class="row keepsakes">
     <button class="ghost" on.click={Window.print()}><Icon name={icons.printer}/>"Print"</button>
+    <button
+      class="ghost"
+      on.click={Files.download(File([plain_text(@tale)], "{@cover.title}.txt"))}
+    >
+      <Icon name={icons.download}/>"Download"
+    </button>
   </div>
 }
 
@@ -44,4 +55,9 @@ view PassageRow(tale: Tale, passage: TalePassage) {
       }
     </div>
   </div>
+}
+
+fn plain_text(tale: Tale) -> Text {
+  body = tale.passages.map(passage => passage.text).join("\n\n")
+  "{tale.cover.title}\nBy {locale.list(tale.cover.authors)}\n\n{body}\n"
 }

@@ -1,0 +1,55 @@
+// A picture of a tale's threads. Each loops from the passage that opened it to the one that
+// resolved it.
+import ../../src/tales { Thread }
+import ./story_parts { thread_color }
+
+// These are in the drawing's own units, where the passages lie along y = 0.
+const spacing = 60
+const radius = 14
+
+pub view Weave(length: Int, threads: List<Thread>) {
+  live top = (threads.map(height_of).max() else 0) + radius
+
+  <figure>
+    <figcaption class="eyebrow">"How the threads ran"</figcaption>
+    <div class="loom">
+      // The list below says the same in words.
+      <svg
+        viewBox="0 {-@top} {length * spacing} {@top + radius + 2}"
+        style.max-width="{length * 5}rem"
+        style.min-width="{length * 2}rem"
+        aria-hidden="true"
+      >
+        <line x1={center_of(1)} x2={center_of(length)}/>
+        for thread in threads {
+          <path class={thread_color(thread.opened_in)} d={loop_of(thread)}/>
+        }
+        for number in 1..=length {
+          <circle cx={center_of(number)} r={radius}/>
+          <text x={center_of(number)}>"{number}"</text>
+        }
+      </svg>
+    </div>
+    <ul>
+      for thread in threads {
+        <li class={thread_color(thread.opened_in)}>
+          <strong>{thread.text}</strong>
+          <small>
+            "From " <a href="#passage-{thread.opened_in}">"passage {thread.opened_in}"</a>
+            " to " <a href="#passage-{thread.resolved_in}">"passage {thread.resolved_in}"</a>
+          </small>
+        </li>
+      }
+    </ul>
+  </figure>
+}
+
+fn center_of(number: Int) -> Int { number * spacing - spacing / 2 }
+
+// A longer thread rises higher, so that it clears those inside it.
+fn height_of(thread: Thread) -> Int { 26 + 14 * (thread.resolved_in - thread.opened_in) }
+
+fn loop_of(thread: Thread) -> Text {
+  (start, end) = (center_of(thread.opened_in), center_of(thread.resolved_in))
+  "M {start} 0 A {(end - start) / 2} {height_of(thread)} 0 0 1 {end} 0"
+}
