@@ -10,9 +10,14 @@
   --paper: light-dark(#fffefb, #211d1a);
 }
 
-h1, h2, h3 { overflow-wrap: anywhere }
+h1, h2, h3 { font-family: var(--font-heading); letter-spacing: -.01em; overflow-wrap: anywhere }
 h1 { font-size: clamp(1.8rem, 5vw, 2.4rem) }
-h2 { font-size: 1.4rem }
+h2 { font-size: 1.5rem }
+.flow > section { border-top: 2px dashed var(--border) }
+nav .badge { padding-inline: .45rem; border-radius: 1rem; background: var(--primary); color: var(--primary-foreground) }
+
+/* These space what's in them with gaps. */
+:is(.banner, .cards, .heading, .legs, .desk, .tale) :is(h1, h2, h3, p) { margin: 0 }
 
 .yarn-1 { --yarn: light-dark(#b3382f, #f08b80) }
 .yarn-2 { --yarn: light-dark(#23708a, #6fc0da) }
@@ -31,7 +36,7 @@ h2 { font-size: 1.4rem }
   outline: 1.5px dashed color-mix(in oklab, var(--primary) 45%, transparent); outline-offset: -6px;
 }
 
-.cards { display: grid; grid-template-columns: repeat(auto-fill, minmax(min(22rem, 100%), 1fr)); gap: 1rem; list-style: none; padding: 0 }
+.cards { display: grid; grid-template-columns: repeat(auto-fill, minmax(min(23rem, 100%), 1fr)); gap: 1rem; list-style: none; padding: 0 }
 .cards > li { display: flex; flex-direction: column; gap: .55rem; margin: 0; background: var(--paper) }
 .cards :is(h2, h3) { font-size: 1.35rem }
 .cards :is(h2, h3) a { color: inherit; text-decoration: none }

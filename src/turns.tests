@@ -207,9 +207,11 @@ test "a writer follows on from the last passage, and chooses a thread" with test
     expect not tab.screen().contains("One café.")
     expect tab.texts(css(".thread strong")) == ["The key", "The dog"]
     tab.type("Your passage", "Three.")
+    expect not tab.is_checked("The key") and not tab.is_checked("The dog")
     tab.click("The dog")
     changes_mind = each(false, true)
     if changes_mind { tab.click("Not this time") }
+    expect tab.is_checked("The dog") != changes_mind
     tab.click("Pass it on")
 
     expected: List<Text> = if changes_mind { ["The key", "The dog"] } else { ["The key"] }

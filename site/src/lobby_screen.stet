@@ -56,7 +56,7 @@ view YourTurn(story: Summary) {
 view JustFinished(cover: Cover) {
   <div class="banner" id="just-finished">
     <div><p class="eyebrow">"A tale of yours is finished"</p><h2>{cover.title}</h2></div>
-    <a class="button" href="/tales/{cover.id}">"See how it turned out"</a>
+    <a class="button primary" href="/tales/{cover.id}">"See how it turned out"</a>
   </div>
 }
 

@@ -30,9 +30,15 @@ pub view ResolveChoice(desk: Desk, edit draft: Draft<Submission>) {
     if desk.threads.is_empty() {
       <p class="muted">"No thread is open."</p>
     } else if not @is_compulsory {
-      <label class="choice">
-        <input type="radio" value="" checked={edit @draft.resolves}/>"Not this time"
-      </label>
+      if @draft.resolves.text().is_empty() {
+        <p class="muted">"If your passage settles one, choose it."</p>
+      } else {
+        <p>
+          <button type="button" class="link" on.click={@draft.resolves.set(none)}>
+            "Not this time"
+          </button>
+        </p>
+      }
     }
   </fieldset>
 }
@@ -45,7 +51,7 @@ pub view NewThreadField(desk: Desk, edit draft: Draft<Submission>) {
         <input
           value={edit @draft.opens}
           aria-label="Open a thread"
-          placeholder="The missing key"
+          placeholder="Such as “Who sent the letter?”"
           autocomplete="off"
         />
         <small>
