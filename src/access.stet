@@ -1,7 +1,7 @@
 // Who may see and do what. Queries and mutations get their rows from these functions, and don't
 // test the user themselves.
 import calls
-import server/backend { User }
+import server/backend { Staff, User }
 import server/private_rows
 import ./refusal { Refusal }
 import ./state { State }
@@ -13,6 +13,10 @@ import ./story { Story }
 // The one that has waited longest comes first.
 pub fn unfinished_stories(db: State, _user: User) -> List<(Text, Story)> {
   db.stories.all_by(it => it.unfinished).to_list()
+}
+
+pub fn all_stories(db: State, _staff: Staff) -> List<(Text, Story)> {
+  db.stories.all().reversed().to_list()
 }
 
 pub fn story(db: State, id: Str) -> Story {

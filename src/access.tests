@@ -5,7 +5,7 @@ import ./account { joined, signed_in }
 import ./main { play }
 import ./people { invited }
 import ./turns { add_passage, ready_to_write, started }
-import ./moderation
+import ./moderation { seen_by }
 import ./turns
 import ./tales
 
@@ -104,6 +104,10 @@ fn set_up_users(name: Str) -> Customer {
   expect signed_out.post("/_calls/sign_out", "").status() == 204
   ((clerk, _), (leaver, leaver_id)) =
     (invited("clerk-{name}", :moderator), invited("left-{name}", :moderator))
+  _ = clerk.send(Server.moderation.start("A Mistake", 2))
+  clerk.send(Server.moderation.free(seen_by(clerk)))
+  clerk.send(Server.moderation.delete(seen_by(clerk)))
+
   tale = clerk.send(Server.moderation.start("The Nest", 2))
   add_passage(user, tale, "A {name} built a nest.")
   add_passage(clerk, tale, "The {name} slept in it.")
@@ -113,7 +117,7 @@ fn set_up_users(name: Str) -> Customer {
   user.send(Server.turns.claim_story(id))
   user.send(Server.turns.hand_back(id, 1))
   add_passage(user, id, "There was a {name}.", opens: "The {name}'s nest")
-  add_passage(clerk, id, "It flew away.")
+  add_passage(clerk, id, "The {name} flew away.")
   user.send(Server.turns.claim_story(id))
   Customer {
     people: [user],

@@ -1,7 +1,37 @@
 // What moderators do to stories.
+import calls { Seen }
 import server/backend { Staff, Tx }
+import ./access
 import ./state { State }
+import ./stories { Holder }
 import ./story { Length, Pace, Story, Title }
+
+// What a moderator goes by. The page passes it back with a decision, which is refused if the story
+// has moved on since.
+pub data Status {
+  key id: Text,
+  title: Text,
+  length: Int,
+  written: Int,
+  last_written_at: Moment,
+  holder: Holder?,
+}
+
+fn status_of(db: State, id: Str, story: Story) -> Status {
+  Status {
+    id,
+    title: story.title,
+    length: story.length,
+    written: story.turns.size,
+    last_written_at: story.last_written_at(),
+    holder: stories.holder_of(db, story),
+  }
+}
+
+// The newest comes first.
+export query list(staff: Staff, db: State) -> List<Status> {
+  access.all_stories(db, staff).map(((id, story)) => status_of(db, id, story))
+}
 
 export mutation start(
   _: Staff,
@@ -14,4 +44,28 @@ export mutation start(
   id = tx.new_id()
   db.stories.insert(id, Story(title, length, pace, tx.now))
   id
+}
+
+// Takes a story from its holder, so that another writer can claim it.
+export mutation free(_: Staff, edit db: State, seen: Seen<Status>) {
+  var story = unchanged_story(db, seen)
+  story.free()
+  db.stories.put(seen.value.id, story)
+}
+
+export mutation delete(_: Staff, edit db: State, seen: Seen<Status>) {
+  id = seen.value.id
+  story = unchanged_story(db, seen)
+  if story.is_finished() {
+    fail calls.forbidden("A finished tale belongs to its authors, and can't be deleted.")
+  }
+
+  for number in 1..=story.turns.size { db.passages.remove((id, number)) }
+  db.stories.remove(id)
+}
+
+fn unchanged_story(db: State, seen: Seen<Status>) -> Story {
+  story = access.story(db, seen.value.id)
+  seen.check_unchanged(status_of(db, seen.value.id, story))
+  story
 }

@@ -1,9 +1,16 @@
 import test_tabs { css }
-import server/scenarios { anonymous }
+import server/scenarios { TestClient, anonymous }
 import ./account { joined, signed_in }
 import ./main { play }
+import ./people { invited }
+import ./turns { add_passage, ready_to_write, started }
 
 with scenarios
+
+// The newest story, as a moderator sees it now.
+pub fn seen_by(moderator: TestClient) -> Seen<Status> {
+  Seen.of(moderator.send(Server.moderation.list())[0])
+}
 
 test "a writer or a visitor can't start a story" {
   play(() => {
@@ -25,7 +32,69 @@ test "a moderator starts a story, once its title and length make sense" with tes
 
     tab.type("Title", "The Key")
     tab.type("Passages", "6")
+    tab.type("Time for a turn", "brisk")
     tab.click("Start")
     expect tab.texts(css(".story-card h3")) == ["The Key"]
+    expect tab.is_visible("0 of 6 passages") and tab.is_visible("15 minutes a turn")
+  })
+}
+
+test "a writer can't list, free or delete stories" {
+  play(() => {
+    _ = started(4)
+    (ann, seen) = (joined("ann"), seen_by(signed_in("admin")))
+    expect ann.send(Server.moderation.list()) fails e and e.kind is :forbidden
+    expect ann.send(Server.moderation.free(seen)) fails e and e.kind is :forbidden
+    expect ann.send(Server.moderation.delete(seen)) fails e and e.kind is :forbidden
+  })
+}
+
+test "a moderator whose screen is behind can't take a story from its new holder" {
+  play(() => {
+    (id, admin, ann) = (started(4), signed_in("admin"), joined("ann"))
+    ann.send(Server.turns.claim_story(id))
+    seen = seen_by(admin)
+    ann.send(Server.turns.hand_back(id, 1))
+    joined("bo").send(Server.turns.claim_story(id))
+    expect admin.send(Server.moderation.free(seen)) fails e and e.code == "changed_elsewhere"
+    expect admin.send(Server.moderation.delete(seen)) fails e and e.code == "changed_elsewhere"
+  })
+}
+
+test "the holder of a deleted story is told, and is free to claim another" {
+  play(() => {
+    (id, admin, bo) = (started(4), signed_in("admin"), joined("bo"))
+    add_passage(joined("ann"), id, "One.")
+    writing = ready_to_write(bo, id, "Two.")
+    admin.send(Server.moderation.delete(seen_by(admin)))
+    expect bo.send(writing) fails e and e.message.contains("A moderator may have deleted it.")
+    bo.send(Server.turns.claim_story(started(4)))
+  })
+}
+
+test "a moderator sees where each story stands, frees one and deletes one" with test_tabs {
+  play(() => {
+    ((mo, _), ann) = (invited("mo", :moderator), joined("ann"))
+    (held, done) = (started(12, "Held"), started(2, "Done"))
+    add_passage(mo, held, "One.")
+    add_passage(mo, done, "One.")
+    add_passage(ann, done, "Two.")
+    writing = ready_to_write(ann, held, "Two.")
+
+    tab = mo.open_tab("/moderate")
+    expect tab.texts(css("tbody a")) == ["Done", "Held"]
+    expect tab.texts(css("tbody .written")) == ["2 of 2", "1 of 12"]
+    expect tab.texts(css("tbody .status")) == ["Finished", "Being written"]
+    expect tab.texts(css("tbody .holder")) == ["ann"]
+    expect not tab.is_visible("Delete Done")
+    expect mo.send(Server.moderation.delete(seen_by(mo))) fails e and e.kind is :forbidden
+
+    tab.click("Free Held")
+    tab.click("Free it")
+    expect tab.texts(css("tbody .status")) == ["Finished", "Waiting"]
+    expect ann.send(writing) fails e and e.code == "not_holder"
+    tab.click("Delete Held")
+    tab.click("Delete it")
+    expect tab.texts(css("tbody a")) == ["Done"]
   })
 }

@@ -88,6 +88,13 @@ pub State is saved_state.Stored {
     kept_moderators = tx.keeps_rule("only a moderator starts or deletes a story", moderators_start)
     proved require kept_moderators
 
+    tales_stay = stories.all_changes(
+      before.stories,
+      (_, was, now) => now is not none or was?.is_finished() != true,
+    )
+    kept_tales = tx.keeps_rule("a finished tale is never deleted", tales_stay)
+    proved require kept_tales
+
     plan_is_fixed = all_edits(before, after, rules.keeps_plan)
     kept_plan = tx.keeps_rule("a story's title and length never change", plan_is_fixed)
     proved require kept_plan

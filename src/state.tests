@@ -28,9 +28,9 @@ fn broken_rule(
   user_id: Str,
   role: Role = :writer,
   delay: Duration = 0s,
+  before: State = sample_state(),
   make_edit: fn(edit State),
 ) -> Text? {
-  before = sample_state()
   var after = copy before, tx = saved_state.fake_tx(user_id, Moment.epoch() + delay, role.rank())
   make_edit(edit after)
   saved_state.run_rules(before, after, edit tx)
@@ -107,4 +107,13 @@ test "a turn and its words are saved together" {
     db.stories.put("key", longer)
     add_words(edit db, 3, "cy")
   }) is none
+}
+
+test "not even an admin deletes a finished tale" {
+  var finished = State {}, tale = two_passages()
+  take_turn(edit tale, "ann", resolves: 1)
+  take_turn(edit tale, "bo", resolves: 2)
+  finished.stories.insert("key", tale)
+  expect broken_rule("mo", :admin, before: finished, db => db.stories.remove("key"))
+    == "a finished tale is never deleted"
 }

@@ -26,6 +26,10 @@ pub data Leg { key number: Int, author: Text, written_at: Moment, text: Text? }
 
 pub data Progress { summary: Summary, legs: List<Leg>, is_author: Bool }
 
+pub fn holder_of(db: State, story: Story) -> Holder? {
+  story.hold.map(hold => Holder { name: name_of(db, hold.writer_id), until: hold.until })
+}
+
 fn summarize(db: State, user: User, id: Str, story: Story, now: Moment) -> Summary {
   Summary {
     id,
@@ -36,7 +40,7 @@ fn summarize(db: State, user: User, id: Str, story: Story, now: Moment) -> Summa
     open_threads: story.open_threads.size,
     last_author: story.turns.last().map(turn => name_of(db, turn.author_id)),
     last_written_at: story.last_written_at(),
-    holder: story.hold.map(hold => Holder { name: name_of(db, hold.writer_id), until: hold.until }),
+    holder: holder_of(db, story),
     claim_refusal: access.claim_refusal(db, user, story, now),
   }
 }

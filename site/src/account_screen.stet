@@ -4,14 +4,9 @@ import ./layout { Field }
 import ./shell { Shell }
 
 view AccountScreen() at "/account" in Shell {
-  live is_moderator = await Server.account.is_moderator()
   var is_changed = false
 
   <title>"Your account"</title>
-  <nav class="row">
-    <a href="/">"Back"</a>
-    if @is_moderator { <a href="/people">"People"</a> }
-  </nav>
   <h1>"Your account"</h1>
   <form
     class="card"

@@ -5,6 +5,7 @@ import site
 import ./layout { Layout }
 import ./account_screen
 import ./lobby_screen
+import ./moderate_screen
 import ./people_screen
 import ./reset_screens
 import ./shelf_screen

@@ -11,6 +11,7 @@ import ./layout { Layout }
 
 pub view Shell(children: view()) in Layout {
   live name = await Server.account.my_name()
+  live is_moderator = await Server.account.is_moderator()
   live shelf = await Server.tales.shelf()
   live new_tales = @shelf.count(cover => cover.is_new)
   live section = router.segments().first() else ""
@@ -32,6 +33,14 @@ pub view Shell(children: view()) in Layout {
             if @new_tales > 0 { " " <span class="badge primary">"{@new_tales} new"</span> }
           </span>
         </a>
+        if @is_moderator {
+          <a href="/moderate" aria-current={if @section == "moderate" { "page" }}>
+            <Icon name={icons.scissors}/>"Moderate"
+          </a>
+          <a href="/people" aria-current={if @section == "people" { "page" }}>
+            <Icon name={icons.users}/>"People"
+          </a>
+        }
       </nav>
       <div class="row">
         <a class="account-link" href="/account" aria-label="Your account">

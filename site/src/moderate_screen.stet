@@ -1,0 +1,119 @@
+// The moderators' table of every story.
+import calls
+import fields
+import extra/data_table
+import widgets/dialog
+import widgets/relative_time { RelativeTime }
+import ../../src/moderation { Status }
+import ./shell { Shell }
+import ./start_story { StartStory }
+
+// What the table sorts, searches and filters by.
+data Row { id: Text, title: Text, stage: Text, written: Int, holder: Text, last_written_ms: Int }
+
+Row is fields.Fields
+
+fn row_of(story: Status) -> Row {
+  Row {
+    id: story.id,
+    title: story.title,
+    stage: stage_of(story).label,
+    written: story.written,
+    holder: story.holder?.name else "",
+    last_written_ms: story.last_written_at.ms(),
+  }
+}
+
+table Stage | label: Str      | tone: Literal {
+  waiting   | "Waiting"       | "warning"
+  held      | "Being written" | "primary"
+  finished  | "Finished"      | "success"
+}
+
+fn stage_of(story: Status) -> Stage {
+  if story.written == story.length { return :finished }
+  if story.holder is none { :waiting } else { :held }
+}
+
+view ModerateScreen() at "/moderate" in Shell {
+  live stories = await Server.moderation.list()
+  live columns = [
+    data_table.column("title", "Story"),
+    data_table.column("stage", "Stage", filter: true),
+    data_table.column("written", "Passages", searchable: false),
+    data_table.column("holder", "Held by"),
+    data_table.column("last_written_ms", "Last moved", searchable: false),
+    data_table.actions_column("Actions", 150),
+  ]
+  live table = data_table.table(@stories.map(row_of), row => row.id, @columns)
+
+  <title>"Moderate"</title>
+  <header>
+    <hgroup>
+      <h1>"Moderate"</h1>
+      <p>"Keep the stories moving. You get no spoilers here, so you can play too."</p>
+    </hgroup>
+    <StartStory/>
+  </header>
+  <data_table.DataTable table={@table} label="Stories" empty="No story has been started yet.">
+    view cell(row, field) {
+      if @stories.first_where(story => story.id == row.id) is some(found) {
+        <Cell story={found} field={field}/>
+      }
+    }
+  </data_table.DataTable>
+}
+
+view Cell(story: Status, field: Str) {
+  live stage = stage_of(story)
+
+  match field {
+    "title" => <a href="/stories/{story.id}">{story.title}</a>
+    "stage" => <span class="status {@stage.tone}">{@stage.label}</span>
+    "written" => <span class="written">"{story.written} of {story.length}"</span>
+    "holder" => if story.holder is some(holder) {
+      <span>
+        <span class="holder">{holder.name}</span>
+        <small class="muted">" · due " <RelativeTime at={holder.until}/></small>
+      </span>
+    }
+    "last_written_ms" => <RelativeTime at={story.last_written_at} is_past={true}/>
+    else => if @stage is not :finished { <Decisions story={story}/> }
+  }
+}
+
+view Decisions(story: Status) {
+  live decision = calls.deciding_on(story)
+
+  fn free_from(holder: Str) {
+    detail = "{holder} will lose their turn, and another writer can claim it."
+    if await dialog.confirm("Free “{story.title}”?", detail, accept: "Free it") {
+      await Server.moderation.free(@decision.seen)
+    }
+  }
+
+  fn delete() {
+    detail = "All that has been written in it will be lost."
+    if await dialog.confirm(
+      "Delete “{story.title}”?",
+      detail,
+      accept: "Delete it",
+      is_destructive: true,
+    ) {
+      await Server.moderation.delete(@decision.seen)
+    }
+  }
+
+  if story.holder is some(holder) {
+    <button
+      class="ghost small"
+      aria-label="Free {story.title}"
+      on.click={await free_from(holder.name)}
+    >
+      "Free"
+    </button>
+  }
+  <button class="ghost small" aria-label="Delete {story.title}" on.click={await delete()}>
+    "Delete"
+  </button>
+}
