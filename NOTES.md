@@ -41,3 +41,5 @@
 - A writer holds one story at a time, so that nobody can hoard them.
 - A passage has up to 2,000 characters, and a thread's name up to 80.
 - What a writer has typed is kept on their device. If they lose the story, its screen offers their words to copy.
+- A finished tale is marked as new for each author until they open it.
+- Its authors can applaud each other's passages, once each, and can take that back.

@@ -61,6 +61,10 @@ pub fn own_tale(db: State, user: User, id: Str) -> Story {
   saved
 }
 
+pub fn may_applaud(user: User, tale: Story, number: Int) -> Bool {
+  tale.author_of(number) is some(author_id) and author_id != user.id
+}
+
 // ## Words
 // These two are the only functions that can look inside a saved passage, as main.stet claims.
 

@@ -112,6 +112,7 @@ fn set_up_users(name: Str) -> Customer {
   add_passage(user, tale, "A {name} built a nest.")
   add_passage(clerk, tale, "The {name} slept in it.")
   user.send(Server.tales.mark_opened(tale))
+  user.send(Server.tales.set_applause(tale, 2, true))
 
   id = clerk.send(Server.moderation.start("The Key", 4))
   user.send(Server.turns.claim_story(id))

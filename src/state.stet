@@ -52,6 +52,9 @@ pub type State {
 
   // When each author first opened a finished tale, by user and story.
   pub opened: store.Table<(Text, Text), Moment> = store.Table(),
+
+  // When someone applauded a passage, by story, number and user.
+  pub applause: store.Table<(Text, Int, Text), Moment> = store.Table(),
 }
 
 pub State is store.Tables
@@ -77,7 +80,7 @@ pub State is saved_state.Stored {
   // This runs after every change, whichever mutation, job or sign-up made it. If a rule is broken,
   // nothing is saved.
   fn rules(before: State, after: State, edit tx: saved_state.Tx) {
-    State { names, stories, passages, opened: _ } = after
+    State { names, stories, passages, opened: _, applause } = after
     (user_id, is_moderator, time) = (copy tx.user_id, tx.role >= Role.moderator.rank(), tx.now)
 
     only_own_name = names.all_changes(before.names, (member_id, _, _) => member_id == tx.user_id)
@@ -131,6 +134,10 @@ pub State is saved_state.Stored {
     kept_words =
       tx.keeps_rule("a passage is never changed, and only goes with its story", words_stay)
     proved require kept_words
+
+    applause_is_own = applause.all_changes(before.applause, (key, _, _) => key.2 == user_id)
+    kept_applause = tx.keeps_rule("nobody applauds in another's name", applause_is_own)
+    proved require kept_applause
   }
 
   fn invariants(before: State, after: State, edit checks: saved_state.Checks) {

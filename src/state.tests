@@ -117,3 +117,10 @@ test "not even an admin deletes a finished tale" {
   expect broken_rule("mo", :admin, before: finished, db => db.stories.remove("key"))
     == "a finished tale is never deleted"
 }
+
+test "nobody applauds in another's name" {
+  key = ("key", 1, "bo")
+  expect broken_rule("bo", db => db.applause.put(key, Moment.epoch())) is none
+  expect broken_rule("ann", db => db.applause.put(key, Moment.epoch()))
+    == "nobody applauds in another's name"
+}

@@ -1,4 +1,5 @@
 // Finished tales, as their authors read them.
+import calls
 import unicode
 import server/backend { Tx, User }
 import ./access
@@ -16,7 +17,8 @@ pub data Cover {
   is_new: Bool,
 }
 
-pub data TalePassage { key number: Int, author: Text, text: Text }
+pub data Applause { count: Int, is_given: Bool, may_give: Bool }
+pub data TalePassage { key number: Int, author: Text, text: Text, applause: Applause }
 pub data Thread { key opened_in: Int, resolved_in: Int, text: Text }
 
 // The oldest thread comes first.
@@ -39,6 +41,7 @@ export query read(user: User, db: State, id: Text) -> Tale {
       number,
       author: name_of(db, turn.author_id),
       text: text_of(db, user, id, number),
+      applause: applause_for(db, user, id, story, number),
     })
 
     if turn.resolves is some(opened_in) {
@@ -54,6 +57,30 @@ export query read(user: User, db: State, id: Text) -> Tale {
 export mutation mark_opened(user: User, edit db: State, edit tx: Tx, id: Text) {
   _ = access.own_tale(db, user, id)
   if not db.opened.has((user.id, id)) { db.opened.insert((user.id, id), tx.now) }
+}
+
+export mutation set_applause(
+  user: User,
+  edit db: State,
+  edit tx: Tx,
+  id: Text,
+  number: Int,
+  is_given: Bool,
+) {
+  if not access.may_applaud(user, access.own_tale(db, user, id), number) {
+    fail calls.forbidden("You can only applaud a passage that someone else wrote.")
+  }
+
+  key = (id, number, user.id)
+  if is_given { db.applause.put(key, tx.now) } else { db.applause.remove(key) }
+}
+
+fn applause_for(db: State, user: User, id: Str, story: Story, number: Int) -> Applause {
+  Applause {
+    count: db.applause.count_under((id, number)),
+    is_given: db.applause.has((id, number, user.id)),
+    may_give: access.may_applaud(user, story, number),
+  }
 }
 
 fn cover_of(db: State, user: User, id: Str, story: Story) -> Cover {

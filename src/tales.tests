@@ -120,3 +120,25 @@ test "an author downloads the tale as text" {
     expect file.text() == "The Key\nBy bo and ann\n\nOne.\n\nTwo.\n\nThree.\n\nFour.\n\nFive.\n"
   })
 }
+
+test "authors applaud each other's passages, once each, and can take it back" {
+  play(() => {
+    (id, ann, bo, cy) = (started(3), joined("ann"), joined("bo"), joined("cy"))
+    add_passage(ann, id, "One.")
+    add_passage(bo, id, "Two.")
+    applauding = Server.tales.set_applause(id, 1, true)
+    expect bo.send(applauding) fails e and e.message.contains("isn't finished")
+    add_passage(cy, id, "Three.")
+    expect ann.send(applauding) fails e and e.message.contains("someone else wrote")
+    expect joined("di").send(applauding) fails e and e.message.contains("Only its authors")
+    expect bo.send(Server.tales.set_applause(id, 4, true)) fails e and e.kind is :forbidden
+
+    bo.send(applauding)
+    bo.send(applauding)
+    tab = cy.open_tab("/tales/{id}")
+    tab.click("Applaud passage 1, 1 so far")
+    expect tab.texts(css(".applause")) == ["2", ""]
+    tab.click("Applaud passage 1, 2 so far")
+    expect ann.open_tab("/tales/{id}").is_disabled("Applaud passage 1, 1 so far")
+  })
+}

@@ -8,11 +8,15 @@ h1 { font-size: clamp(2rem, 6vw, 3.1rem); line-height: 1.1 }
 .margin { display: flex; flex-wrap: wrap; align-items: center; gap: .3rem .8rem; font-size: .85rem; overflow-wrap: anywhere }
 .note { padding-inline-start: .5rem; border-inline-start: 3px solid; color: var(--yarn) }
 .note.opens { border-inline-start-style: dotted }
+.credit { --gap: .3rem; min-height: 1.75rem }
+.applause { color: var(--muted-foreground); background: none }
+.applause:is(:hover, :disabled, [aria-pressed=true]) { color: var(--primary-text); opacity: 1 }
+.applause[aria-pressed=true] :global(svg) { fill: currentColor }
 .keepsakes { justify-content: center }
 
 @media (min-width: 48rem) {
   .passage { grid-template-columns: minmax(0, 1fr) 14rem }
-  .margin { flex-flow: column; align-items: start; padding-top: .35rem }
+  .margin { flex-flow: column; align-items: start }
 }
 
 @media print {

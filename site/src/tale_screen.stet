@@ -43,7 +43,10 @@ view PassageRow(tale: Tale, passage: TalePassage) {
   <div class="passage" id="passage-{passage.number}">
     <p class="prose">{passage.text}</p>
     <div class="margin">
-      <p><strong>"{passage.number}. {passage.author}"</strong></p>
+      <div class="row credit">
+        <p><strong>"{passage.number}. {passage.author}"</strong></p>
+        <ApplauseButton id={tale.cover.id} passage={passage}/>
+      </div>
       for thread in tale.threads {
         color = thread_color(thread.opened_in)
         if thread.resolved_in == passage.number {
@@ -55,6 +58,24 @@ view PassageRow(tale: Tale, passage: TalePassage) {
       }
     </div>
   </div>
+}
+
+// On a writer's own passage, this only shows the count.
+view ApplauseButton(id: Str, passage: TalePassage) {
+  live applause = passage.applause
+
+  if @applause.may_give or @applause.count > 0 {
+    <button
+      class="ghost small applause"
+      aria-label="Applaud passage {passage.number}, {@applause.count} so far"
+      aria-pressed={@applause.is_given}
+      disabled={not @applause.may_give}
+      on.click={await Server.tales.set_applause(id, passage.number, not @applause.is_given)}
+    >
+      <Icon name={icons.heart}/>
+      if @applause.count > 0 { "{@applause.count}" }
+    </button>
+  }
 }
 
 fn plain_text(tale: Tale) -> Text {
