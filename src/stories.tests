@@ -1,7 +1,7 @@
 // What the lobby and a story's own screen show.
-import test_tabs { css }
+import test_tabs { css, open_tab }
 import server/scenarios { becomes_true, wait }
-import ./account { joined }
+import ./account { join_by_form, joined }
 import ./main { play }
 import ./turns { add_passage, started }
 
@@ -79,5 +79,16 @@ test "a story's screen names each author, and unfolds only the reader's own pass
     tab = bo.open_tab("/stories/{id}")
     expect tab.texts(css(".legs strong")) == ["1. ann", "2. bo", "3. ann"]
     expect tab.texts(css(".legs .prose")) == ["Folded away", "Two.", "Folded away"]
+  })
+}
+
+test "a visitor is told how the game goes, and sees the stories once they've joined" {
+  play(() => {
+    (_, tab) = (started(4), open_tab("/"))
+    expect tab.is_visible("How it's played") and not tab.is_visible("The Key")
+    join_by_form(tab, "ann")
+    expect tab.is_visible("Claim The Key")
+    tab.click("Sign out")
+    expect tab.is_visible("Sign in") and not tab.is_visible("The Key")
   })
 }

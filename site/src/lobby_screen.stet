@@ -5,6 +5,7 @@ import ../../src/tales { Cover }
 import ./shell { Shell }
 import ./start_story { StartStory }
 import ./story_parts { ClaimButton, Facts, Standing, Stitches }
+import ./welcome { HowToPlay }
 
 view LobbyScreen() at "/" in Shell {
   live unfinished = await Server.stories.lobby()
@@ -41,6 +42,7 @@ view LobbyScreen() at "/" in Shell {
   if not @elsewhere.is_empty() {
     <section id="elsewhere"><h2>"In other hands"</h2><StoryCards listed={@elsewhere}/></section>
   }
+  if @shelf.is_empty() { <HowToPlay/> }
 }
 
 view YourTurn(story: Summary) {

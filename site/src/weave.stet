@@ -8,28 +8,9 @@ const spacing = 60
 const radius = 14
 
 pub view Weave(length: Int, threads: List<Thread>) {
-  live top = (threads.map(height_of).max() else 0) + radius
-
   <figure>
     <figcaption class="eyebrow">"How the threads ran"</figcaption>
-    <div class="loom">
-      // The list below says the same in words.
-      <svg
-        viewBox="0 {-@top} {length * spacing} {@top + radius + 2}"
-        style.max-width="{length * 5}rem"
-        style.min-width="{length * 2}rem"
-        aria-hidden="true"
-      >
-        <line x1={center_of(1)} x2={center_of(length)}/>
-        for thread in threads {
-          <path class={thread_color(thread.opened_in)} d={loop_of(thread)}/>
-        }
-        for number in 1..=length {
-          <circle cx={center_of(number)} r={radius}/>
-          <text x={center_of(number)}>"{number}"</text>
-        }
-      </svg>
-    </div>
+    <Loops length={length} threads={threads}/>
     <ul>
       for thread in threads {
         <li class={thread_color(thread.opened_in)}>
@@ -42,6 +23,29 @@ pub view Weave(length: Int, threads: List<Thread>) {
       }
     </ul>
   </figure>
+}
+
+// The drawing by itself, which screen readers skip.
+pub view Loops(length: Int, threads: List<Thread>) {
+  live top = (threads.map(height_of).max() else 0) + radius
+
+  <div class="loom">
+    <svg
+      viewBox="0 {-@top} {length * spacing} {@top + radius + 2}"
+      style.max-width="{length * 5}rem"
+      style.min-width="{length * 2}rem"
+      aria-hidden="true"
+    >
+      <line x1={center_of(1)} x2={center_of(length)}/>
+      for thread in threads {
+        <path class={thread_color(thread.opened_in)} d={loop_of(thread)}/>
+      }
+      for number in 1..=length {
+        <circle cx={center_of(number)} r={radius}/>
+        <text x={center_of(number)}>"{number}"</text>
+      }
+    </svg>
+  </div>
 }
 
 fn center_of(number: Int) -> Int { number * spacing - spacing / 2 }
