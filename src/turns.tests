@@ -196,6 +196,7 @@ test "a writer follows on from the last passage, and chooses a thread" with test
     first = at_desk(ann, id)
     first.type("Your passage", "One café.")
     first.type("Open a thread", "The key")
+    first.press_in("Open a thread", "enter")
     expect first.is_visible("9 of 2,000 characters")
     first.click("Pass it on")
     expect first.is_visible("You wrote the last passage, so it's someone else's turn.")

@@ -43,6 +43,7 @@ pub view ResolveChoice(desk: Desk, edit draft: Draft<Submission>) {
   </fieldset>
 }
 
+// Enter does nothing here, since a passage that's sent by accident can't be taken back.
 pub view NewThreadField(desk: Desk, edit draft: Draft<Submission>) {
   <div>
     if desk.room.may_open(also_resolves: not desk.threads.is_empty()) {
@@ -53,6 +54,7 @@ pub view NewThreadField(desk: Desk, edit draft: Draft<Submission>) {
           aria-label="Open a thread"
           placeholder="Such as “Who sent the letter?”"
           autocomplete="off"
+          on.keydown.enter.prevent={}
         />
         <small>
           if desk.room.may_open(also_resolves: false) {

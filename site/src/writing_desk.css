@@ -1,9 +1,12 @@
-.desk { display: grid; gap: 1.5rem 2rem; align-items: start; max-width: none }
-@media (min-width: 56rem) { .desk { grid-template-columns: minmax(0, 1fr) 21rem } }
+.desk { display: grid; grid-template-columns: minmax(0, 1fr); gap: 1rem 2rem; align-items: start; max-width: none }
+.card { margin: 0; padding: clamp(1rem, 3vw, 1.5rem); background: var(--paper) }
+.last-passage { display: grid; gap: .4rem; border-top: 2px dashed var(--muted-foreground); border-start-start-radius: 0; border-start-end-radius: 0 }
 
-.sheet { display: grid; gap: .5rem; padding: clamp(1rem, 3vw, 2rem); background: var(--paper) }
-.last-passage { display: grid; gap: .4rem; margin-bottom: 1rem; padding-bottom: 1.5rem; border-bottom: 2px dashed var(--border) }
-textarea { min-height: 13rem; max-height: none; padding: .75rem 1rem }
-.size { justify-self: end }
+textarea { min-height: 11rem; max-height: none; padding: .75rem 1rem }
+.size { display: block; margin-top: .3rem; text-align: end }
 .size.danger { color: var(--destructive); font-weight: 600 }
-aside { --gap: 1.4rem }
+
+@media (min-width: 56rem) {
+  .desk { grid-template: auto 1fr / minmax(0, 1fr) 21rem }
+  aside { grid-area: 1 / 2 / span 2 }
+}

@@ -27,21 +27,18 @@ pub view WritingDesk(story: Summary, desk: Desk) {
       if @is_ending { router.push("/tales/{story.id}") }
     }
   >
-    <div class="card sheet">
-      <LastPassage text={desk.last_passage} author={story.last_author else ""}/>
-      <div>
-        <label>
-          <span class="eyebrow">
-            if @is_ending { "Your ending" } else { "Your passage" }
-          </span>
-          <textarea class="prose" value={edit @draft.text} required></textarea>
-        </label>
-      </div>
-      <SizeCount text={@draft.text.text()}/>
-    </div>
+    <LastPassage text={desk.last_passage} author={story.last_author else ""}/>
+
+    // On a phone too, the writer has to see the threads before they begin.
     <aside class="stack">
       if story.holder is some(holder) { <Countdown until={holder.until}/> }
       <ResolveChoice desk={desk} draft={edit @draft}/>
+    </aside>
+    <div class="card stack">
+      <PassageField
+        label={if @is_ending { "Your ending" } else { "Your passage" }}
+        draft={edit @draft}
+      />
       <NewThreadField desk={desk} draft={edit @draft}/>
       <div class="row">
         <button class="primary">
@@ -51,12 +48,12 @@ pub view WritingDesk(story: Summary, desk: Desk) {
         <HandBackButton id={story.id} number={desk.number}/>
       </div>
       <drafts.Autosave name="passage {desk.number}"/>
-    </aside>
+    </div>
   </form>
 }
 
 view LastPassage(text: Text?, author: Str) {
-  <div class="last-passage">
+  <div class="card last-passage">
     if text is some(words) {
       <p class="eyebrow">"Where {author} left off"</p>
       <p class="prose">{words}</p>
@@ -67,12 +64,18 @@ view LastPassage(text: Text?, author: Str) {
   </div>
 }
 
-view SizeCount(text: Str) {
-  live size = text.char_count()
+view PassageField(label: Str, edit draft: Draft<Submission>) {
+  live size = @draft.text.text().char_count()
 
-  <small class="size muted" class.danger={@size > max_passage_size}>
-    "{@size.with_commas()} of {max_passage_size.with_commas()} characters"
-  </small>
+  <div>
+    <label>
+      <span class="eyebrow">{label}</span>
+      <textarea class="prose" value={edit @draft.text} required></textarea>
+    </label>
+    <small class="size muted" class.danger={@size > max_passage_size}>
+      "{@size.with_commas()} of {max_passage_size.with_commas()} characters"
+    </small>
+  </div>
 }
 
 view HandBackButton(id: Str, number: Int) {
