@@ -1,5 +1,5 @@
 import test_tabs { css }
-import server/scenarios { TestClient, anonymous }
+import server/scenarios { TestClient, anonymous, wait }
 import ./account { joined, signed_in }
 import ./main { play }
 import ./people { invited }
@@ -61,12 +61,17 @@ test "a moderator whose screen is behind can't take a story from its new holder"
   })
 }
 
-test "the holder of a deleted story is told, and is free to claim another" {
+test "the holder of a deleted story is told, keeps their words, and can claim another"
+    with test_tabs {
   play(() => {
     (id, admin, bo) = (started(4), signed_in("admin"), joined("bo"))
     add_passage(joined("ann"), id, "One.")
     writing = ready_to_write(bo, id, "Two.")
+    tab = bo.open_tab("/stories/{id}")
+    tab.type("Your passage", "Hard-won words.")
     admin.send(Server.moderation.delete(seen_by(admin)))
+    wait(10s)
+    expect tab.screen().contains("may have deleted it") and tab.is_visible("Hard-won words.")
     expect bo.send(writing) fails e and e.message.contains("A moderator may have deleted it.")
     bo.send(Server.turns.claim_story(started(4)))
   })
