@@ -43,3 +43,4 @@
 - What a writer has typed is kept on their device. If they lose the story, its screen offers their words to copy.
 - A finished tale is marked as new for each author until they open it.
 - Its authors can applaud each other's passages, once each, and can take that back.
+- A writer can change their pen name, which changes it on their earlier passages too. Two writers may have the same one.

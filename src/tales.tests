@@ -142,3 +142,13 @@ test "authors applaud each other's passages, once each, and can take it back" {
     expect ann.open_tab("/tales/{id}").is_disabled("Applaud passage 1, 1 so far")
   })
 }
+
+test "a new pen name shows on the tales that its owner has already written" {
+  play(() => {
+    (ann, bo) = (joined("ann"), joined("bo"))
+    (id, tab) = (write_tale(ann, bo), ann.open_tab("/account"))
+    tab.type("Pen name", "A. Nonymous")
+    tab.click("Change name")
+    expect bo.open_tab("/tales/{id}").is_visible("By bo and A. Nonymous")
+  })
+}

@@ -1,13 +1,42 @@
 // A user's own account.
-import ../../src/account
+import editing { Draft }
+import widgets/toasts
+import ../../src/account { UserName }
 import ./layout { Field }
 import ./shell { Shell }
 
 view AccountScreen() at "/account" in Shell {
-  var is_changed = false
+  live name = await Server.account.my_name()
 
   <title>"Your account"</title>
   <h1>"Your account"</h1>
+  <NameForm name={@name}/>
+  <PasswordForm/>
+}
+
+view NameForm(name: UserName) {
+  var draft = Draft.of(name)
+
+  <form
+    class="card"
+    edits={edit @draft}
+    key={1}
+    on.submit={
+      await Server.account.rename(form)
+      toasts.show("Your pen name has been changed.", kind: :success)
+    }
+  >
+    <Field label="Pen name" value={edit @draft} required autocomplete="nickname"/>
+    <p class="muted">
+      "This is shown beside all of your passages, including those you've already written."
+    </p>
+    <button class="primary">"Change name"</button>
+  </form>
+}
+
+view PasswordForm() {
+  var is_changed = false
+
   <form
     class="card"
     on.submit={
