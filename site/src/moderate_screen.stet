@@ -74,7 +74,7 @@ view Cell(story: Status, field: Str) {
     "holder" => if story.holder is some(holder) {
       <span>
         <span class="holder">{holder.name}</span>
-        <small class="muted">" · due " <RelativeTime at={holder.until}/></small>
+        <small class="muted">"Due " <RelativeTime at={holder.until}/></small>
       </span>
     }
     "last_written_ms" => <RelativeTime at={story.last_written_at} is_past={true}/>

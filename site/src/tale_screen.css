@@ -3,7 +3,7 @@
 h1 { font-size: clamp(2rem, 6vw, 3.1rem); line-height: 1.1 }
 .byline, .the-end { font: italic 1.25rem var(--font-heading); color: var(--muted-foreground); text-align: center; overflow-wrap: anywhere }
 
-.passage { display: grid; gap: .5rem 2.5rem; scroll-margin-top: 6rem }
+.passage { display: grid; margin: 0; gap: .5rem 2.5rem; scroll-margin-top: 6rem }
 .passage:target { background: var(--muted); box-shadow: 0 0 0 .7rem var(--muted); border-radius: 2px }
 .margin { display: flex; flex-wrap: wrap; align-items: center; gap: .3rem .8rem; font-size: .85rem; overflow-wrap: anywhere }
 .note { padding-inline-start: .5rem; border-inline-start: 3px solid; color: var(--yarn) }

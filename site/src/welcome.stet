@@ -1,6 +1,7 @@
 // What a visitor sees: how the game goes, and a way in.
 import ../../src/tales { Thread }
 import ./sign_in { SignInForm }
+import ./story_parts { thread_color }
 import ./weave { Loops }
 
 const example_threads: List<Thread> = [
@@ -15,9 +16,14 @@ pub view Welcome() {
       <div class="stack">
         <h1>"Loose Ends Relay"</h1>
         <p class="prose">
-          "Write a story together, one passage each, with nobody knowing the whole of it. Just don't leave any thread hanging."
+          "Write a story together, a passage at a time, with nobody knowing the whole of it. Just don't leave any thread hanging."
         </p>
         <Loops length={7} threads={example_threads}/>
+        <p class="row threads">
+          for thread in example_threads {
+            <span class={thread_color(thread.opened_in)}>{thread.text}</span>
+          }
+        </p>
       </div>
       <SignInForm/>
     </div>
