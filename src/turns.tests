@@ -210,6 +210,7 @@ test "a writer follows on from the last passage, and chooses a thread" with test
     tab.type("Your passage", "Three.")
     expect not tab.is_checked("The key") and not tab.is_checked("The dog")
     tab.click("The dog")
+    tab.press_in("The dog", "enter")
     changes_mind = each(false, true)
     if changes_mind { tab.click("Not this time") }
     expect tab.is_checked("The dog") != changes_mind

@@ -1,4 +1,5 @@
-// The part of the writing desk where threads are resolved and opened.
+// The part of the writing desk where threads are resolved and opened. Enter does nothing in these
+// fields, since a passage that's sent by accident can't be taken back.
 import editing { Draft }
 import ../../src/turns { Desk, Submission }
 import ./story_parts { thread_color }
@@ -21,6 +22,7 @@ pub view ResolveChoice(desk: Desk, edit draft: Draft<Submission>) {
           checked={edit @draft.resolves}
           disabled={@is_compulsory and index > 0}
           aria-label={thread.text}
+          on.keydown.enter.prevent={}
         />
         <span>
           <strong>{thread.text}</strong><small>"Open since passage {thread.opened_in}"</small>
@@ -43,7 +45,6 @@ pub view ResolveChoice(desk: Desk, edit draft: Draft<Submission>) {
   </fieldset>
 }
 
-// Enter does nothing here, since a passage that's sent by accident can't be taken back.
 pub view NewThreadField(desk: Desk, edit draft: Draft<Submission>) {
   <div>
     if desk.room.may_open(also_resolves: not desk.threads.is_empty()) {
