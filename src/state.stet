@@ -91,6 +91,13 @@ pub State is saved_state.Stored {
     kept_moderators = tx.keeps_rule("only a moderator starts or deletes a story", moderators_start)
     proved require kept_moderators
 
+    starts_blank = stories.all_changes(
+      before.stories,
+      (_, was, now) => was is not none or (now?.turns.size else 0) == 0,
+    )
+    kept_blank = tx.keeps_rule("a new story has no passages", starts_blank)
+    proved require kept_blank
+
     tales_stay = stories.all_changes(
       before.stories,
       (_, was, now) => now is not none or was?.is_finished() != true,

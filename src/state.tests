@@ -50,6 +50,11 @@ test "only a moderator starts or deletes a story" {
   expect broken_rule("mo", :moderator, db => db.stories.put("new", new_story(4))) is none
 }
 
+test "a moderator can't start a story with passages in other people's names" {
+  expect broken_rule("mo", :moderator, db => db.stories.put("new", two_passages()))
+    == "a new story has no passages"
+}
+
 test "not even an admin changes a story's title or length" {
   changed = each(new_story(5), new_story(4, "Other"))
   expect broken_rule("mo", :admin, db => db.stories.put("key", changed))
