@@ -1,0 +1,80 @@
+#!/usr/bin/env python3
+"""Writes the longest tale that's allowed on the built server, kills it, and reads the tale back."""
+import contextlib, json, os, re, subprocess, tempfile, time, urllib.request
+from pathlib import Path
+
+PASSWORD = "a-long-password"
+LENGTH = 40
+HALF = LENGTH // 2
+
+
+@contextlib.contextmanager
+def server(folder):
+    settings = dict(os.environ, DATA=f"{folder}/data", SMTP="log",
+                    ADMIN_EMAIL="admin@example.com", ADMIN_PASSWORD=PASSWORD)
+    with open(f"{folder}/log", "w") as log:
+        process = subprocess.Popen([os.environ["PROGRAM"]], env=settings, stdout=log, stderr=log)
+    try:
+        find_in_log(folder, r"ready \d+")
+        yield
+    finally:
+        process.kill()
+        process.wait()
+
+
+def find_in_log(folder, pattern):
+    for _ in range(300):
+        log = Path(folder, "log").read_text()
+        if found := re.search(pattern, log):
+            return found
+        time.sleep(0.1)
+    raise TimeoutError(f"{pattern} isn't in the log:\n{log}")
+
+
+class Writer:
+    cookie = ""
+
+    def call(self, export, /, **arguments):
+        request = urllib.request.Request(
+            f"{os.environ['URL']}/_calls/{export}", json.dumps(arguments).encode(),
+            {"content-type": "application/json", "cookie": self.cookie})
+        with urllib.request.urlopen(request, timeout=30) as reply:
+            if cookies := reply.headers.get_all("set-cookie"):
+                self.cookie = "; ".join(cookie.split(";")[0] for cookie in cookies)
+            return json.load(reply)
+
+
+def join(folder):
+    ann, details = Writer(), dict(name="Ann", email="ann@example.com", password=PASSWORD)
+    ann.call("account/join", **details)
+    code = find_in_log(folder, r"Your code to join.*\n.*mail: +(\S+)\n")[1]
+    ann.call("account/join", code=code, **details)
+    return ann
+
+
+def passage(number):
+    return f"{number:02}" + "🧵" * 1998
+
+
+def write_tale(admin, ann):
+    story = admin.call("moderation/start", title="🧵" * 80, length=LENGTH)
+    for number in range(1, LENGTH + 1):
+        writer = ann if number % 2 else admin
+        thread = {"opens": "🧵" * 80} if number <= HALF else {"resolves": number - HALF}
+        writer.call("turns/claim_story", id=story)
+        writer.call("turns/write", id=story, number=number,
+                    submission={"text": passage(number), **thread})
+    return story
+
+
+with tempfile.TemporaryDirectory() as folder:
+    with server(folder):
+        admin, ann = Writer(), join(folder)
+        admin.call("account/sign_in", email="admin@example.com", password=PASSWORD)
+        story = write_tale(admin, ann)
+    with server(folder):
+        tale = ann.call("tales/read", id=story)
+
+assert [each["text"] for each in tale["passages"]] == [passage(n) for n in range(1, LENGTH + 1)]
+ends = [(thread["opened_in"], thread["resolved_in"]) for thread in tale["threads"]]
+assert ends == [(n, n + HALF) for n in range(1, HALF + 1)]
