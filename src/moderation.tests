@@ -86,11 +86,13 @@ test "a moderator sees where each story stands, frees one and deletes one" with 
     add_passage(ann, done, "Two.")
     writing = ready_to_write(ann, held, "Two.")
 
+    wait(19m + 45s)
     tab = mo.open_tab("/moderate")
     expect tab.texts(css("tbody a")) == ["Done", "Held"]
     expect tab.texts(css("tbody .written")) == ["2 of 2", "1 of 12"]
     expect tab.texts(css("tbody .status")) == ["Finished", "Being written"]
     expect tab.texts(css("tbody .holder")) == ["ann"]
+    expect tab.texts(css("tbody small")) == ["Due in 40 minutes"]
     expect not tab.is_visible("Delete Done")
     expect mo.send(Server.moderation.delete(seen_by(mo))) fails e and e.kind is :forbidden
 

@@ -20,6 +20,7 @@ test "the lobby sorts stories by what the writer can do, longest wait first" {
     wait(5m)
 
     tab = ann.open_tab("/")
+    expect tab.texts(css("nav a")) == ["Stories", "Your tales"]
     expect tab.texts(css("#waiting h3")) == ["Blank", "Passed on"]
     expect tab.texts(css("#waiting .facts span")) == [
       "0 of 5 passages", "0 open threads", "1 hour a turn",
@@ -79,6 +80,11 @@ test "a story's screen names each author, and unfolds only the reader's own pass
     tab = bo.open_tab("/stories/{id}")
     expect tab.texts(css(".legs strong")) == ["1. ann", "2. bo", "3. ann"]
     expect tab.texts(css(".legs .prose")) == ["Folded away", "Two.", "Folded away"]
+
+    bo.send(Server.turns.claim_story(id))
+    watching = ann.open_tab("/stories/{id}")
+    expect watching.is_visible("bo is following on from you.")
+    expect watching.count(css(".sewn")) == 3 and watching.count(css(".sewn + .sewing")) == 1
   })
 }
 

@@ -70,7 +70,9 @@ test "the shelf has only a writer's own finished tales, the last to be finished 
     wait(24h)
     add_passage(cy, slow, "Two.")
 
+    ann.send(Server.tales.mark_opened(slow))
     tab = ann.open_tab("/tales")
+    expect tab.texts(css(".cards footer")).map(text => text.contains("New")) == [false, true]
     expect tab.texts(css(".cards h2")) == ["Slow", "The Key"]
     expect tab.texts(css(".cards p")) == ["By ann and cy", "Slowly.", "By bo and ann", "One."]
     expect tab.texts(css(".cards small")) == ["Finished Mar 2, 2027", "Finished Mar 1, 2027"]
