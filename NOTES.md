@@ -25,6 +25,7 @@
 
 ### Threads
 - A passage opens at most one thread, and resolves at most one that's open.
+- A thread is resolved only once, by a later passage, and is never open again.
 - A new thread is refused if too few passages would remain to resolve them all.
 - When there are as many open threads as passages left, the next passage has to resolve the oldest.
 - No tale ends with a thread open, and the threads never leave a writer without a passage that's allowed.

@@ -52,6 +52,20 @@ pub type Story {
       @open_threads.has(i + 1) or any j in i + 1..@turns.size { @turns[j].resolves == i + 1 }
     }
   }
+  // A passage resolves only a thread that an earlier one opened, and that thread stays resolved.
+  // allow(slow-guard): A story has at most 40 passages.
+  claim every i in 0..@turns.size {
+    if @turns[i].resolves is some(thread) {
+      1 <= thread <= i and @turns[thread - 1].opens and not @open_threads.has(thread)
+    }
+  }
+  // No thread is resolved twice.
+  // allow(slow-guard): A story has at most 40 passages.
+  claim every i in 0..@turns.size {
+    every j in 0..i {
+      @turns[i].resolves is none or @turns[i].resolves != @turns[j].resolves
+    }
+  }
 
 pub Story is store.Row
 
@@ -139,7 +153,14 @@ pub fn Story.add(edit self, turn: Turn) {
     identical(self, old self)
   }
 
-  claim if succeeds and turn.resolves is some(resolved) { not @open_threads.has(resolved) }
+  // The passage opens and resolves just the threads that it says.
+  claim if succeeds {
+    every thread: Int {
+      @open_threads.has(thread)
+        == (((old @open_threads).has(thread) and turn.resolves != thread)
+          or (turn.opens and thread == @turns.size))
+    }
+  }
 
   if not @is_held_by(turn.author_id) { fail Refusal.not_holder }
   if @thread_refusal(turn.opens, turn.resolves) is some(reason) { fail reason }
