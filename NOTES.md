@@ -5,6 +5,7 @@
 2. **Who else may read a finished tale?** The spec names its authors, so nobody else may, not even the moderator who started it. Moderators therefore can't review what's written.
 3. **May a writer give a story back?** We allow it, or a writer who is stuck would stall the story. They've seen its last passage by then, so someone who claimed it and handed it back after every passage could follow it all. Nothing stops that.
 4. **What if a writer never returns?** Each story has a time for a turn. After that, another writer may take the story over.
+5. **May a writer claim a story that they've just handed back?** We allow it, and it's a new claim with a full turn. Anyone else may claim it in between, but someone quick could keep a story that way until a moderator disables them.
 
 ## Rules that must always hold
 ### Who may do what
@@ -21,6 +22,7 @@
 ### Turns
 - Only one writer holds a story at a time, and only they can add its next passage.
 - Nobody loses a story before their time is up, unless a moderator frees it or deletes it.
+- A deadline is one turn after the claim, and not even the holder can move it.
 - Nobody writes twice in a row in one story.
 
 ### Threads

@@ -1,6 +1,6 @@
 // How one change may alter a story. `State.rules` holds every mutation to these. What's true of a
 // story at rest is claimed on its type, in story.stet.
-import ./story { Story }
+import ./story { Hold, Story }
 
 pub fn keeps_plan(was: Story, now: Story) -> Bool {
   now.title == was.title and now.length == was.length and now.pace == was.pace
@@ -19,6 +19,13 @@ pub fn respects_hold(
     or held.writer_id == user_id
     or held.until <= time
     or (is_moderator and now.hold is none)
+}
+
+// A deadline is set when the story changes hands, and stays put while that writer holds it.
+pub fn gives_one_turn(old_hold: Hold?, now: Story, time: Moment) -> Bool {
+  held = now.hold else return true
+  if old_hold?.writer_id == held.writer_id { return old_hold?.until == held.until }
+  held.until == time + now.pace.duration
 }
 
 pub fn only_holder_adds(was: Story, now: Story, user_id: Str) -> Bool {

@@ -125,6 +125,14 @@ pub State is saved_state.Stored {
     kept_holds = tx.keeps_rule("nobody loses a story before their time is up", holds_last)
     proved require kept_holds
 
+    deadlines_stay = stories.all_changes(before.stories, (_, was, now) => {
+      story = now else return true
+      rules.gives_one_turn(was?.hold, story, time)
+    })
+
+    kept_deadlines = tx.keeps_rule("a deadline is one turn after the claim", deadlines_stay)
+    proved require kept_deadlines
+
     holders_write =
       all_edits(before, after, (was, now) => rules.only_holder_adds(was, now, user_id))
     kept_turns = tx.keeps_rule("only its holder adds to a story", holders_write)

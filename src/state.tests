@@ -4,9 +4,8 @@ import ./story { new_story, take_turn }
 
 // Ann and Bo have each opened a thread in a story of four passages, and Cy holds it for an hour.
 fn sample_state() -> State {
-  var db = State {}, story = two_passages()
-  story.give_to("cy", Moment.epoch())
-  db.stories.insert("key", story)
+  var db = State {}
+  db.stories.insert("key", claimed_by("cy"))
   add_words(edit db, 1, "ann")
   add_words(edit db, 2, "bo")
   db
@@ -20,6 +19,11 @@ fn two_passages(length: Int = 4) -> Story {
   var story = new_story(length)
   take_turn(edit story, "ann", opens: true)
   take_turn(edit story, "bo", opens: true)
+  story
+}
+
+fn claimed_by(writer_id: Str, delay: Duration = 0s, take story: Story = two_passages()) -> Story {
+  story.give_to(writer_id, Moment.epoch() + delay)
   story
 }
 
@@ -62,13 +66,27 @@ test "not even an admin changes a story's title or length" {
 }
 
 test "a writer claims only for themselves, and only once the holder's time is up" {
-  var taken = two_passages()
-  taken.give_to("di", Moment.epoch())
+  taken = claimed_by("di", delay: 1h)
   expect broken_rule("di", delay: 1h, db => db.stories.put("key", taken)) is none
   expect broken_rule("ed", delay: 1h, db => db.stories.put("key", taken))
     == "a writer claims only for themselves"
   expect broken_rule("di", each(:writer, :admin), db => db.stories.put("key", taken))
     == "nobody loses a story before their time is up"
+}
+
+test "a holder can't move their own deadline, before or after it has passed" {
+  delay = each(1ms, 30m, 2h)
+  renewed = claimed_by("cy", delay)
+  expect broken_rule("cy", each(:writer, :admin), delay, db => db.stories.put("key", renewed))
+    == "a deadline is one turn after the claim"
+}
+
+test "a new holder gets no more and no less than one turn, even of a story that they start" {
+  rule = "a deadline is one turn after the claim"
+  wrong_start = each(2h - 1ms, 2h + 1ms, 100_000h)
+  (taken, started) = (claimed_by("mo", wrong_start), claimed_by("mo", wrong_start, new_story(4)))
+  expect broken_rule("mo", :admin, 2h, db => db.stories.put("key", taken)) == rule
+  expect broken_rule("mo", :admin, 2h, db => db.stories.put("new", started)) == rule
 }
 
 test "only its holder or a moderator frees a story early" {

@@ -21,6 +21,11 @@ test "a held story can be taken over once the time is up, and no sooner" {
   expect story.hold == Hold { writer_id: "bo", until: start + 2h }
 }
 
+test "a turn lasts as long as its pace's label says" {
+  expect Pace.all.map(pace => "{pace.label}: {pace.duration.ms() / 60_000}")
+    == ["15 minutes: 15", "1 hour: 60", "1 day: 1440"]
+}
+
 test "nobody writes twice in a row, but two writers can take turns to the end" {
   var story = new_story(3)
   take_turn(edit story, "ann")
