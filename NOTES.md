@@ -36,6 +36,9 @@
 - Until the end, a writer can read only their own passages, and the last passage and open threads of the story that they hold.
 - A finished tale can be read by all of its authors, and by nobody else.
 
+### Applause
+- Only a finished tale's authors applaud its passages, each in their own name, and never their own passage.
+
 ## Other rules
 - Everyone who is signed in sees each story's title, who wrote each passage and when, who holds it, and how many threads are open.
 - A story has 2 to 40 passages, a title of up to 80 characters, and turns of 15 minutes, an hour or a day.
@@ -45,5 +48,5 @@
 - A passage has up to 2,000 characters, and a thread's name up to 80.
 - What a writer has typed is kept on their device. If they lose the story, its screen offers their words to copy.
 - A finished tale is marked as new for each author until they open it.
-- Its authors can applaud each other's passages, once each, and can take that back.
+- An author can applaud each passage once, and can take that back.
 - A writer can change their pen name, which changes it on their earlier passages too. Two writers may have the same one.

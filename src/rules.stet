@@ -1,4 +1,4 @@
-// How one change may alter a story. `State.rules` holds every mutation to these. What's true of a
+// What one change may do to a story. state.stet holds every mutation to these. What's true of a
 // story at rest is claimed on its type, in story.stet.
 import ./story { Hold, Story }
 
@@ -40,4 +40,12 @@ pub fn resolves_oldest_in_time(was: Story, now: Story) -> Bool {
   is_compulsory = was.open_threads.size == was.length - was.turns.size
   added = now.turns.get(was.turns.size) else return true
   not is_compulsory or added.resolves == was.open_threads.first()
+}
+
+// Whether this writer shares a finished tale with the author of one of its passages.
+pub fn is_fellow_author(tale: Story, number: Int, writer_id: Str) -> Bool {
+  tale.turns.size == tale.length
+    and 1 <= number <= tale.turns.size
+    and tale.turns[number - 1].author_id != writer_id
+    and tale.turns.any(turn => turn.author_id == writer_id)
 }

@@ -156,7 +156,7 @@ pub State is saved_state.Stored {
   }
 
   fn invariants(before: State, after: State, edit checks: saved_state.Checks) {
-    State { stories, passages, .. } = after
+    State { stories, passages, applause, .. } = after
 
     turns_have_words = stories.all_changes(
       before.stories,
@@ -169,6 +169,16 @@ pub State is saved_state.Stored {
     })
 
     checks.guard_rule("a passage belongs to the author of its turn", words_have_turns)
+
+    // A finished tale's turns never change, so only new applause can break this.
+    authors_applaud = applause.all_changes(before.applause, (key, _, given_at) => {
+      given_at is none
+        or (stories.get(key.0) is some(tale) and rules.is_fellow_author(tale, key.1, key.2))
+    })
+
+    kept_applause =
+      checks.keeps_rule("a finished tale's authors applaud only each other", authors_applaud)
+    proved require kept_applause
   }
 }
 

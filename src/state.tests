@@ -132,18 +132,45 @@ test "a turn and its words are saved together" {
   }) is none
 }
 
-test "not even an admin deletes a finished tale" {
-  var finished = State {}, tale = two_passages()
+// Ann and Bo have taken turns to the end.
+fn finished_state() -> State {
+  var db = State {}, tale = two_passages()
   take_turn(edit tale, "ann", resolves: 1)
   take_turn(edit tale, "bo", resolves: 2)
-  finished.stories.insert("key", tale)
-  expect broken_rule("mo", :admin, before: finished, db => db.stories.remove("key"))
+  db.stories.insert("key", tale)
+  db
+}
+
+test "not even an admin deletes a finished tale" {
+  expect broken_rule("mo", :admin, before: finished_state(), db => db.stories.remove("key"))
     == "a finished tale is never deleted"
 }
 
 test "nobody applauds in another's name" {
   key = ("key", 1, "bo")
-  expect broken_rule("bo", db => db.applause.put(key, Moment.epoch())) is none
-  expect broken_rule("ann", db => db.applause.put(key, Moment.epoch()))
+  before = finished_state()
+  expect broken_rule("bo", before: before, db => db.applause.put(key, Moment.epoch())) is none
+  expect broken_rule("ann", before: before, db => db.applause.put(key, Moment.epoch()))
     == "nobody applauds in another's name"
+}
+
+test "nobody applauds their own passage, a missing one, or a tale that isn't theirs" {
+  key = each(
+    ("key", 1, "ann"),
+    ("key", 0, "bo"),
+    ("key", 5, "bo"),
+    ("gone", 1, "bo"),
+    ("key", 1, "cy"),
+  )
+  expect broken_rule(
+    key.2,
+    :admin,
+    before: finished_state(),
+    db => db.applause.put(key, Moment.epoch()),
+  ) == "a finished tale's authors applaud only each other"
+}
+
+test "nobody applauds before the end" {
+  expect broken_rule("bo", db => db.applause.put(("key", 1, "bo"), Moment.epoch()))
+    == "a finished tale's authors applaud only each other"
 }

@@ -4,6 +4,7 @@ import unicode
 import server/backend { Tx, User }
 import ./access
 import ./account { name_of }
+import ./rules
 import ./state { State }
 import ./story { Story }
 
@@ -67,6 +68,12 @@ export mutation set_applause(
   number: Int,
   is_given: Bool,
 ) {
+  spec is_fellow_author =
+    (old db.stories).row(id) is some(tale) and rules.is_fellow_author(tale, number, user.id)
+  claim succeeds == is_fellow_author
+  claim if succeeds { db.applause.has((id, number, user.id)) == is_given }
+  claim db.applause.differs_only_at(old db.applause, (id, number, user.id))
+
   if not access.may_applaud(user, access.own_tale(db, user, id), number) {
     fail calls.forbidden("You can only applaud a passage that someone else wrote.")
   }
