@@ -17,6 +17,7 @@
 ### Stories
 - Only a moderator starts a story, and its title and number of passages never change.
 - A story never has more passages than that number.
+- Each turn is saved with its words, which name a thread just if the turn opens one.
 - A passage is never changed, and a finished tale is never deleted.
 
 ### Turns

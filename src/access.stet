@@ -2,9 +2,9 @@
 // test the user themselves.
 import calls
 import server/backend { Staff, User }
-import server/private_rows
+import server/private_rows { Private }
 import ./refusal { Refusal }
-import ./state { State }
+import ./state { Passage, State }
 import ./story { Story }
 
 // ## Stories
@@ -66,7 +66,7 @@ pub fn may_applaud(user: User, tale: Story, number: Int) -> Bool {
 }
 
 // ## Words
-// These two are the only functions that can look inside a saved passage, as main.stet claims.
+// The next three are the only functions that can look inside a saved passage, as main.stet claims.
 
 // Returns none unless `user` may read the passage.
 pub fn passage_text(db: State, user: User, id: Str, number: Int) -> Text? {
@@ -97,6 +97,17 @@ pub fn thread_text(db: State, user: User, id: Str, number: Int) -> Text? {
   if not (is_handed_on or may_read_as_author(user, saved, number)) { return none }
   stored = try db.passages.get((id, number))
   try stored.read(private_rows.read_as(stored.owner))?.thread
+}
+
+// This gives nothing away, since a turn's `opens` tells everyone the same.
+pub fn has_thread(stored: Private<Passage>) -> Bool {
+  claim result == (words_in(stored)?.thread is not none)
+
+  stored.read(private_rows.read_as(stored.owner))?.thread is not none
+}
+
+pub spec fn words_in(stored: Private<Passage>) -> Passage? {
+  stored.read(private_rows.read_as(stored.owner))
 }
 
 fn may_read_as_author(user: User, saved: Story, number: Int) -> Bool {

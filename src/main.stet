@@ -17,8 +17,13 @@ import ./people
 import ./routes
 import ./state { database }
 
-// No query can show a saved passage or thread without asking one of these two.
-claim never uses private_rows.read_as except [access.passage_text, access.thread_text]
+// No query can show a saved passage or thread without asking one of the first two. The third only
+// says whether there is a thread.
+claim never uses private_rows.read_as except [
+  access.passage_text,
+  access.thread_text,
+  access.has_thread,
+]
 
 fn main() {
   system.private_file_modes()  // so that this machine's other users can't read what it saves

@@ -60,7 +60,18 @@ export mutation delete(_: Staff, edit db: State, seen: Seen<Status>) {
     fail calls.forbidden("A finished tale belongs to its authors, and can't be deleted.")
   }
 
-  for number in 1..=story.turns.size { db.passages.remove((id, number)) }
+  for number in 1..=story.turns.size {
+    invariant every key: (Text, Int) {
+      if key.0 == id and 1 <= key.1 < number {
+        db.passages.row(key) is none
+      } else {
+        identical(db.passages.row(key), (old db.passages).row(key))
+      }
+    }
+
+    db.passages.remove((id, number))
+  }
+
   db.stories.remove(id)
 }
 

@@ -5,9 +5,10 @@ import server/private_rows { Private }
 import server/saved_state
 import server/store
 import ../share/limits { max_passage_size }
+import ./access
 import ./roles { Role }
 import ./rules
-import ./story { Story }
+import ./story { Story, Turn }
 
 // A form shows the message that follows each `where`.
 pub type UserName = Text
@@ -153,6 +154,10 @@ pub State is saved_state.Stored {
     applause_is_own = applause.all_changes(before.applause, (key, _, _) => key.2 == user_id)
     kept_applause = tx.keeps_rule("nobody applauds in another's name", applause_is_own)
     proved require kept_applause
+
+    if not tx.skips_proof {
+      proved require if before.is_valid() { after.is_valid() }
+    }
   }
 
   fn invariants(before: State, after: State, edit checks: saved_state.Checks) {
@@ -170,6 +175,13 @@ pub State is saved_state.Stored {
 
     checks.guard_rule("a passage belongs to the author of its turn", words_have_turns)
 
+    threads_have_words = passages.all_changes(before.passages, (key, _, passage) => {
+      stored = passage else return true
+      stories.get(key.0)?.turn(key.1)?.opens == access.has_thread(stored)
+    })
+
+    checks.guard_rule("a passage names a thread just if its turn opens one", threads_have_words)
+
     // A finished tale's turns never change, so only new applause can break this.
     authors_applaud = applause.all_changes(before.applause, (key, _, given_at) => {
       given_at is none
@@ -179,7 +191,55 @@ pub State is saved_state.Stored {
     kept_applause =
       checks.keeps_rule("a finished tale's authors applaud only each other", authors_applaud)
     proved require kept_applause
+
+    // `before` is empty when the server starts. A proof can't get from the count above to each
+    // turn's passage, so the stored rows are then also tested one by one.
+    starts_valid = before.stories.size() > 0 or after.has_matching_rows()
+    checks.guard_rule("the stored turns and passages match", starts_valid)
+    proved require if before.is_valid() and starts_valid and checks.have_passed() {
+      after.is_valid()
+    }
   }
+}
+
+// The server only starts on a valid State, and every change keeps it valid. So the queries' proofs
+// can count on finding each turn's words.
+pub spec fn State.is_valid(self) -> Bool {
+  every id: Text {
+    every number: Int {
+      go_together(@stories.row(id)?.turn(number), @passages.row((id, number)))
+    }
+  }
+}
+
+pub proof fn new_state_is_valid() { claim State {}.is_valid() }
+
+// A turn and its passage are saved together. They have the same author, and the passage names a
+// thread just if the turn opens one.
+fn go_together(saved_turn: Turn?, passage: Private<Passage>?) -> Bool {
+  match (saved_turn, passage) {
+    (some(turn), some(stored)) =>
+      stored.owner == turn.author_id and access.has_thread(stored) == turn.opens
+    (none, none) => true
+    else => false
+  }
+}
+
+fn State.has_matching_rows(self) -> Bool {
+  claim result == @is_valid()
+
+  @passages.keys_in(:all)
+      .all(key => go_together(@stories.get(key.0)?.turn(key.1), @passages.get(key)))
+    and @stories.keys_in(:all).all(id => @has_passages(id))
+}
+
+fn State.has_passages(self, id: Str) -> Bool {
+  claim result == every number: Int {
+    if @stories.row(id)?.turn(number) is not none { @passages.row((id, number)) is not none }
+  }
+
+  count = @stories.get(id)?.turns.size else 0
+  every number in 1..=count { @passages.has((id, number)) }
 }
 
 // Tests each story that a change has edited, as it was and as it is now.

@@ -6,13 +6,19 @@ import ./story { new_story, take_turn }
 fn sample_state() -> State {
   var db = State {}
   db.stories.insert("key", claimed_by("cy"))
-  add_words(edit db, 1, "ann")
-  add_words(edit db, 2, "bo")
+  add_words(edit db, 1, "ann", thread: "The key")
+  add_words(edit db, 2, "bo", thread: "The dog")
   db
 }
 
-fn add_words(edit db: State, number: Int, author_id: Str, text: Str = "Once.") {
-  db.passages.put(("key", number), Private(author_id, Passage { text, thread: none }))
+fn add_words(
+  edit db: State,
+  number: Int,
+  author_id: Str,
+  text: Str = "Once.",
+  thread: ThreadText? = none,
+) {
+  db.passages.put(("key", number), Private(author_id, Passage { text, thread }))
 }
 
 fn two_passages(length: Int = 4) -> Story {
@@ -130,6 +136,29 @@ test "a turn and its words are saved together" {
     db.stories.put("key", longer)
     add_words(edit db, 3, "cy")
   }) is none
+}
+
+test "a passage names a thread just if its turn opens one" {
+  (opens, is_named) = (each(false, true), each(false, true))
+  var longer = two_passages(9), before = sample_state()
+  before.stories.put("key", claimed_by("cy", story: longer))
+  take_turn(edit longer, "cy", opens)
+  broken = broken_rule("cy", before: before, db => {
+    db.stories.put("key", longer)
+    add_words(edit db, 3, "cy", thread: if is_named { "The boat" } else { none })
+  })
+
+  if opens == is_named {
+    expect broken is none
+  } else {
+    expect broken == "a passage names a thread just if its turn opens one"
+  }
+}
+
+test "from a State with no stories, as at a start, even the unchanged rows are tested" {
+  var before = State {}
+  add_words(edit before, 1, "ann")
+  expect broken_rule("ann", before: before, _ => {}) == "the stored turns and passages match"
 }
 
 // Ann and Bo have taken turns to the end.

@@ -79,9 +79,11 @@ pub fn Story.is_held_by(self, writer_id: Str) -> Bool { @hold?.writer_id == writ
 
 pub fn Story.last_written_at(self) -> Moment { @turns.last()?.written_at else @started_at }
 
-pub fn Story.author_of(self, number: Int) -> Text? {
-  if 1 <= number <= @turns.size { @turns[number - 1].author_id } else { none }
+pub fn Story.turn(self, number: Int) -> Turn? {
+  if 1 <= number <= @turns.size { @turns[number - 1] } else { none }
 }
+
+pub fn Story.author_of(self, number: Int) -> Text? { @turn(number)?.author_id }
 
 pub fn Story.has_author(self, writer_id: Str) -> Bool {
   @turns.any(turn => turn.author_id == writer_id)
