@@ -4,6 +4,7 @@ import calls
 import server/backend { Staff, User }
 import server/private_rows { Private }
 import ./refusal { Refusal }
+import ./secrets { may_read_passage, may_read_tale, may_read_thread, saved_words, words_in }
 import ./state { Passage, State }
 import ./story { Story }
 
@@ -50,7 +51,7 @@ pub fn own_tales(db: State, user: User) -> List<(Text, Story)> {
 }
 
 pub fn own_tale(db: State, user: User, id: Str) -> Story {
-  claim succeeds == (db.stories.row(id) is some(told) and shares_finished(told, user.id))
+  claim succeeds == may_read_tale(db, user.id, id)
 
   saved = story(db, id)
   if not saved.is_finished() {
@@ -70,11 +71,12 @@ pub fn may_applaud(user: User, tale: Story, number: Int) -> Bool {
 
 // Returns none unless `user` may read the passage.
 pub fn passage_text(db: State, user: User, id: Str, number: Int) -> Text? {
-  spec is_theirs_to_read = db.stories.row(id) is some(told)
-    and (wrote(told, user.id, number)
-      or shares_finished(told, user.id)
-      or (told.hold?.writer_id == user.id and number == told.turns.size))
-  claim (result is not none) == (is_theirs_to_read and db.passages.has((id, number)))
+  claim result
+    == if may_read_passage(db, user.id, id, number) {
+      saved_words(db, id, number)?.text
+    } else {
+      none
+    }
 
   saved = try db.stories.get(id)
   is_handed_on = saved.is_held_by(user.id) and number == saved.turns.size
@@ -85,12 +87,12 @@ pub fn passage_text(db: State, user: User, id: Str, number: Int) -> Text? {
 
 // Returns none unless the passage opened a thread, and `user` may know what it is.
 pub fn thread_text(db: State, user: User, id: Str, number: Int) -> Text? {
-  claim if result is not none {
-    db.stories.row(id) is some(told)
-      and (wrote(told, user.id, number)
-        or shares_finished(told, user.id)
-        or (told.hold?.writer_id == user.id and told.open_threads.has(number)))
-  }
+  claim result
+    == if may_read_thread(db, user.id, id, number) {
+      saved_words(db, id, number)?.thread
+    } else {
+      none
+    }
 
   saved = try db.stories.get(id)
   is_handed_on = saved.is_held_by(user.id) and saved.open_threads.has(number)
@@ -106,18 +108,6 @@ pub fn has_thread(stored: Private<Passage>) -> Bool {
   stored.read(private_rows.read_as(stored.owner))?.thread is not none
 }
 
-pub spec fn words_in(stored: Private<Passage>) -> Passage? {
-  stored.read(private_rows.read_as(stored.owner))
-}
-
 fn may_read_as_author(user: User, saved: Story, number: Int) -> Bool {
   if saved.is_finished() { saved.has_author(user.id) } else { saved.author_of(number) == user.id }
-}
-
-spec fn wrote(told: Story, writer_id: Str, number: Int) -> Bool {
-  1 <= number <= told.turns.size and told.turns[number - 1].author_id == writer_id
-}
-
-spec fn shares_finished(told: Story, writer_id: Str) -> Bool {
-  told.turns.size == told.length and any turn in told.turns { turn.author_id == writer_id }
 }

@@ -3,6 +3,7 @@ import server/backend { Now, User }
 import ./access
 import ./account { name_of }
 import ./refusal { Refusal }
+import ./secrets { may_read_passage, saved_words }
 import ./state { State }
 import ./story { Pace, Story }
 
@@ -50,6 +51,19 @@ export query lobby(user: User, db: State, now: Now) -> List<Summary> {
 }
 
 export query progress(user: User, db: State, now: Now, id: Text) -> Progress {
+  claim succeeds == (db.stories.row(id) is not none)
+  claim if succeeds {
+    result.legs.size == db.stories.row(id)?.turns.size and every i, leg in result.legs {
+      leg.number == i + 1
+        and leg.text
+          == if may_read_passage(db, user.id, id, i + 1) {
+            saved_words(db, id, i + 1)?.text
+          } else {
+            none
+          }
+    }
+  }
+
   story = access.story(db, id)
   var legs = List<Leg>()
   for index, turn in story.turns {

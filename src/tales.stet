@@ -5,8 +5,9 @@ import server/backend { Tx, User }
 import ./access
 import ./account { name_of }
 import ./rules
+import ./secrets { may_read_tale, saved_words }
 import ./state { State }
-import ./story { Story }
+import ./story { Story, Turn }
 
 // `is_new` lasts until the user has opened the tale.
 pub data Cover {
@@ -34,9 +35,22 @@ export query shelf(user: User, db: State) -> List<Cover> {
 }
 
 export query read(user: User, db: State, id: Text) -> Tale {
+  claim succeeds == may_read_tale(db, user.id, id)
+  claim if succeeds {
+    result.passages.size == db.stories.row(id)?.length and every i, passage in result.passages {
+      passage.number == i + 1 and passage.text == saved_words(db, id, i + 1)?.text
+    }
+  }
+
+  claim if succeeds and db.stories.row(id) is some(told) {
+    are_resolved_by(result.threads, told.turns, db, id)
+  }
+
   story = access.own_tale(db, user, id)
   var tale = Tale { cover: cover_of(db, user, id, story) }
   for index, turn in story.turns {
+    invariant are_resolved_by(tale.threads, story.turns[..index], db, id)
+
     number = index + 1
     tale.passages.push(TalePassage {
       number,
@@ -53,6 +67,14 @@ export query read(user: User, db: State, id: Text) -> Tale {
 
   tale.threads.sort_by(thread => thread.opened_in)
   tale
+}
+
+// There's a thread for each turn that resolves one, with the words that it was opened in.
+spec fn are_resolved_by(threads: [Thread], turns: [Turn], db: State, id: Str) -> Bool {
+  threads.size == turns.count(turn => turn.resolves is not none) and every thread in threads {
+    turns.get(thread.resolved_in - 1)?.resolves == thread.opened_in
+      and thread.text == saved_words(db, id, thread.opened_in)?.thread
+  }
 }
 
 export mutation mark_opened(user: User, edit db: State, edit tx: Tx, id: Text) {

@@ -4,6 +4,7 @@ import server/private_rows { Private }
 import ../share/threads { Room }
 import ./access
 import ./account { name_of }
+import ./secrets { saved_words }
 import ./state { Passage, PassageText, State, ThreadText }
 import ./story { Turn }
 
@@ -16,6 +17,20 @@ pub data Submission { text: PassageText, opens: ThreadText? = none, resolves: In
 
 // Returns none unless the user holds the story.
 export query desk(user: User, db: State, id: Text) -> Desk? {
+  claim succeeds == (db.stories.row(id) is not none)
+  claim if succeeds {
+    (result is not none) == (db.stories.row(id)?.hold?.writer_id == user.id)
+  }
+
+  claim if succeeds and result is some(shown) and db.stories.row(id) is some(told) {
+    shown.number == told.turns.size + 1
+      and shown.last_passage == saved_words(db, id, told.turns.size)?.text
+      and shown.threads.map(thread => thread.opened_in) == told.open_threads
+      and every thread in shown.threads {
+        thread.text == saved_words(db, id, thread.opened_in)?.thread
+      }
+  }
+
   story = try access.story_if_held(db, user, id)
   Desk {
     number: story.next_number(),
