@@ -47,6 +47,13 @@ pub fn story_if_held(db: State, user: User, id: Str) -> Story? {
 // ## Finished tales
 
 pub fn own_tales(db: State, user: User) -> List<(Text, Story)> {
+  claim every tale in result { may_read_tale(db, user.id, tale.0) }
+  claim every id: Text {
+    if may_read_tale(db, user.id, id) {
+      any tale in result { tale.0 == id }
+    }
+  }
+
   db.stories.all_with_key(it => it.tale_author, user.id).to_list()
 }
 

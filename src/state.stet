@@ -32,6 +32,12 @@ pub data StoryIndexes {
 
 pub StoryIndexes is store.Indexes<Text, Story> {
   fn add_keys(edit self, _id: Text, story: Story) {
+    claim every writer_id: Text {
+      @tale_author.has(writer_id)
+        == ((old @tale_author).has(writer_id)
+          or (story.is_finished() and story.has_author(writer_id)))
+    }
+
     if story.is_finished() {
       for author_id in story.author_ids() { @tale_author.add(author_id) }
     } else {

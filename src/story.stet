@@ -91,6 +91,8 @@ pub fn Story.has_author(self, writer_id: Str) -> Bool {
 
 // Lists each author once, in the order that they joined in.
 pub fn Story.author_ids(self) -> List<Text> {
+  claim every writer_id: Text { result.has(writer_id) == @has_author(writer_id) }
+
   var ids = List<Text>()
   for turn in @turns {
     if not ids.has(turn.author_id) { ids.push(turn.author_id) }

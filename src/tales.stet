@@ -30,6 +30,13 @@ const opening_size = 150
 
 // The newest comes first.
 export query shelf(user: User, db: State) -> List<Cover> {
+  claim succeeds and every cover in result { may_read_tale(db, user.id, cover.id) }
+  claim succeeds and every id: Text {
+    if may_read_tale(db, user.id, id) {
+      any cover in result { cover.id == id }
+    }
+  }
+
   covers = access.own_tales(db, user).map(((id, story)) => cover_of(db, user, id, story))
   covers.sorted_by(cover => cover.finished_at).reversed()
 }
@@ -112,7 +119,8 @@ fn applause_for(db: State, user: User, id: Str, story: Story, number: Int) -> Ap
   }
 }
 
-fn cover_of(db: State, user: User, id: Str, story: Story) -> Cover {
+// This and `text_of` are inline so that the proof of `finds_every_word` can see into them.
+inline fn cover_of(db: State, user: User, id: Str, story: Story) -> Cover {
   Cover {
     id,
     title: story.title,
@@ -123,6 +131,14 @@ fn cover_of(db: State, user: User, id: Str, story: Story) -> Cover {
   }
 }
 
-fn text_of(db: State, user: User, id: Str, number: Int) -> Text {
+inline fn text_of(db: State, user: User, id: Str, number: Int) -> Text {
   access.passage_text(db, user, id, number) else panic("an author sees each passage")
+}
+
+// A tale's words are never missing. Nothing calls this, since it's only here to be proved.
+pub fn finds_every_word(user: User, db: State, id: Text) {
+  proved require db.is_valid()
+  claim never panics
+
+  _ = read(user, db, id)
 }

@@ -72,3 +72,11 @@ export mutation write(
   db.stories.put(id, story)
   db.passages.insert((id, number), Private(user.id, Passage { text: text.trim(), thread: opens }))
 }
+
+// An open thread's words are never missing. Nothing calls this, since it's only here to be proved.
+pub fn finds_every_thread(user: User, db: State, id: Text) {
+  proved require db.is_valid()
+  claim never panics
+
+  _ = desk(user, db, id)
+}
