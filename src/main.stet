@@ -14,6 +14,7 @@ import server/private_rows
 import server/saved_state
 import ./access
 import ./people
+import ./privacy
 import ./routes
 import ./state { database }
 
@@ -24,6 +25,9 @@ claim never uses private_rows.read_as except [
   access.thread_text,
   access.has_thread,
 ]
+
+// Nor can an index, which any query could search, copy words out of one.
+claim never uses private_rows.Private.read_for_index
 
 fn main() {
   system.private_file_modes()  // so that this machine's other users can't read what it saves

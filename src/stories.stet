@@ -65,17 +65,12 @@ export query progress(user: User, db: State, now: Now, id: Text) -> Progress {
   }
 
   story = access.story(db, id)
-  var legs = List<Leg>()
-  for index, turn in story.turns {
-    number = index + 1
-    text = access.passage_text(db, user, id, number)
-    legs.push(Leg {
-      number,
-      author: name_of(db, turn.author_id),
-      written_at: turn.written_at,
-      text,
-    })
-  }
+  legs = List.filled_by(story.turns.size, index => Leg {
+    number: index + 1,
+    author: name_of(db, story.turns[index].author_id),
+    written_at: story.turns[index].written_at,
+    text: access.passage_text(db, user, id, index + 1),
+  })
 
   Progress {
     summary: summarize(db, user, id, story, now),

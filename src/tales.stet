@@ -24,7 +24,7 @@ pub data TalePassage { key number: Int, author: Text, text: Text, applause: Appl
 pub data Thread { key opened_in: Int, resolved_in: Int, text: Text }
 
 // The oldest thread comes first.
-pub data Tale { cover: Cover, passages: List<TalePassage> = [], threads: List<Thread> = [] }
+pub data Tale { cover: Cover, passages: List<TalePassage>, threads: List<Thread> }
 
 const opening_size = 150
 
@@ -50,38 +50,42 @@ export query read(user: User, db: State, id: Text) -> Tale {
   }
 
   claim if succeeds and db.stories.row(id) is some(told) {
-    are_resolved_by(result.threads, told.turns, db, id)
+    result.threads.size == told.turns.count(turn => turn.resolves is not none)
+      and every thread in result.threads {
+        told.turns.get(thread.resolved_in - 1)?.resolves == thread.opened_in
+          and thread.text == saved_words(db, id, thread.opened_in)?.thread
+      }
   }
 
   story = access.own_tale(db, user, id)
-  var tale = Tale { cover: cover_of(db, user, id, story) }
-  for index, turn in story.turns {
-    invariant are_resolved_by(tale.threads, story.turns[..index], db, id)
+  passages = List.filled_by(story.turns.size, index => TalePassage {
+    number: index + 1,
+    author: name_of(db, story.turns[index].author_id),
+    text: text_of(db, user, id, index + 1),
+    applause: applause_for(db, user, id, story, index + 1),
+  })
 
-    number = index + 1
-    tale.passages.push(TalePassage {
-      number,
-      author: name_of(db, turn.author_id),
-      text: text_of(db, user, id, number),
-      applause: applause_for(db, user, id, story, number),
-    })
+  threads = thread_ends(story.turns).map(((opened_in, resolved_in)) => Thread {
+    opened_in,
+    resolved_in,
+    text: access.thread_text(db, user, id, opened_in) else panic("an author sees each thread"),
+  })
 
-    if turn.resolves is some(opened_in) {
-      text = access.thread_text(db, user, id, opened_in) else panic("an author sees each thread")
-      tale.threads.push(Thread { opened_in, resolved_in: number, text })
-    }
-  }
-
-  tale.threads.sort_by(thread => thread.opened_in)
-  tale
+  Tale { cover: cover_of(db, user, id, story), passages, threads }
 }
 
-// There's a thread for each turn that resolves one, with the words that it was opened in.
-spec fn are_resolved_by(threads: [Thread], turns: [Turn], db: State, id: Str) -> Bool {
-  threads.size == turns.count(turn => turn.resolves is not none) and every thread in threads {
-    turns.get(thread.resolved_in - 1)?.resolves == thread.opened_in
-      and thread.text == saved_words(db, id, thread.opened_in)?.thread
+// Where each resolved thread was opened and resolved, oldest first.
+fn thread_ends(turns: [Turn]) -> List<(Int, Int)> {
+  claim result.size == turns.count(turn => turn.resolves is not none)
+  claim every ends in result { turns.get(ends.1 - 1)?.resolves == ends.0 }
+
+  var found = List<(Int, Int)>()
+  for index, turn in turns {
+    if turn.resolves is some(opened_in) { found.push((opened_in, index + 1)) }
   }
+
+  found.sort_by(ends => ends.0)
+  found
 }
 
 export mutation mark_opened(user: User, edit db: State, edit tx: Tx, id: Text) {
@@ -125,10 +129,14 @@ inline fn cover_of(db: State, user: User, id: Str, story: Story) -> Cover {
     id,
     title: story.title,
     authors: story.author_ids().map(author_id => name_of(db, author_id)),
-    opening: unicode.truncate(text_of(db, user, id, 1).words().list().join(" "), opening_size),
+    opening: opening_of(text_of(db, user, id, 1)),
     finished_at: story.last_written_at(),
     is_new: not db.opened.has((user.id, id)),
   }
+}
+
+fn opening_of(passage: Str) -> Text {
+  unicode.truncate(passage.words().list().join(" "), opening_size)
 }
 
 inline fn text_of(db: State, user: User, id: Str, number: Int) -> Text {
