@@ -1,5 +1,5 @@
 import server/access_test { Customer }
-import server/scenarios { anonymous }
+import server/scenarios { anonymous, wait }
 import server/two_worlds
 import ./account { joined, signed_in }
 import ./main { play }
@@ -75,6 +75,64 @@ test "without claiming a story, nobody can tell its last passage or open threads
   })
 }
 
+test "an earlier author who holds the story again can't tell what they missed" with scenarios {
+  set_time_limit(5m)
+
+  // If Ann's thread is still open, Bo may see its name, but not the passage that opened it.
+  is_resolved = each(false, true)
+  other_thread = if is_resolved { "A ladle" } else { "A key" }
+  two_worlds.run(play, worlds => {
+    (id, ann, bo, cy) = (started(8), joined("ann"), joined("bo"), joined("cy"))
+    add_passage(bo, id, "One.", opens: "A dog")
+    _ = worlds.secretly_either(
+      owner: ann,
+      outsiders: [bo],
+      () => ann.post_call(ready_to_write(ann, id, "The butler did it.", opens: "A key")),
+      () => ann.post_call(ready_to_write(ann, id, "It was the cook.", opens: other_thread)),
+    )
+    add_passage(cy, id, "Three.", resolves: if is_resolved { 2 } else { none })
+    bo.send(Server.turns.claim_story(id))
+    if is_resolved {
+      again = Server.turns.write(id, 4, turns.Submission { text: "Four.", resolves: 2 })
+      expect bo.send(again) fails e and e.code == "thread_not_open"
+    }
+  })
+}
+
+type Loss = taken_over | freed | handed_back
+
+test "a writer who has lost their hold can no longer tell what was on their desk" with scenarios {
+  set_time_limit(5m)
+  loss = each(Loss.taken_over, :freed, :handed_back)
+
+  // If nobody holds the story, Bo may claim it again, and is then meant to see the desk.
+  fair_moves: List<Str> = if loss is :taken_over { [] } else { ["POST /_calls/turns/claim_story"] }
+  two_worlds.run(play, except: fair_moves, worlds => {
+    (id, ann, bo, admin) = (started(6), joined("ann"), joined("bo"), signed_in("admin"))
+    _ = worlds.secretly_either(
+      owner: ann,
+      outsiders: [bo],
+      () => ann.post_call(ready_to_write(ann, id, "The butler did it.", opens: "A key")),
+      () => ann.post_call(ready_to_write(ann, id, "It was the cook.", opens: "A ladle")),
+    )
+
+    // Bo doesn't look at the desk while it's his.
+    bo.send(Server.turns.claim_story(id))
+    match loss {
+      :taken_over => {
+        wait(61m)
+        admin.send(Server.turns.claim_story(id))
+      }
+      :freed => admin.send(Server.moderation.free(seen_by(admin)))
+      :handed_back => bo.send(Server.turns.hand_back(id, 2))
+    }
+
+    late = Server.turns.write(id, 2, turns.Submission { text: "Two.", resolves: 1 })
+    expect bo.send(late) fails e and e.code == "not_holder"
+    expect bo.send(Server.turns.hand_back(id, 2)) fails e and e.code == "not_holder"
+  })
+}
+
 test "only its authors can tell what a finished tale says" with scenarios {
   set_time_limit(5m)
   two_worlds.run(play, worlds => {
@@ -82,12 +140,17 @@ test "only its authors can tell what a finished tale says" with scenarios {
     cy.send(Server.turns.claim_story(id))
     cy.send(Server.turns.hand_back(id, 1))
     add_passage(ann, id, "One.")
+    admin = signed_in("admin")
     _ = worlds.secretly_either(
       owner: ann,
-      outsiders: [cy, signed_in("admin")],
+      outsiders: [cy, admin],
       () => bo.post_call(ready_to_write(bo, id, "The butler did it.")),
       () => bo.post_call(ready_to_write(bo, id, "It was the cook, in the end.")),
     )
+    deleting = Server.moderation.delete(seen_by(admin))
+    for outsider in [cy, admin] {
+      expect outsider.send(deleting) fails e and e.kind is :forbidden
+    }
   })
 }
 
