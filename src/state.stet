@@ -38,6 +38,10 @@ pub StoryIndexes is store.Indexes<Text, Story> {
           or (story.is_finished() and story.has_author(writer_id)))
     }
 
+    claim every writer_id: Text {
+      @holder.has(writer_id) == ((old @holder).has(writer_id) or story.is_held_by(writer_id))
+    }
+
     if story.is_finished() {
       for author_id in story.author_ids() { @tale_author.add(author_id) }
     } else {

@@ -179,7 +179,7 @@ pub fn Story.add(edit self, turn: Turn) {
 }
 
 // The spec's rules about threads, stated without the code's helpers.
-spec fn is_fair(story: Story, turn: Turn) -> Bool {
+pub spec fn is_fair(story: Story, turn: Turn) -> Bool {
   open = story.open_threads
   left = story.length - story.turns.size
   still_open = if turn.resolves is none { open.size } else { open.size - 1 }

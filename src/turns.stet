@@ -6,7 +6,7 @@ import ./access
 import ./account { name_of }
 import ./secrets { saved_words }
 import ./state { Passage, PassageText, State, ThreadText }
-import ./story { Turn }
+import ./story { is_fair, Turn }
 
 pub data OpenThread { key opened_in: Int, text: Text }
 
@@ -45,6 +45,14 @@ export query desk(user: User, db: State, id: Text) -> Desk? {
 }
 
 export mutation claim_story(user: User, edit db: State, edit tx: Tx, id: Text) {
+  spec holds_none = every other: Text { (old db.stories).row(other)?.hold?.writer_id != user.id }
+  spec is_waiting = (old db.stories).row(id) is some(was)
+    and was.turns.size < was.length
+    and was.turns.last()?.author_id != user.id
+    and (if was.hold is some(held) { held.until <= old tx.now })
+  claim succeeds == (holds_none and is_waiting)
+  claim if succeeds { db.stories.row(id)?.hold?.writer_id == user.id }
+
   var story = access.story(db, id)
   if access.claim_refusal(db, user, story, tx.now) is some(reason) { fail reason.for_page() }
   story.give_to(user.id, tx.now) catch reason { fail reason.for_page() }
@@ -52,6 +60,9 @@ export mutation claim_story(user: User, edit db: State, edit tx: Tx, id: Text) {
 }
 
 export mutation hand_back(user: User, edit db: State, id: Text, number: Int) {
+  claim succeeds == has_turn(old db, user.id, id, number)
+  claim if succeeds { db.stories.row(id) is some(now) and now.hold is none }
+
   var story = access.held_story(db, user, id, number)
   story.free()
   db.stories.put(id, story)
@@ -65,12 +76,39 @@ export mutation write(
   number: Int,
   submission: Submission,
 ) {
+  spec asked = Turn {
+    author_id: user.id,
+    written_at: old tx.now,
+    opens: submission.opens is not none,
+    resolves: submission.resolves,
+  }
+
+  claim succeeds
+    == (has_turn(old db, user.id, id, number)
+      and (old db.stories).row(id) is some(was)
+      and is_fair(was, asked))
+  claim if succeeds {
+    db.stories.row(id)?.turns.last() == asked
+      and saved_words(db, id, number)?.text == submission.text.trim()
+      and saved_words(db, id, number)?.thread == submission.opens
+  }
+
+  // The words aren't copied to a table that everyone can read.
+  claim identical(db, State { ..old db, stories: db.stories, passages: db.passages })
+  claim db.stories.differs_only_at(old db.stories, id)
+
   Submission { text, opens, resolves } = submission
   var story = access.held_story(db, user, id, number)
   turn = Turn { author_id: user.id, written_at: tx.now, opens: opens is not none, resolves }
   story.add(turn) catch reason { fail reason.for_page() }
   db.stories.put(id, story)
   db.passages.insert((id, number), Private(user.id, Passage { text: text.trim(), thread: opens }))
+}
+
+spec fn has_turn(db: State, writer_id: Str, id: Str, number: Int) -> Bool {
+  db.stories.row(id) is some(told)
+    and told.hold?.writer_id == writer_id
+    and number == told.turns.size + 1
 }
 
 // An open thread's words are never missing. Nothing calls this, since it's only here to be proved.
