@@ -1,6 +1,6 @@
 // These tests break each rule in `State.rules` on purpose. The mutations never do, so nothing else
 // would notice if a rule were weakened or removed.
-import ./story { new_story, take_turn }
+import ./story { cut_to, new_story, take_turn }
 
 // Ann and Bo have each opened a thread in a story of four passages, and Cy holds it for an hour.
 fn sample_state() -> State {
@@ -65,8 +65,8 @@ test "a moderator can't start a story with passages in other people's names" {
     == "a new story has no passages"
 }
 
-test "not even an admin changes a story's title or length" {
-  changed = each(new_story(5), new_story(4, "Other"))
+test "not even an admin changes a story's title, length or pace" {
+  changed = each(new_story(5), new_story(4, "Other"), Story("The Key", 4, :brisk, Moment.epoch()))
   expect broken_rule("mo", :admin, db => db.stories.put("key", changed))
     == "a story's title and length never change"
 }
@@ -111,12 +111,33 @@ test "only its holder adds to a story, in their own name, and nobody takes a tur
     == "only its holder adds to a story"
 }
 
+test "a holder can't change an earlier turn as they add their own" {
+  var forged = new_story(4)
+  take_turn(edit forged, "cy", opens: true)
+  take_turn(edit forged, "bo", opens: true)
+  take_turn(edit forged, "cy", resolves: 1)
+  expect broken_rule("cy", db => db.stories.put("key", forged)) == "only its holder adds to a story"
+}
+
+test "the store itself won't give a writer a second story" {
+  stories = sample_state().stories
+  expect stories.has_conflict("other", claimed_by("cy"))
+  expect not stories.has_conflict("other", claimed_by("di"))
+}
+
 test "near the end, the oldest thread is resolved" {
   // Only a longer story will take these turns.
   var longer = two_passages(9)
   resolves: Int? = each(none, some(1), some(2))
   take_turn(edit longer, "cy", resolves: resolves)
   expect rules.resolves_oldest_in_time(two_passages(), longer) == (resolves == 1)
+}
+
+test "a change that resolves a newer thread in the oldest one's place is refused" {
+  var longer = two_passages(9)
+  take_turn(edit longer, "cy", resolves: 2)
+  expect broken_rule("cy", db => db.stories.put("key", cut_to(longer, 4)))
+    == "near the end, the oldest thread is resolved"
 }
 
 test "not even its author changes or removes a passage" {

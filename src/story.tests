@@ -12,6 +12,9 @@ pub fn take_turn(edit story: Story, writer_id: Str, opens: Bool = false, resolve
   story = next
 }
 
+// For a test that needs turns which only a longer story would have accepted.
+pub fn cut_to(story: Story, length: Length) -> Story { Story { ..story, length } }
+
 test "a held story can be taken over once the time is up, and no sooner" {
   var story = new_story(4)
   story.give_to("ann", start)
