@@ -42,6 +42,18 @@ test "an admin invites someone as a moderator, demotes them, and disables them"
   })
 }
 
+test "a moderator invites a writer, and disables them" with scenarios {
+  play(() => {
+    ((mo, _), since) = (invited("mo", :moderator), checkpoint())
+    mo.send(Server.people.invite("ann", "ann@example.com", :writer))
+    anonymous().send(Server.reset.set_password(mailed_code("ann", since), "a-password"))
+    ann = signed_in("ann")
+    expect not ann.send(Server.account.is_moderator())
+    mo.send(Server.people.set_disabled(id_of(mo, "ann"), true))
+    expect ann.send(Server.account.my_name()) fails e and e.kind is :signed_out
+  })
+}
+
 test "moderators can't give a role, or change their equals or an admin" with scenarios {
   play(() => {
     ((ann, _), _) = (invited("ann", :moderator), invited("bo", :moderator))

@@ -62,6 +62,17 @@ test "a writer holds one story at a time" {
   })
 }
 
+test "a writer who claims two stories at once gets one" {
+  play(() => {
+    (ids, ann) = ([started(4), started(4)], joined("ann"))
+    simulate(only: [], () => {
+      replies = tasks.map_index(ids.size, i => ann.post_call(Server.turns.claim_story(ids[i])))
+      expect replies.count(reply => reply.status() == 200) == 1
+      expect replies.count(reply => reply.contains("You can hold one story at a time.")) == 1
+    })
+  })
+}
+
 test "a hold lasts through a restart, and can be taken over once its time is up" {
   play(() => {
     (id, ann, bo) = (started(4), joined("ann"), joined("bo"))
