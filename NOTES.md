@@ -34,7 +34,7 @@
 - No tale ends with a thread open, and the threads never leave a writer without a passage that's allowed.
 
 ### Secrets
-- Until the end, a writer can read only their own passages, and the last passage and open threads of the story that they hold.
+- Until the end, a writer can read only their own passages, and the last passage and open threads of the story that they hold. No reply or refusal depends on any other words.
 - A finished tale can be read by all of its authors, and by nobody else.
 
 ### Applause
