@@ -5,7 +5,7 @@ import test_tabs { BrowserTab, css }
 import server/scenarios { TestClient, anonymous, kill, start, wait }
 import ./account { joined, signed_in }
 import ./main { play }
-import ./moderation
+import ./moderation { seen_by }
 import ./stories
 
 with scenarios
@@ -84,6 +84,25 @@ test "a hold lasts through a restart, and can be taken over once its time is up"
     wait(2m)
     bo.send(Server.turns.claim_story(id))
     expect ann.send(Server.turns.hand_back(id, 1)) fails e and e.code == "not_holder"
+    expect holder_seen_by(ann) == "bo"
+  })
+}
+
+test "a writer can't get more time by claiming a passage again" {
+  play(() => {
+    (id, ann, bo, admin) = (started(4), joined("ann"), joined("bo"), signed_in("admin"))
+    ann.send(Server.turns.claim_story(id))
+    wait(59m)
+    is_freed = each(false, true)
+    if is_freed {
+      admin.send(Server.moderation.free(seen_by(admin)))
+    } else {
+      ann.send(Server.turns.hand_back(id, 1))
+    }
+
+    ann.send(Server.turns.claim_story(id))
+    wait(2m)
+    bo.send(Server.turns.claim_story(id))
     expect holder_seen_by(ann) == "bo"
   })
 }
