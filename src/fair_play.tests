@@ -1,0 +1,78 @@
+// Plays generated games through the mutations, and judges each as a whole. That finds a run of
+// moves that's unfair even though each move is allowed.
+import calls { CallError }
+import server/backend { fake_user }
+import server/saved_state { fake_tx }
+import ./state { State }
+import ./story { new_story }
+import ./turns { Submission }
+
+type Writer = ann | bo | cy | di
+type Minutes = Int where 0 <= it <= 70
+type Move = claim_it(Writer) | write | hand_back | free | wait(Minutes)
+
+// One try at claiming the story. `holder` had it just before, and `refusal` is an error's code.
+data Attempt { writer: Text, number: Int, at: Moment, holder: Text?, refusal: Text? }
+
+// The story has turns of an hour.
+type Game { db: State, now: Moment = Moment.epoch(), attempts: List<Attempt> = [] }
+
+fn played(moves: [Move]) -> Game {
+  var game = Game { db: State {} }
+  game.db.stories.insert("key", new_story(12))
+  for move in moves { game.make(move) }
+
+  game
+}
+
+fn Game.make(edit self, move: Move) {
+  var story = @db.stories.get("key") else panic("it's never deleted")
+  (number, holder) = (story.next_number(), story.hold?.writer_id)
+  match move {
+    :claim_it(writer) => {
+      refusal = @try_claim(writer.name)
+      @attempts.push(Attempt { writer: writer.name, number, at: @now, holder, refusal })
+    }
+    :write => if holder is some(writer) {
+      var tx = fake_tx(writer, @now)
+      turns.write(fake_user(writer), edit @db, edit tx, "key", number, Submission {
+        text: "{number}",
+      })
+    }
+    :hand_back => if holder is some(writer) {
+      turns.hand_back(fake_user(writer), edit @db, "key", number)
+    }
+    :free => {
+      story.free()
+      @db.stories.put("key", story)
+    }
+    :wait(minutes) => @now += 1m * minutes
+  }
+}
+
+fn Game.try_claim(edit self, writer: Str) -> Text? {
+  var tx = fake_tx(writer, @now)
+  turns.claim_story(fake_user(writer), edit @db, edit tx, "key") catch CallError(e) {
+    return e.code
+  }
+
+  none
+}
+
+test "for each passage, a writer keeps the others out for one turn and no longer" (
+  moves: List<Move>,
+) {
+  attempts = played(moves).attempts
+  for i, attempt in attempts {
+    if attempt.refusal is some(code) and code != "held" { continue }
+    holders_claims = attempts[..i].filter(earlier => {
+      earlier.refusal is none
+        and earlier.writer == attempt.holder
+        and earlier.number == attempt.number
+    })
+
+    is_in_time = holders_claims.first() is some(first) and attempt.at < first.at + 1h
+    if not is_in_time { expect attempt.refusal is none }
+    if is_in_time and holders_claims.size == 1 { expect attempt.refusal == "held" }
+  }
+}
