@@ -5,7 +5,7 @@
 2. **Who else may read a finished tale?** The spec names its authors, so nobody else may, not even the moderator who started it. Moderators therefore can't review what's written.
 3. **May a writer give a story back?** We allow it, or a writer who is stuck would stall the story. They've seen its last passage by then, so someone who claimed it and handed it back after every passage could follow it all. Nothing stops that.
 4. **What if a writer never returns?** Each story has a time for a turn. After that, another writer may take the story over.
-5. **May a writer claim a story that they've just handed back?** We allow it, and it's a new claim with a full turn. Anyone else may claim it in between, but someone quick could keep a story that way until a moderator disables them.
+5. **May a writer claim a story that they've just handed back?** We allow it, or a game of two would stall, but they get no more time for that passage, so anyone may take it over at once. The same goes after it was freed or taken over. A fresh turn would be kinder, but would let one writer keep a story for ever.
 
 ## Rules that must always hold
 ### Who may do what
@@ -23,7 +23,7 @@
 ### Turns
 - Only one writer holds a story at a time, and only they can add its next passage.
 - Nobody loses a story before their time is up, unless a moderator frees it or deletes it.
-- A deadline is one turn after the claim, and not even the holder can move it.
+- A writer's first claim on a passage gives them one turn's time, and a later one gives them none. Not even the holder can move a deadline.
 - Nobody writes twice in a row in one story.
 
 ### Threads

@@ -72,6 +72,7 @@ export mutation delete(_: Staff, edit db: State, seen: Seen<Status>) {
     db.passages.remove((id, number))
   }
 
+  _ = db.claimed.remove_range(:under(id))
   db.stories.remove(id)
 }
 

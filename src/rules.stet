@@ -21,11 +21,16 @@ pub fn respects_hold(
     or (is_moderator and now.hold is none)
 }
 
-// A deadline is set when the story changes hands, and stays put while that writer holds it.
-pub fn gives_one_turn(old_hold: Hold?, now: Story, time: Moment) -> Bool {
+pub fn has_new_holder(old_hold: Hold?, now: Story) -> Bool {
+  now.hold is some(held) and old_hold?.writer_id != held.writer_id
+}
+
+// A deadline is set when the story changes hands, and stays put while that writer holds it. Only
+// their first claim on a passage gives them any time.
+pub fn gives_one_turn(old_hold: Hold?, now: Story, claimed: [Int], time: Moment) -> Bool {
   held = now.hold else return true
   if old_hold?.writer_id == held.writer_id { return old_hold?.until == held.until }
-  held.until == time + now.pace.duration
+  held.until == if claimed.has(now.turns.size + 1) { time } else { time + now.pace.duration }
 }
 
 pub fn only_holder_adds(was: Story, now: Story, user_id: Str) -> Bool {

@@ -61,6 +61,9 @@ pub type State {
   // By story and number. Each belongs to its author, and only access.stet can look inside one.
   pub passages: store.Table<(Text, Int), Private<Passage>> = store.Table(),
 
+  // The numbers of the passages that each writer has claimed, by story and user.
+  pub claimed: store.Table<(Text, Text), List<Int>> = store.Table(),
+
   // When each author first opened a finished tale, by user and story.
   pub opened: store.Table<(Text, Text), Moment> = store.Table(),
 
@@ -69,6 +72,10 @@ pub type State {
 }
 
 pub State is store.Tables
+
+pub fn State.passages_claimed(self, id: Str, writer_id: Str) -> List<Int> {
+  @claimed.get((id, writer_id)) else []
+}
 
 pub const database = saved_state.Database<State>.new()
 
@@ -91,7 +98,7 @@ pub State is saved_state.Stored {
   // This runs after every change, whichever mutation, job or sign-up made it. If a rule is broken,
   // nothing is saved.
   fn rules(before: State, after: State, edit tx: saved_state.Tx) {
-    State { names, stories, passages, opened: _, applause } = after
+    State { names, stories, passages, claimed, opened: _, applause } = after
     (user_id, is_moderator, time) = (copy tx.user_id, tx.role >= Role.moderator.rank(), tx.now)
 
     only_own_name = names.all_changes(before.names, (member_id, _, _) => member_id == tx.user_id)
@@ -136,13 +143,31 @@ pub State is saved_state.Stored {
     kept_holds = tx.keeps_rule("nobody loses a story before their time is up", holds_last)
     proved require kept_holds
 
-    deadlines_stay = stories.all_changes(before.stories, (_, was, now) => {
+    deadlines_stay = stories.all_changes(before.stories, (id, was, now) => {
       story = now else return true
-      rules.gives_one_turn(was?.hold, story, time)
+      rules.gives_one_turn(was?.hold, story, before.passages_claimed(id, user_id), time)
     })
 
-    kept_deadlines = tx.keeps_rule("a deadline is one turn after the claim", deadlines_stay)
+    kept_deadlines = tx.keeps_rule("a writer gets one turn's time for a passage", deadlines_stay)
     proved require kept_deadlines
+
+    claims_are_noted = stories.all_changes(before.stories, (id, was, now) => {
+      story = now else return true
+      not rules.has_new_holder(was?.hold, story)
+        or after.passages_claimed(id, user_id).has(story.turns.size + 1)
+    })
+
+    kept_notes = tx.keeps_rule("each claim is recorded", claims_are_noted)
+    proved require kept_notes
+
+    claims_stay = claimed.all_changes(before.claimed, (key, was, now) => {
+      numbers = now else return not stories.has(key.0)
+      key.1 == user_id and (was else []).all(number => numbers.has(number))
+    })
+
+    kept_claims =
+      tx.keeps_rule("a writer's claims are their own, and only go with the story", claims_stay)
+    proved require kept_claims
 
     holders_write =
       all_edits(before, after, (was, now) => rules.only_holder_adds(was, now, user_id))

@@ -29,7 +29,7 @@ fn two_passages(length: Int = 4) -> Story {
 }
 
 fn claimed_by(writer_id: Str, delay: Duration = 0s, take story: Story = two_passages()) -> Story {
-  story.give_to(writer_id, Moment.epoch() + delay)
+  story.give_to(writer_id, [], Moment.epoch() + delay)
   story
 }
 
@@ -73,7 +73,11 @@ test "not even an admin changes a story's title, length or pace" {
 
 test "a writer claims only for themselves, and only once the holder's time is up" {
   taken = claimed_by("di", delay: 1h)
-  expect broken_rule("di", delay: 1h, db => db.stories.put("key", taken)) is none
+  expect broken_rule("di", delay: 1h, db => {
+    db.stories.put("key", taken)
+    db.claimed.put(("key", "di"), [3])
+  }) is none
+
   expect broken_rule("ed", delay: 1h, db => db.stories.put("key", taken))
     == "a writer claims only for themselves"
   expect broken_rule("di", each(:writer, :admin), db => db.stories.put("key", taken))
@@ -84,15 +88,36 @@ test "a holder can't move their own deadline, before or after it has passed" {
   delay = each(1ms, 30m, 2h)
   renewed = claimed_by("cy", delay)
   expect broken_rule("cy", each(:writer, :admin), delay, db => db.stories.put("key", renewed))
-    == "a deadline is one turn after the claim"
+    == "a writer gets one turn's time for a passage"
 }
 
 test "a new holder gets no more and no less than one turn, even of a story that they start" {
-  rule = "a deadline is one turn after the claim"
+  rule = "a writer gets one turn's time for a passage"
   wrong_start = each(2h - 1ms, 2h + 1ms, 100_000h)
   (taken, started) = (claimed_by("mo", wrong_start), claimed_by("mo", wrong_start, new_story(4)))
   expect broken_rule("mo", :admin, 2h, db => db.stories.put("key", taken)) == rule
   expect broken_rule("mo", :admin, 2h, db => db.stories.put("new", started)) == rule
+}
+
+test "a second claim on a passage gives a writer no time" {
+  var before = sample_state(), again = two_passages()
+  before.claimed.put(("key", "di"), [3])
+  again.give_to("di", [3], Moment.epoch() + 1h)
+  expect broken_rule("di", :admin, 1h, before, db => db.stories.put("key", again)) is none
+  expect broken_rule("di", :admin, 1h, before, db => db.stories.put("key", claimed_by("di", 1h)))
+    == "a writer gets one turn's time for a passage"
+}
+
+test "a claim is recorded, by its own writer, and is never forgotten" {
+  expect broken_rule("di", delay: 1h, db => db.stories.put("key", claimed_by("di", 1h)))
+    == "each claim is recorded"
+
+  rule = "a writer's claims are their own, and only go with the story"
+  var before = sample_state()
+  before.claimed.put(("key", "cy"), [3])
+  expect broken_rule("cy", :admin, before: before, db => db.claimed.remove(("key", "cy"))) == rule
+  expect broken_rule("cy", :admin, before: before, db => db.claimed.put(("key", "cy"), [2])) == rule
+  expect broken_rule("cy", :admin, before: before, db => db.claimed.put(("key", "di"), [3])) == rule
 }
 
 test "only its holder or a moderator frees a story early" {

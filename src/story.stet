@@ -116,7 +116,9 @@ pub fn Story.claim_refusal(self, writer_id: Str, now: Moment) -> Refusal? {
   none
 }
 
-pub fn Story.give_to(edit self, writer_id: Str, now: Moment) {
+// `claimed` has the passages of this story that the writer has claimed before. They get no more
+// time for one of those, or they could keep the others out for ever.
+pub fn Story.give_to(edit self, writer_id: Str, claimed: [Int], now: Moment) {
   spec is_free = match old @hold {
     some(held) => held.writer_id != writer_id and held.until <= now
     none => true
@@ -124,10 +126,16 @@ pub fn Story.give_to(edit self, writer_id: Str, now: Moment) {
 
   claim succeeds
     == (is_free and old @turns.size < @length and (old @turns).last()?.author_id != writer_id)
-  claim if succeeds { @hold == Hold { writer_id, until: now + @pace.duration } }
+  claim if succeeds {
+    @hold == Hold {
+      writer_id,
+      until: if claimed.has(@turns.size + 1) { now } else { now + @pace.duration },
+    }
+  }
 
   if @claim_refusal(writer_id, now) is some(reason) { fail reason }
-  @hold = Hold { writer_id, until: now + @pace.duration }
+  until = if claimed.has(@next_number()) { now } else { now + @pace.duration }
+  @hold = Hold { writer_id, until }
 }
 
 pub fn Story.free(edit self) { @hold = none }

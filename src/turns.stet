@@ -55,7 +55,10 @@ export mutation claim_story(user: User, edit db: State, edit tx: Tx, id: Text) {
 
   var story = access.story(db, id)
   if access.claim_refusal(db, user, story, tx.now) is some(reason) { fail reason.for_page() }
-  story.give_to(user.id, tx.now) catch reason { fail reason.for_page() }
+  var claimed = db.passages_claimed(id, user.id)
+  story.give_to(user.id, claimed, tx.now) catch reason { fail reason.for_page() }
+  if not claimed.has(story.next_number()) { claimed.push(story.next_number()) }
+  db.claimed.put((id, user.id), claimed)
   db.stories.put(id, story)
 }
 

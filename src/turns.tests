@@ -323,3 +323,17 @@ test "a writer hands a story back, after being asked" with test_tabs {
     expect tab.address() == "/" and tab.is_visible("Claim The Key")
   })
 }
+
+test "a writer who handed a story back can still write it, if nobody else wants to" with test_tabs {
+  play(() => {
+    (id, ann) = (started(4), joined("ann"))
+    ann.send(Server.turns.claim_story(id))
+    ann.send(Server.turns.hand_back(id, 1))
+    tab = at_desk(ann, id)
+    wait(2s)
+    expect tab.has_text(css("[role=timer]"), "Your time is up.")
+    tab.type("Your passage", "One.")
+    tab.click("Pass it on")
+    expect tab.texts(css(".legs .prose")) == ["One."]
+  })
+}

@@ -83,7 +83,7 @@ view HandBackButton(id: Str, number: Int) {
     type="button"
     class="ghost"
     on.click={
-      detail = "Nothing that you've typed will be added, and another writer can claim it."
+      detail = "Nothing that you've typed will be added, and you give up the rest of your time."
       if await dialog.confirm("Hand this story back?", detail, accept: "Yes, hand it back") {
         await Server.turns.hand_back(id, number)
         router.push("/")
