@@ -136,6 +136,21 @@ test "the holder gets the last passage and the open threads, and nobody else get
   })
 }
 
+test "nobody can follow a story by claiming each passage and handing it back" {
+  play(() => {
+    (id, ann, bo, admin) = (started(8), joined("ann"), joined("bo"), signed_in("admin"))
+    for index, author in [copy ann, bo] {
+      add_passage(author, id, "Secret.")
+      admin.send(Server.turns.claim_story(id))
+      admin.send(Server.turns.hand_back(id, index + 2))
+    }
+
+    add_passage(ann, id, "Three.")
+    expect admin.send(Server.turns.claim_story(id)) fails e and e.code == "seen_too_much"
+    expect admin.send(Server.turns.desk(id)) is none
+  })
+}
+
 test "only the holder can write, and never twice in a row" {
   play(() => {
     (id, ann, bo) = (started(4), joined("ann"), joined("bo"))
