@@ -11,8 +11,9 @@ type Writer = ann | bo | cy | di
 type Minutes = Int where 0 <= it <= 70
 type Move = claim_it(Writer) | write | hand_back | free | wait(Minutes)
 
-// One try at claiming the story. `holder` had it just before, and `refusal` is an error's code.
-data Attempt { writer: Text, number: Int, at: Moment, holder: Text?, refusal: Text? }
+// One try at claiming the story. `holder` had it just before, `refusal` is an error's code, and
+// `shown` is the passage that was then on the writer's desk.
+data Attempt { writer: Text, number: Int, at: Moment, holder: Text?, refusal: Text?, shown: Text? }
 
 // The story has turns of an hour.
 type Game { db: State, now: Moment = Moment.epoch(), attempts: List<Attempt> = [] }
@@ -31,7 +32,8 @@ fn Game.make(edit self, move: Move) {
   match move {
     :claim_it(writer) => {
       refusal = @try_claim(writer.name)
-      @attempts.push(Attempt { writer: writer.name, number, at: @now, holder, refusal })
+      shown = turns.desk(fake_user(writer.name), @db, "key")?.last_passage
+      @attempts.push(Attempt { writer: writer.name, number, at: @now, holder, refusal, shown })
     }
     :write => if holder is some(writer) {
       var tx = fake_tx(writer, @now)
@@ -74,5 +76,46 @@ test "for each passage, a writer keeps the others out for one turn and no longer
     is_in_time = holders_claims.first() is some(first) and attempt.at < first.at + 1h
     if not is_in_time { expect attempt.refusal is none }
     if is_in_time and holders_claims.size == 1 { expect attempt.refusal == "held" }
+  }
+}
+
+type Ending = written | handed_back | freed | left_to_run_out
+
+// Single moves would seldom get far into the story.
+fn whole_turns(rounds: [(Writer, Ending)]) -> List<Move> {
+  var moves = List<Move>()
+  for (writer, ending) in rounds {
+    moves.push(:claim_it(writer))
+    moves.push(match ending {
+      :written => :write
+      :handed_back => :hand_back
+      :freed => :free
+      :left_to_run_out => :wait(60)
+    })
+  }
+
+  moves
+}
+
+test "a writer is kept out just when they've read two passages and followed on from neither" (
+  rounds: List<(Writer, Ending)>,
+) {
+  game = played(whole_turns(rounds))
+  story = game.db.stories.get("key") else panic("it's never deleted")
+  for i, attempt in game.attempts {
+    if attempt.refusal is some("finished") | some("wrote_last") { continue }
+    spare_looks = game.attempts[..i].filter(earlier => {
+      earlier.writer == attempt.writer
+        and earlier.number < attempt.number
+        and story.author_of(earlier.number) != earlier.writer
+    })
+
+    read_for_nothing = Set.of(spare_looks.filter_map(look => look.shown)).size
+    expect (attempt.refusal == "seen_too_much") == (read_for_nothing >= 2)
+
+    // So this never leaves a story with nobody who may go on.
+    if story.author_of(attempt.number - 2) == attempt.writer {
+      expect attempt.refusal != "seen_too_much"
+    }
   }
 }
