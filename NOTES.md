@@ -3,7 +3,7 @@
 ## Open questions about the spec
 1. **When does the ending "near"?** We say: when there are as many open threads as passages left. That's the last moment at which they can all still be resolved.
 2. **Who else may read a finished tale?** The spec names its authors, so nobody else may, not even the moderator who started it. Moderators therefore can't review what's written.
-3. **May a writer give a story back?** We allow it, or a writer who is stuck would stall the story. They've seen its last passage by then, so someone who claimed it and handed it back after every passage could follow it all. Nothing stops that.
+3. **May a writer give a story back?** We allow it, or a writer who is stuck would stall the story. They've seen its last passage by then, so a writer who has missed two turns in a story can't claim it again. A turn is missed if they claimed a passage, other than the first, and someone else wrote it. So an author may have read one passage more than the spec gives them, and an onlooker two. A limit of one (`max_missed_turns`) would be stricter, but would shut out anyone who once ran out of time. A moderator can't lift the limit.
 4. **What if a writer never returns?** Each story has a time for a turn. After that, another writer may take the story over.
 5. **May a writer claim a story that they've just handed back?** We allow it, or a game of two would stall, but they get no more time for that passage, so anyone may take it over at once. The same goes after it was freed or taken over. A fresh turn would be kinder, but would let one writer keep a story for ever.
 
@@ -35,6 +35,7 @@
 
 ### Secrets
 - Until the end, a writer can read only their own passages, and the last passage and open threads of the story that they hold. No reply or refusal depends on any other words.
+- Nobody can claim a story in which they've missed two turns.
 - A finished tale can be read by all of its authors, and by nobody else.
 
 ### Applause

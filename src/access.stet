@@ -27,8 +27,9 @@ pub fn story(db: State, id: Str) -> Story {
 
 // Returns why `user` can't claim the story, or none if they can. The lobby asks this too, so it
 // offers only what the server would allow.
-pub fn claim_refusal(db: State, user: User, wanted: Story, now: Moment) -> Refusal? {
-  if wanted.claim_refusal(user.id, now) is some(reason) { return reason }
+pub fn claim_refusal(db: State, user: User, id: Str, wanted: Story, now: Moment) -> Refusal? {
+  claimed = db.passages_claimed(id, user.id)
+  if wanted.claim_refusal(user.id, claimed, now) is some(reason) { return reason }
   if db.stories.count_by(it => it.holder, user.id) > 0 { :holds_another } else { none }
 }
 

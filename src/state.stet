@@ -151,6 +151,15 @@ pub State is saved_state.Stored {
     kept_deadlines = tx.keeps_rule("a writer gets one turn's time for a passage", deadlines_stay)
     proved require kept_deadlines
 
+    looks_are_few = stories.all_changes(before.stories, (id, was, now) => {
+      story = now else return true
+      not rules.has_new_holder(was?.hold, story)
+        or not story.has_shown_too_much(user_id, before.passages_claimed(id, user_id))
+    })
+
+    kept_looks = tx.keeps_rule("nobody gets a story that they've seen too much of", looks_are_few)
+    proved require kept_looks
+
     claims_are_noted = stories.all_changes(before.stories, (id, was, now) => {
       story = now else return true
       not rules.has_new_holder(was?.hold, story)

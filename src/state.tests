@@ -108,6 +108,19 @@ test "a second claim on a passage gives a writer no time" {
     == "a writer gets one turn's time for a passage"
 }
 
+test "not even an admin gets a story in which they've missed two turns" {
+  var before = sample_state(), story = two_passages()
+  take_turn(edit story, "ann", resolves: 1)
+  before.stories.put("key", story)
+  before.claimed.put(("key", "mo"), [2, 3])
+  expect broken_rule(
+    "mo",
+    :admin,
+    before: before,
+    db => db.stories.put("key", claimed_by("mo", story: story)),
+  ) == "nobody gets a story that they've seen too much of"
+}
+
 test "a claim is recorded, by its own writer, and is never forgotten" {
   expect broken_rule("di", delay: 1h, db => db.stories.put("key", claimed_by("di", 1h)))
     == "each claim is recorded"

@@ -42,7 +42,7 @@ fn summarize(db: State, user: User, id: Str, story: Story, now: Moment) -> Summa
     last_author: story.turns.last().map(turn => name_of(db, turn.author_id)),
     last_written_at: story.last_written_at(),
     holder: holder_of(db, story),
-    claim_refusal: access.claim_refusal(db, user, story, now),
+    claim_refusal: access.claim_refusal(db, user, id, story, now),
   }
 }
 

@@ -71,6 +71,27 @@ test "of two writers who both see a story as waiting, the slower is told why the
   })
 }
 
+test "a writer is warned about missing turns, and after two is told why they can't claim" {
+  play(() => {
+    (id, ann, bo, cy) = (started(8), joined("ann"), joined("bo"), joined("cy"))
+    add_passage(ann, id, "One.")
+    for author in [bo, ann] {
+      cy.send(Server.turns.claim_story(id))
+      desk = cy.open_tab("/stories/{id}")
+      expect desk.screen().contains("you can't claim it again")
+      desk.close()
+      wait(61m)
+      add_passage(author, id, "More.")
+    }
+
+    tab = cy.open_tab("/")
+    expect tab.texts(css("#elsewhere .standing"))
+      == ["You've missed two turns, so it's for the others to finish."]
+    expect not tab.is_visible("Claim The Key")
+    cy.send(Server.turns.claim_story(started(4, "Another")))
+  })
+}
+
 test "a story's screen names each author, and unfolds only the reader's own passages" {
   play(() => {
     (id, ann, bo) = (started(5), joined("ann"), joined("bo"))

@@ -106,18 +106,29 @@ pub fn Story.room(self) -> Room {
 }
 
 // ## Claiming
+// `claimed` has the passages of this story that the writer has claimed before.
+
+// Each claim shows a writer the last passage, so with no limit they could follow the whole story.
+const max_missed_turns = 2
+
+// A turn is missed if someone else wrote the passage that the writer had claimed. The first passage
+// doesn't count, as there's nothing to read before it.
+pub fn Story.has_shown_too_much(self, writer_id: Str, claimed: [Int]) -> Bool {
+  missed = claimed.count(number => 2 <= number <= @turns.size and @author_of(number) != writer_id)
+  missed >= max_missed_turns
+}
 
 // Returns why this writer can't claim the story, or none if they can.
-pub fn Story.claim_refusal(self, writer_id: Str, now: Moment) -> Refusal? {
+pub fn Story.claim_refusal(self, writer_id: Str, claimed: [Int], now: Moment) -> Refusal? {
   if @is_finished() { return :finished }
   if @turns.last()?.author_id == writer_id { return :wrote_last }
   if @is_held_by(writer_id) { return :already_yours }
+  if @has_shown_too_much(writer_id, claimed) { return :seen_too_much }
   if @hold is some(held) and now < held.until { return :held }
   none
 }
 
-// `claimed` has the passages of this story that the writer has claimed before. They get no more
-// time for one of those, or they could keep the others out for ever.
+// A second claim on a passage gives no more time, or its writer could keep the others out for ever.
 pub fn Story.give_to(edit self, writer_id: Str, claimed: [Int], now: Moment) {
   spec is_free = match old @hold {
     some(held) => held.writer_id != writer_id and held.until <= now
@@ -125,7 +136,10 @@ pub fn Story.give_to(edit self, writer_id: Str, claimed: [Int], now: Moment) {
   }
 
   claim succeeds
-    == (is_free and old @turns.size < @length and (old @turns).last()?.author_id != writer_id)
+    == (is_free
+      and old @turns.size < @length
+      and (old @turns).last()?.author_id != writer_id
+      and not (old self).has_shown_too_much(writer_id, claimed))
   claim if succeeds {
     @hold == Hold {
       writer_id,
@@ -133,7 +147,7 @@ pub fn Story.give_to(edit self, writer_id: Str, claimed: [Int], now: Moment) {
     }
   }
 
-  if @claim_refusal(writer_id, now) is some(reason) { fail reason }
+  if @claim_refusal(writer_id, claimed, now) is some(reason) { fail reason }
   until = if claimed.has(@next_number()) { now } else { now + @pace.duration }
   @hold = Hold { writer_id, until }
 }

@@ -13,8 +13,9 @@ view LobbyScreen() at "/" in Shell {
   live shelf = await Server.tales.shelf()
   live held = @unfinished.first_where(story => story.claim_refusal is some(:already_yours))
   live waiting = @unfinished.filter(story => story.claim_refusal is none | some(:holds_another))
-  live elsewhere =
-    @unfinished.filter(story => story.claim_refusal is some(:held) | some(:wrote_last))
+  live elsewhere = @unfinished.filter(
+    story => story.claim_refusal is some(:held) | some(:wrote_last) | some(:seen_too_much)
+  )
 
   <header>
     <hgroup>

@@ -47,6 +47,11 @@ pub view WritingDesk(story: Summary, desk: Desk) {
         </button>
         <HandBackButton id={story.id} number={desk.number}/>
       </div>
+      if desk.last_passage is not none {
+        <small class="muted">
+          "If you leave two of your turns in this story to other writers, you can't claim it again."
+        </small>
+      }
       <drafts.Autosave name="passage {desk.number}"/>
     </div>
   </form>
