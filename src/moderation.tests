@@ -77,6 +77,22 @@ test "the holder of a deleted story is told, keeps their words, and can claim an
   })
 }
 
+test "a writer who was away when their story was deleted finds their words" with test_tabs {
+  play(() => {
+    (id, admin, bo) = (started(4), signed_in("admin"), joined("bo"))
+    bo.send(Server.turns.claim_story(id))
+    desk = bo.open_tab("/stories/{id}")
+    desk.type("Your passage", "Hard-won words.")
+    wait(5s)
+    desk.close()
+    admin.send(Server.moderation.delete(seen_by(admin)))
+
+    tab = bo.open_tab("/")
+    tab.click(css("#unsent a"))
+    expect tab.is_visible("Hard-won words.")
+  })
+}
+
 test "a moderator sees where each story stands, frees one and deletes one" with test_tabs {
   play(() => {
     ((mo, _), ann) = (invited("mo", :moderator), joined("ann"))
