@@ -330,6 +330,53 @@ test "a writer's words outlast a reload, their time, and even the loss of the st
   })
 }
 
+type Loss = handed_back | freed | taken_over | finished_by_another | deleted
+
+test "however a writer loses a story, the lobby leads to their words until they discard them"
+    with test_tabs {
+  play(() => {
+    (id, ann, bo, admin) = (started(2), joined("ann"), joined("bo"), signed_in("admin"))
+    add_passage(admin, id, "One.", opens: "The key")
+    tab = at_desk(ann, id)
+    tab.type("Your ending", "Hard-won words.")
+    tab.click("Stories")
+    expect tab.count(css("#unsent")) == 0
+    wait(61m)
+    match each(Loss.handed_back, :freed, :taken_over, :finished_by_another, :deleted) {
+      :handed_back => ann.send(Server.turns.hand_back(id, 2))
+      :freed => admin.send(Server.moderation.free(seen_by(admin)))
+      :taken_over => bo.send(Server.turns.claim_story(id))
+      :finished_by_another => add_passage(bo, id, "Two.", resolves: 1)
+      :deleted => admin.send(Server.moderation.delete(seen_by(admin)))
+    }
+
+    wait(10s)
+    if each(false, true) { tab.reload() }
+    tab.click(css("#unsent a"))
+    expect tab.is_visible("Hard-won words.")
+    tab.click("Discard")
+    tab.visit("/")
+    expect tab.count(css("#unsent")) == 0
+  })
+}
+
+test "the lobby has no reminder of words that were sent, or never typed" with test_tabs {
+  play(() => {
+    (id, ann) = (started(2), joined("ann"))
+    add_passage(joined("bo"), id, "One.", opens: "The key")
+    tab = at_desk(ann, id)
+    if each(false, true) {
+      tab.type("Your ending", "Two.")
+      tab.click("Finish the tale")
+    } else {
+      ann.send(Server.turns.hand_back(id, 2))
+    }
+
+    tab.click("Stories")
+    expect tab.count(css("#unsent")) == 0
+  })
+}
+
 test "a writer hands a story back, after being asked" with test_tabs {
   play(() => {
     tab = at_desk(joined("ann"), started(4))
