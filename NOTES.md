@@ -48,7 +48,7 @@
 - Until the oldest thread is compulsory, a writer may resolve any open thread, or none. A passage can't resolve the thread that it opens.
 - A writer holds one story at a time, so that nobody can hoard them.
 - A passage has up to 2,000 characters, and a thread's name up to 80.
-- What a writer has typed is kept on their device. If they lose the story, its screen offers their words to copy.
+- What a writer has typed is kept on their device. If they lose the story, its screen offers their words to copy, and the lobby links there until they discard them.
 - A finished tale is marked as new for each author until they open it.
 - An author can applaud each passage once, and can take that back.
 - A writer can change their pen name, which changes it on their earlier passages too. Two writers may have the same one.

@@ -337,11 +337,12 @@ test "however a writer loses a story, the lobby leads to their words until they 
   play(() => {
     (id, ann, bo, admin) = (started(2), joined("ann"), joined("bo"), signed_in("admin"))
     add_passage(admin, id, "One.", opens: "The key")
-    tab = at_desk(ann, id)
+    ann.send(Server.turns.claim_story(id))
+    wait(61m)
+    tab = ann.open_tab("/stories/{id}")
     tab.type("Your ending", "Hard-won words.")
     tab.click("Stories")
     expect tab.count(css("#unsent")) == 0
-    wait(61m)
     match each(Loss.handed_back, :freed, :taken_over, :finished_by_another, :deleted) {
       :handed_back => ann.send(Server.turns.hand_back(id, 2))
       :freed => admin.send(Server.moderation.free(seen_by(admin)))
@@ -351,8 +352,10 @@ test "however a writer loses a story, the lobby leads to their words until they 
     }
 
     wait(10s)
-    if each(false, true) { tab.reload() }
+    reloads = each(false, true)
+    if reloads { tab.reload() }
     tab.click(css("#unsent a"))
+    if reloads { tab.reload() }
     expect tab.is_visible("Hard-won words.")
     tab.click("Discard")
     tab.visit("/")

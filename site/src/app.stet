@@ -1,7 +1,6 @@
 // The page. Each screen is a view with an address. To add one, write it in a file of its own and
 // import that file here.
 import calls { CallError }
-import drafts
 import site
 import ./layout { Layout }
 import ./account_screen
@@ -27,9 +26,6 @@ view ErrorPage(error: CallError) at else in Layout {
     <main class="flow narrow">
       <h1>{error.message}</h1>
       <a href="/">"Back to the stories"</a>
-
-      // A writer ends up here if their story is deleted as they type.
-      <drafts.UnsavedDrafts/>
     </main>
   }
 }

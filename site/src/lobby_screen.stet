@@ -1,4 +1,5 @@
 // The first screen, with every story that's still being written.
+import drafts
 import ../../src/account
 import ../../src/stories { Summary }
 import ../../src/tales { Cover }
@@ -26,6 +27,7 @@ view LobbyScreen() at "/" in Shell {
   </header>
   if @held is some(story) { <YourTurn story={story}/> }
   if @shelf.first_where(cover => cover.is_new) is some(cover) { <JustFinished cover={cover}/> }
+  <UnsentWords unfinished={@unfinished} held_id={@held?.id}/>
 
   <section id="waiting">
     <h2>"Waiting for a writer"</h2>
@@ -61,6 +63,33 @@ view JustFinished(cover: Cover) {
     <div><p class="eyebrow">"A tale of yours is finished"</p><h2>{cover.title}</h2></div>
     <a class="button primary" href="/tales/{cover.id}">"See how it turned out"</a>
   </div>
+}
+
+// Only a story's own screen shows what was typed for it, and once the story has been finished or
+// deleted, nothing else leads there.
+view UnsentWords(unfinished: List<Summary>, held_id: Text?) {
+  live ids = stories_with_drafts().filter(id => id != held_id)
+
+  if not @ids.is_empty() {
+    <div class="banner" id="unsent">
+      <div>
+        <p class="eyebrow">"Words that you didn't send"</p>
+        for id in @ids {
+          title = unfinished.first_where(story => story.id == id)?.title
+          <p><a href="/stories/{id}">{title else "A story that has been finished or deleted"}</a></p>
+        }
+      </div>
+    </div>
+  }
+}
+
+fn stories_with_drafts() -> List<Text> {
+  var ids = List<Text>()
+  for draft in drafts.on_other_screens() {
+    if draft.path.strip_prefix("/stories/") is some(id) and not ids.has(id) { ids.push(id) }
+  }
+
+  ids
 }
 
 view StoryCards(listed: List<Summary>) {
