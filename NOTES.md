@@ -22,7 +22,7 @@
 
 ### Turns
 - Only one writer holds a story at a time, and only they can add its next passage.
-- Nobody loses a story before their time is up, unless a moderator frees it or deletes it.
+- Nobody loses a story unless a moderator frees it or deletes it, or another writer takes it over once their time is up.
 - A writer's first claim on a passage gives them one turn's time, and a later one gives them none. Not even the holder can move a deadline.
 - Nobody writes twice in a row in one story.
 

@@ -17,7 +17,7 @@ pub fn respects_hold(
   held = was.hold else return true
   now.hold == was.hold
     or held.writer_id == user_id
-    or held.until <= time
+    or (held.until <= time and now.hold?.writer_id == user_id)
     or (is_moderator and now.hold is none)
 }
 

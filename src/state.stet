@@ -140,7 +140,10 @@ pub State is saved_state.Stored {
       after,
       (was, now) => rules.respects_hold(was, now, user_id, is_moderator, time),
     )
-    kept_holds = tx.keeps_rule("nobody loses a story before their time is up", holds_last)
+    kept_holds = tx.keeps_rule(
+      "a story is only taken over when its time is up, or freed by a moderator",
+      holds_last,
+    )
     proved require kept_holds
 
     deadlines_stay = stories.all_changes(before.stories, (id, was, now) => {

@@ -81,7 +81,7 @@ test "a writer claims only for themselves, and only once the holder's time is up
   expect broken_rule("ed", delay: 1h, db => db.stories.put("key", taken))
     == "a writer claims only for themselves"
   expect broken_rule("di", each(:writer, :admin), db => db.stories.put("key", taken))
-    == "nobody loses a story before their time is up"
+    == "a story is only taken over when its time is up, or freed by a moderator"
 }
 
 test "a holder can't move their own deadline, before or after it has passed" {
@@ -133,19 +133,19 @@ test "a claim is recorded, by its own writer, and is never forgotten" {
   expect broken_rule("cy", :admin, before: before, db => db.claimed.put(("key", "di"), [3])) == rule
 }
 
-test "only its holder or a moderator frees a story early" {
+test "only its holder or a moderator frees a story, even once the time is up" {
   freed = two_passages()
   expect broken_rule("cy", db => db.stories.put("key", freed)) is none
   expect broken_rule("mo", :moderator, db => db.stories.put("key", freed)) is none
-  expect broken_rule("ann", db => db.stories.put("key", freed))
-    == "nobody loses a story before their time is up"
+  expect broken_rule("ann", delay: each(0s, 2h), db => db.stories.put("key", freed))
+    == "a story is only taken over when its time is up, or freed by a moderator"
 }
 
 test "only its holder adds to a story, in their own name, and nobody takes a turn away" {
   var longer = two_passages()
   take_turn(edit longer, "di", resolves: 1)
   changed = each(longer, new_story(4))
-  expect broken_rule(each("cy", "di"), delay: 2h, db => db.stories.put("key", changed))
+  expect broken_rule(each("cy", "di"), :moderator, 2h, db => db.stories.put("key", changed))
     == "only its holder adds to a story"
 }
 
