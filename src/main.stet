@@ -17,6 +17,7 @@ import ./people
 import ./privacy
 import ./routes
 import ./state { database }
+import ./turns
 
 // No query can show a saved passage or thread without asking one of the first two. The third only
 // says whether there is a thread.
@@ -25,6 +26,9 @@ claim never uses private_rows.read_as except [
   access.thread_text,
   access.has_thread,
 ]
+
+// Nor can it make a passage of its own, and compare that with a saved one to test a guess.
+claim never uses private_rows.Private.new except [turns.write]
 
 // Nor can an index, which any query could search, copy words out of one.
 claim never uses private_rows.Private.read_for_index

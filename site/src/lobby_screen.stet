@@ -76,7 +76,9 @@ view UnsentWords(unfinished: List<Summary>, held_id: Text?) {
         <p class="eyebrow">"Words that you didn't send"</p>
         for id in @ids {
           title = unfinished.first_where(story => story.id == id)?.title
-          <p><a href="/stories/{id}">{title else "A story that has been finished or deleted"}</a></p>
+          <p>
+            <a href="/stories/{id}">{title else "A story that has been finished or deleted"}</a>
+          </p>
         }
       </div>
     </div>
