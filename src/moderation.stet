@@ -48,12 +48,21 @@ export mutation start(
 
 // Takes a story from its holder, so that another writer can claim it.
 export mutation free(_: Staff, edit db: State, seen: Seen<Status>) {
+  claim if succeeds {
+    db.stories.row(seen.value.id) is some(now) and now.hold is none
+  }
+
+  claim db.stories.differs_only_at(old db.stories, seen.value.id)
+
   var story = unchanged_story(db, seen)
   story.free()
   db.stories.put(seen.value.id, story)
 }
 
 export mutation delete(_: Staff, edit db: State, seen: Seen<Status>) {
+  claim if succeeds { db.stories.row(seen.value.id) is none }
+  claim db.stories.differs_only_at(old db.stories, seen.value.id)
+
   id = seen.value.id
   story = unchanged_story(db, seen)
   if story.is_finished() {

@@ -42,6 +42,8 @@ pub StoryIndexes is store.Indexes<Text, Story> {
       @holder.has(writer_id) == ((old @holder).has(writer_id) or story.is_held_by(writer_id))
     }
 
+    claim if story.turns.size < story.length { @unfinished.has(story.last_written_at()) }
+
     if story.is_finished() {
       for author_id in story.author_ids() { @tale_author.add(author_id) }
     } else {
@@ -98,7 +100,7 @@ pub State is saved_state.Stored {
   // This runs after every change, whichever mutation, job or sign-up made it. If a rule is broken,
   // nothing is saved.
   fn rules(before: State, after: State, edit tx: saved_state.Tx) {
-    State { names, stories, passages, claimed, opened: _, applause } = after
+    State { names, stories, passages, claimed, opened, applause } = after
     (user_id, is_moderator, time) = (copy tx.user_id, tx.role >= Role.moderator.rank(), tx.now)
 
     only_own_name = names.all_changes(before.names, (member_id, _, _) => member_id == tx.user_id)
@@ -197,6 +199,10 @@ pub State is saved_state.Stored {
     kept_words =
       tx.keeps_rule("a passage is never changed, and only goes with its story", words_stay)
     proved require kept_words
+
+    opens_own = opened.all_changes(before.opened, (key, _, _) => key.0 == user_id)
+    kept_opened = tx.keeps_rule("nobody marks a tale as opened for someone else", opens_own)
+    proved require kept_opened
 
     applause_is_own = applause.all_changes(before.applause, (key, _, _) => key.2 == user_id)
     kept_applause = tx.keeps_rule("nobody applauds in another's name", applause_is_own)

@@ -234,6 +234,12 @@ test "not even an admin deletes a finished tale" {
     == "a finished tale is never deleted"
 }
 
+test "nobody marks a tale as opened for someone else" {
+  expect broken_rule("bo", db => db.opened.put(("bo", "key"), Moment.epoch())) is none
+  expect broken_rule("ann", db => db.opened.put(("bo", "key"), Moment.epoch()))
+    == "nobody marks a tale as opened for someone else"
+}
+
 test "nobody applauds in another's name" {
   key = ("key", 1, "bo")
   before = finished_state()

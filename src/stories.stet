@@ -47,6 +47,13 @@ fn summarize(db: State, user: User, id: Str, story: Story, now: Moment) -> Summa
 }
 
 export query lobby(user: User, db: State, now: Now) -> List<Summary> {
+  // A story that dropped out of the lobby would never be finished.
+  claim succeeds and every id: Text {
+    if db.stories.row(id) is some(told) and told.turns.size < told.length {
+      any listed in result { listed.id == id }
+    }
+  }
+
   access.unfinished_stories(db, user).map(((id, story)) => summarize(db, user, id, story, now))
 }
 

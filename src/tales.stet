@@ -57,6 +57,15 @@ export query read(user: User, db: State, id: Text) -> Tale {
       }
   }
 
+  // The count above would let one thread be listed twice, in another's place.
+  claim if succeeds and db.stories.row(id) is some(told) {
+    every i in 0..told.turns.size {
+      if told.turns[i].resolves is not none {
+        any thread in result.threads { thread.resolved_in == i + 1 }
+      }
+    }
+  }
+
   story = access.own_tale(db, user, id)
   passages = List.filled_by(story.turns.size, index => TalePassage {
     number: index + 1,
@@ -78,6 +87,11 @@ export query read(user: User, db: State, id: Text) -> Tale {
 fn thread_ends(turns: [Turn]) -> List<(Int, Int)> {
   claim result.size == turns.count(turn => turn.resolves is not none)
   claim every ends in result { turns.get(ends.1 - 1)?.resolves == ends.0 }
+  claim every i in 0..turns.size {
+    if turns[i].resolves is not none {
+      any ends in result { ends.1 == i + 1 }
+    }
+  }
 
   var found = List<(Int, Int)>()
   for index, turn in turns {

@@ -24,6 +24,8 @@ export query desk(user: User, db: State, id: Text) -> Desk? {
 
   claim if succeeds and result is some(shown) and db.stories.row(id) is some(told) {
     shown.number == told.turns.size + 1
+      and shown.room.open_threads == told.open_threads.size
+      and shown.room.passages_left == told.length - told.turns.size
       and shown.last_passage == saved_words(db, id, told.turns.size)?.text
       and shown.threads.map(thread => thread.opened_in) == told.open_threads
       and every thread in shown.threads {
