@@ -1,12 +1,13 @@
 import server/access_test { Customer }
-import server/scenarios { anonymous, wait }
+import server/scenarios { anonymous, checkpoint, wait }
 import server/two_worlds
-import ./account { joined, signed_in }
+import ./account { joined, mailed_code, signed_in }
 import ./main { play }
 import ./people { invited }
 import ./turns { add_passage, ready_to_write, started }
 import ./moderation { seen_by }
 import ./turns
+import ./reset
 import ./tales
 
 // This fails if a user can see or change what's another's, or use what's only for staff. It finds
@@ -51,6 +52,12 @@ test "nobody else can tell what an earlier passage or a resolved thread says" wi
       ),
     )
     add_passage(bo, id, "Two.", resolves: 1)
+
+    // The test can't make up a mailed code by itself.
+    (_, since) = (joined("di"), checkpoint())
+    cy.send(Server.reset.send_link("di@example.com"))
+    cy.send(Server.reset.set_password(mailed_code("di", since), "another-password"))
+
     cy.send(Server.turns.claim_story(id))
     cy.send(Server.turns.hand_back(id, 3))
     cy.send(Server.turns.claim_story(id))
