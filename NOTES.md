@@ -3,9 +3,12 @@
 ## Open questions about the spec
 1. **When does the ending "near"?** We say: when there are as many open threads as passages left. That's the last moment at which they can all still be resolved.
 2. **Who else may read a finished tale?** The spec names its authors, so nobody else may, not even the moderator who started it. Moderators therefore can't review what's written.
-3. **May a writer give a story back?** We allow it, or a writer who is stuck would stall the story. They've seen its last passage by then, so a writer who has missed two turns in a story can't claim it again. A turn is missed if they claimed a passage, other than the first, and someone else wrote it. So an author may have read one passage more than the spec gives them, and an onlooker two. A limit of one (`max_missed_turns`) would be stricter, but would shut out anyone who once ran out of time. A moderator can't lift the limit.
+3. **May a writer give a story back?** We allow it, or a writer who is stuck would stall the story. They've seen its last passage by then, so a writer who has missed two turns in a story can't claim it again. A turn is missed if they claimed a passage, other than the first, and someone else wrote it. So anyone can still read two passages that they don't follow on from, and can write after one. A limit of one (`max_missed_turns`) would be stricter, but would shut out anyone who once ran out of time. A moderator can't lift the limit, so a small group may have to wait for one particular writer.
 4. **What if a writer never returns?** Each story has a time for a turn. After that, another writer may take the story over.
 5. **May a writer claim a story that they've just handed back?** We allow it, or a game of two would stall, but they get no more time for that passage, so anyone may take it over at once. The same goes after it was freed or taken over. A fresh turn would be kinder, but would let one writer keep a story for ever.
+6. **Is a writer an account or a person?** We say an account, and anyone may join. So someone with a second address, even ann+2@…, can write twice in a row and get round the limits in 3 and 5. The alternative is to let in only invited players (share/joining.stet).
+7. **Should a moderator be able to tell whose account holds a story?** They see only a pen name, which can be the same as another writer's, so they could disable the wrong person. The alternatives are unique pen names, or the holder's address in the moderators' table.
+8. **Should text that shows nothing be refused?** Blank text is, but a passage, a thread, a title or a pen name may be just an invisible character, such as U+200E. A later writer may then have to resolve a thread that has no name to read.
 
 ## Rules that must always hold
 ### Who may do what
@@ -46,6 +49,7 @@
 - A story has 2 to 40 passages, a title of up to 80 characters, and turns of 15 minutes, an hour or a day.
 - A writer whose time is up can still add their passage, unless someone has taken the story over.
 - Until the oldest thread is compulsory, a writer may resolve any open thread, or none. A passage can't resolve the thread that it opens.
+- Disabling a writer doesn't free the story that they hold.
 - A writer holds one story at a time, so that nobody can hoard them.
 - A passage has up to 2,000 characters, and a thread's name up to 80.
 - What a writer has typed is kept on their device. If they lose the story, its screen offers their words to copy, and the lobby links there until they discard them.
