@@ -39,6 +39,31 @@ test "a moderator starts a story, once its title and length make sense" with tes
   })
 }
 
+test "a title has to show and be one line, but may have an emoji's joiners" with test_tabs {
+  play(() => {
+    admin = signed_in("admin")
+    tab = admin.open_tab("/")
+    tab.click("Start a story")
+    unseen = "A title needs at least one character that shows."
+    control = "A title can't have tabs, line breaks or other control characters."
+    for (title, problem) in [
+      ("\u{AD}", unseen),
+      ("a\u{0}b", control),
+      ("\u{3164}", unseen),
+      ("\u{2800}", unseen),
+    ] {
+      tab.type("Title", title)
+      tab.click("Start")
+      expect tab.texts(css("label + .field-error")) == [problem] and tab.value("Title") == title
+    }
+
+    family = "\u{1F469}\u{200D}\u{1F469}\u{200D}\u{1F467}"
+    tab.type("Title", family)
+    tab.click("Start")
+    expect admin.send(Server.stories.lobby()).map(story => story.title) == [family]
+  })
+}
+
 test "a writer can't list, free or delete stories" {
   play(() => {
     _ = started(4)

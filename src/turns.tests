@@ -299,6 +299,38 @@ test "a blank or overlong passage is explained, and what was typed stays" with t
   })
 }
 
+test "words that show nothing or have a control character are refused, and the turn goes on"
+    with test_tabs {
+  play(() => {
+    id = started(4)
+    tab = at_desk(joined("ann"), id)
+    (passage, thread, problem) = each(
+      ("\u{200E}", "", "A passage needs at least one character that shows."),
+      ("Mara climbed.", "\u{3164} \u{2800}", "A thread needs at least one character that shows."),
+      ("a\u{0}b", "", "A passage can't have control characters, other than tabs and line breaks."),
+      (
+        "Mara climbed.",
+        "a\tb",
+        "A thread can't have tabs, line breaks or other control characters.",
+      ),
+    )
+    tab.type("Your passage", passage)
+    tab.type("Open a thread", thread)
+    tab.click("Pass it on")
+    expect tab.texts(css("label + .field-error")) == [problem]
+    expect tab.is_focused(if thread == "" { "Your passage" } else { "Open a thread" })
+    expect tab.value("Your passage") == passage and tab.value("Open a thread") == thread
+
+    tab.type("Your passage", "Mara climbed.\nShe waited.")
+    tab.type("Open a thread", "The key")
+    tab.click("Pass it on")
+    bo = joined("bo")
+    bo.send(Server.turns.claim_story(id))
+    expect desk_of(bo, id).last_passage == "Mara climbed.\nShe waited."
+    expect desk_of(bo, id).threads == [OpenThread { opened_in: 1, text: "The key" }]
+  })
+}
+
 test "a passage is added once, whatever the network does" with test_tabs {
   play(() => {
     tab = at_desk(joined("ann"), started(4))
