@@ -4,10 +4,12 @@ import server/members
 import server/private_rows { Private }
 import server/saved_state
 import server/store
+import ../share/legible
 import ../share/limits { max_passage_size }
 import ./access
 import ./roles { Role }
 import ./rules
+import ./secrets { words_in }
 import ./story { Story, Turn }
 
 // A form shows the message that follows each `where`.
@@ -105,6 +107,21 @@ pub State is saved_state.Stored {
 
     only_own_name = names.all_changes(before.names, (member_id, _, _) => member_id == tx.user_id)
     tx.guard_rule("only a moderator can set someone else's name", only_own_name or is_moderator)
+
+    // Text that was saved earlier may show nothing, so these aren't invariants.
+    names_show = names.all_new_values(before.names, name => name, name => legible.is_line(name))
+    kept_names = tx.keeps_rule("a new pen name is legible", names_show)
+    proved require kept_names
+
+    titles_show =
+      stories.all_new_values(before.stories, story => story.title, title => legible.is_line(title))
+    kept_titles = tx.keeps_rule("a new title is legible", titles_show)
+    proved require kept_titles
+
+    // This is only proved, so that the rules need no way to look inside a passage.
+    if not tx.skips_proof {
+      proved require has_legible_new_words(before, after)
+    }
 
     moderators_start = is_moderator
       or stories.all_changes(before.stories, (_, was, now) => was is not none and now is not none)
@@ -293,6 +310,16 @@ fn State.has_passages(self, id: Str) -> Bool {
 
   count = @stories.get(id)?.turns.size else 0
   every number in 1..=count { @passages.has((id, number)) }
+}
+
+spec fn has_legible_new_words(before: State, after: State) -> Bool {
+  every key: (Text, Int) {
+    if before.passages.row(key) is none and after.passages.row(key) is some(stored) {
+      words_in(stored) is some(words)
+        and legible.is_prose(words.text)
+        and (if words.thread is some(name) { legible.is_line(name) })
+    }
+  }
 }
 
 // Tests each story that a change has edited, as it was and as it is now.

@@ -53,6 +53,13 @@ test "only a moderator can set someone else's name" {
   expect broken_rule("bo", :moderator, db => db.names.put("ann", "Ann")) is none
 }
 
+test "not even an admin saves a name or a title that can't be read" {
+  text = each("\u{200E}", "a\nb")
+  expect broken_rule("mo", :admin, db => db.names.put("mo", text)) == "a new pen name is legible"
+  expect broken_rule("mo", :admin, db => db.stories.put("new", new_story(4, text)))
+    == "a new title is legible"
+}
+
 test "only a moderator starts or deletes a story" {
   rule = "only a moderator starts or deletes a story"
   expect broken_rule("ann", db => db.stories.put("new", new_story(4))) == rule
