@@ -8,7 +8,6 @@
 5. **May a writer claim a story that they've just handed back?** We allow it, or a game of two would stall, but they get no more time for that passage, so anyone may take it over at once. The same goes after it was freed or taken over. A fresh turn would be kinder, but would let one writer keep a story for ever.
 6. **Is a writer an account or a person?** We say an account, and anyone may join. So someone with a second address, even ann+2@…, can write twice in a row and get round the limits in 3 and 5. The alternative is to let in only invited players (share/joining.stet).
 7. **Should a moderator be able to tell whose account holds a story?** They see only a pen name, which can be the same as another writer's, so they could disable the wrong person. The alternatives are unique pen names, or the holder's address in the moderators' table.
-8. **Should text that shows nothing be refused?** Blank text is, but a passage, a thread, a title or a pen name may be just an invisible character, such as U+200E. A later writer may then have to resolve a thread that has no name to read.
 
 ## Rules that must always hold
 ### Who may do what
@@ -36,6 +35,11 @@
 - When there are as many open threads as passages left, the next passage has to resolve the oldest.
 - No tale ends with a thread open, and the threads never leave a writer without a passage that's allowed.
 
+### Text
+- Every newly saved passage, thread name, title and pen name has a character that shows. README.md says which do.
+- None has a control character, except that a passage may have tabs, line feeds and carriage returns.
+- Text that's already saved stays as it is, even if it breaks those two rules. The server starts on it, and its stories can be finished and read.
+
 ### Secrets
 - Until the end, a writer can read only their own passages, and the last passage and open threads of the story that they hold. No reply or refusal depends on any other words.
 - Nobody can claim a story in which they've missed two turns.
@@ -52,6 +56,9 @@
 - Disabling a writer doesn't free the story that they hold.
 - A writer holds one story at a time, so that nobody can hoard them.
 - A passage has up to 2,000 characters, and a thread's name up to 80.
+- Invisible characters that aren't control characters are kept among visible ones.
+- Refused text is explained beside its field, and the writer keeps their turn and what they typed.
+- At the desk, a thread field that has only spaces opens no thread.
 - What a writer has typed is kept on their device. If they lose the story, its screen offers their words to copy, and the lobby links there until they discard them.
 - A finished tale is marked as new for each author until they open it.
 - An author can applaud each passage once, and can take that back.

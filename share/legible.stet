@@ -24,3 +24,44 @@ pub fn is_line(text: Str) -> Bool { shows(text) and has_no_controls(text) }
 
 // For a passage.
 pub fn is_prose(text: Str) -> Bool { shows(text) and has_only_layout_controls(text) }
+
+// A passage is trimmed after it's tested, and before it's saved.
+pub proof fn trimmed_prose_is_prose(text: Str) {
+  require is_prose(text)
+  claim is_prose(text.trim())
+
+  trim_only_drops_spaces(text)
+}
+
+proof fn trim_only_drops_spaces(text: Str) {
+  claim every c in text.trim().chars {
+    any d in text.chars { d == c }
+  }
+
+  claim every c in text.chars {
+    Int(c) <= 32 or any d in text.trim().chars { d == c }
+  }
+
+  (all, kept) = (utf8_chars(text), utf8_chars(text.trim()))
+  utf8_chars_trimmed(text, code => code > 32)
+  prove every code in all {
+    if code > 32 { kept.filter(n => n > 32).has(code) and kept.has(code) }
+  }
+
+  start = spaces_from(text, 0)
+  utf8_chars_cut(text, start)
+  utf8_chars_cut(text.bytes[start..], text.trim().size)
+  prove every code in kept { all.has(code) }
+  chars_are_code_points(text)
+  chars_are_code_points(text.trim())
+}
+
+proof fn chars_are_code_points(text: Str) {
+  decreases text.size
+  claim text.chars.remaining().map(c => Int(c)) == utf8_chars(text)
+
+  if text.size > 0 {
+    utf8_rest(text)
+    chars_are_code_points(text[utf8_width(text[0])..])
+  }
+}

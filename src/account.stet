@@ -3,6 +3,7 @@ import calls { Edit }
 import server/backend { Password, Session, User }
 import ../share/joining { anyone_may_join }
 import ./account_mail
+import ./new_text { NewName }
 import ./roles { Role }
 import ./state { database, State }
 
@@ -12,8 +13,9 @@ pub fn name_of(db: State, user_id: Str) -> UserName { db.names.get(user_id) else
 
 export query my_name(user: User, db: State) -> UserName { name_of(db, user.id) }
 
+// An Edit also has the old name, which may not be a NewName. So the type can't test the new one.
 export mutation rename(user: User, edit db: State, name: Edit<UserName>) -> UserName {
-  new_name = name.over(name_of(db, user.id))
+  new_name = new_text.checked_name(name.over(name_of(db, user.id)), field: "pen_name")
   db.names.put(user.id, new_name)
   new_name
 }
@@ -27,7 +29,7 @@ export query is_admin(user: User) -> Bool { user.role >= Role.admin.rank() }
 // save rows.
 export mutation join(
   edit session: Session,
-  name: UserName,
+  name: NewName,
   email: Text,
   password: Password,
   code: Text?,

@@ -107,7 +107,8 @@ test "a pen name has to show and be one line, wherever it's given" with scenario
     ] {
       tab.type(field, name)
       tab.click(button)
-      expect tab.texts(css("label + .field-error")) == [problem]
+      expect tab.texts(css("label + .field-error, fieldset[name=pen_name] > .field-error"))
+        == [problem]
       expect tab.is_focused(field) and tab.value(field) == name
     }
   })

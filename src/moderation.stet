@@ -2,9 +2,10 @@
 import calls { Seen }
 import server/backend { Staff, Tx }
 import ./access
+import ./new_text { NewTitle }
 import ./state { State }
 import ./stories { Holder }
-import ./story { Length, Pace, Story, Title }
+import ./story { Length, Pace, Story }
 
 // What a moderator goes by. The page passes it back with a decision, which is refused if the story
 // has moved on since.
@@ -37,7 +38,7 @@ export mutation start(
   _: Staff,
   edit db: State,
   edit tx: Tx,
-  title: Title,
+  title: NewTitle,
   length: Length,
   pace: Pace = :steady,
 ) -> Text {

@@ -1,11 +1,13 @@
 // A writer's turn, from claiming a story to passing it on.
 import server/backend { Tx, User }
 import server/private_rows { Private }
+import ../share/legible
 import ../share/threads { Room }
 import ./access
 import ./account { name_of }
+import ./new_text { NewPassage, NewThread }
 import ./secrets { saved_words }
-import ./state { Passage, PassageText, State, ThreadText }
+import ./state { Passage, State }
 import ./story { is_fair, Turn }
 
 pub data OpenThread { key opened_in: Int, text: Text }
@@ -13,7 +15,7 @@ pub data OpenThread { key opened_in: Int, text: Text }
 // All that a story's holder gets to write from. The first writer has no `last_passage`.
 pub data Desk { number: Int, last_passage: Text?, threads: List<OpenThread>, room: Room }
 
-pub data Submission { text: PassageText, opens: ThreadText? = none, resolves: Int? = none }
+pub data Submission { text: NewPassage, opens: NewThread? = none, resolves: Int? = none }
 
 // Returns none unless the user holds the story.
 export query desk(user: User, db: State, id: Text) -> Desk? {
@@ -108,6 +110,7 @@ export mutation write(
   turn = Turn { author_id: user.id, written_at: tx.now, opens: opens is not none, resolves }
   story.add(turn) catch reason { fail reason.for_page() }
   db.stories.put(id, story)
+  proof legible.trimmed_prose_is_prose(text)
   db.passages.insert((id, number), Private(user.id, Passage { text: text.trim(), thread: opens }))
 }
 

@@ -24,7 +24,7 @@ pub fn ready_to_write(
   resolves: Int? = none,
 ) -> ExportCall<()> {
   writer.send(Server.turns.claim_story(id))
-  submission = Submission { text, opens: ThreadText.of(opens), resolves }
+  submission = Submission { text, opens: NewThread.of(opens), resolves }
   Server.turns.write(id, desk_of(writer, id).number, submission)
 }
 

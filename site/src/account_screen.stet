@@ -26,7 +26,10 @@ view NameForm(name: UserName) {
       toasts.show("Your pen name has been changed.", kind: :success)
     }
   >
-    <Field label="Pen name" value={edit @draft} required autocomplete="nickname"/>
+    // Without the fieldset, the server's refusal of a name would go at the form's end.
+    <fieldset name="pen_name">
+      <Field label="Pen name" value={edit @draft} required autocomplete="nickname"/>
+    </fieldset>
     <p class="muted">
       "This is shown beside all of your passages, including those you've already written."
     </p>
