@@ -1,7 +1,9 @@
-// These calls are written out as JSON, since the page's types wouldn't let them be made.
-import server/scenarios { Reply, anonymous }
-import ./account { joined, signed_in }
+// Some calls here are written out as JSON, since the page's types wouldn't let them be made.
+import test_tabs { css }
+import server/scenarios { Reply, anonymous, checkpoint }
+import ./account { joined, mailed_code, signed_in }
 import ./main { play }
+import ./reset
 import ./turns { started }
 import ./stories
 
@@ -48,5 +50,38 @@ test "the server itself refuses illegible titles and pen names" {
     ] {
       expect is_refused(client.post("/_calls/{path}", body.replace("TEXT", text)), reason)
     }
+  })
+}
+
+// ## Text that was saved before it had to show
+// An earlier release wrote these files. They have one story of two passages. Its title, its first
+// passage, that one's thread and the pen name of its author, ann@example.com, are each just U+200E.
+const old_header: [u8] = embed "../test/old_data/state.0"
+const old_journal: [u8] = embed "../test/old_data/state.1"
+
+test "a story that was saved with nothing to see can be finished and read" with test_tabs {
+  play(files: [("data/state.0", old_header), ("data/state.1", old_journal)], () => {
+    bo = joined("bo").open_tab("/")
+    bo.click(css("#waiting button"))
+    expect bo.texts(css(".last-passage .prose, .thread strong")) == ["\u{200E}", "\u{200E}"]
+    bo.type("Your ending", "The end.")
+    bo.click("Finish the tale")
+    expect bo.texts(css(".tale .prose")) == ["\u{200E}", "The end."]
+
+    // In a test, no password matches a hash that a real server made.
+    since = checkpoint()
+    anonymous().send(Server.reset.send_link("ann@example.com"))
+    anonymous().send(Server.reset.set_password(mailed_code("ann", since), "a-password"))
+    ann = signed_in("ann").open_tab("/tales")
+    ann.click("Read it")
+    expect ann.texts(css("h1")) == ["\u{200E}"]
+    expect ann.texts(css(".tale .prose")) == ["\u{200E}", "The end."]
+
+    ann.click("Your account")
+    expect ann.value("Pen name") == "\u{200E}"
+    ann.type("Pen name", "Ann")
+    ann.click("Change name")
+    bo.visit("/tales")
+    expect bo.is_visible("By Ann and bo")
   })
 }

@@ -1,5 +1,6 @@
 // The finished tales that the user helped to write.
 import locale
+import ../../share/legible
 import ../../src/tales { Cover }
 import ./shell { Shell }
 
@@ -32,6 +33,9 @@ view TaleCard(cover: Cover) {
     <footer>
       <small class="muted">"Finished {locale.moment_date(cover.finished_at)}"</small>
       if cover.is_new { <span class="badge primary">"New"</span> }
+
+      // A title from before they had to show may leave nothing to click.
+      if not legible.shows(cover.title) { <a href="/tales/{cover.id}">"Read it"</a> }
     </footer>
   </li>
 }
