@@ -1,19 +1,14 @@
 # Notes
 
 ## Open questions about the spec
-1. **When does the ending "near"?** We say: when there are as many open threads as passages left. That's the last moment at which they can all still be resolved.
-2. **Who else may read a finished tale?** The spec names its authors, so nobody else may, not even the moderator who started it. Moderators therefore can't review what's written.
-3. **May a writer give a story back?** We allow it, or a writer who is stuck would stall the story. They've seen its last passage by then, so a writer who has missed two turns in a story can't claim it again. A turn is missed if they claimed a passage, other than the first, and someone else wrote it. So anyone can still read two passages that they don't follow on from, and can write after one. A limit of one (`max_missed_turns`) would be stricter, but would shut out anyone who once ran out of time. A moderator can't lift the limit, so a small group may have to wait for one particular writer.
-4. **What if a writer never returns?** Each story has a time for a turn. After that, another writer may take the story over.
-5. **May a writer claim a story that they've just handed back?** We allow it, or a game of two would stall, but they get no more time for that passage, so anyone may take it over at once. The same goes after it was freed or taken over. A fresh turn would be kinder, but would let one writer keep a story for ever.
-6. **Is a writer an account or a person?** We say an account, and anyone may join. So someone with a second address, even ann+2@…, can write twice in a row and get round the limits in 3 and 5. The alternative is to let in only invited players (share/joining.stet).
-7. **Should a moderator be able to tell whose account holds a story?** They see only a pen name, which can be the same as another writer's, so they could disable the wrong person. The alternatives are unique pen names, or the holder's address in the moderators' table.
+There are none.
 
 ## Rules that must always hold
 ### Who may do what
 - A visitor can join or sign in, and sees no story.
+- A writer is an account, and anyone may join. So someone with a second address, even ann+2@…, counts as two writers in every rule.
 - A writer can claim a story, write its next passage or hand it back, and read the finished tales that they helped to write.
-- A moderator is a writer who can also start a story, free one from its holder, delete an unfinished one, and invite or disable writers. They read no more than any other writer.
+- A moderator is a writer who can also start a story, free one from its holder, let a writer back into one, delete an unfinished one, and invite or disable writers. They read no more than any other writer.
 - An admin is a moderator who can also give out roles.
 
 ### Stories
@@ -28,11 +23,17 @@
 - A writer's first claim on a passage gives them one turn's time, and a later one gives them none. Not even the holder can move a deadline.
 - Nobody writes twice in a row in one story.
 
+### Missed turns
+- A writer misses a turn if they claim a passage, other than the first, and someone else writes it. Two missed turns in a story shut them out of it.
+- Nobody who is shut out of a story claims it unless a moderator other than themselves has let them back in. That goes for an admin too.
+- Each letting-in is good for just one more missed turn, for that writer in that story. They're then shut out again, and can be let back in again.
+- A letting-in is refused, and changes nothing, if the writer isn't shut out just then, or the story is finished or deleted.
+
 ### Threads
 - A passage opens at most one thread, and resolves at most one that's open.
 - A thread is resolved only once, by a later passage, and is never open again.
 - A new thread is refused if too few passages would remain to resolve them all.
-- When there are as many open threads as passages left, the next passage has to resolve the oldest.
+- The ending is near when there are as many open threads as passages left. The next passage then has to resolve the oldest.
 - No tale ends with a thread open, and the threads never leave a writer without a passage that's allowed.
 
 ### Text
@@ -42,8 +43,8 @@
 
 ### Secrets
 - Until the end, a writer can read only their own passages, and the last passage and open threads of the story that they hold. No reply or refusal depends on any other words.
-- Nobody can claim a story in which they've missed two turns.
-- A finished tale can be read by all of its authors, and by nobody else.
+- A finished tale can be read by all of its authors, and by nobody else, not even the moderator who started it.
+- Only moderators learn another writer's email address.
 
 ### Applause
 - Only a finished tale's authors applaud its passages, each in their own name, and never their own passage.
@@ -52,6 +53,9 @@
 - Everyone who is signed in sees each story's title, who wrote each passage and when, who holds it, and how many threads are open.
 - A story has 2 to 40 passages, a title of up to 80 characters, and turns of 15 minutes, an hour or a day.
 - A writer whose time is up can still add their passage, unless someone has taken the story over.
+- A writer may claim a passage again after they've handed it back, or it was freed or taken over. Anyone may then take it over at once.
+- A shut-out writer is told that a moderator can let them back in. When one more missed turn would shut a writer out, their desk and the question "Hand this story back?" both say so.
+- The Moderate screen shows who is shut out of each unfinished story, even if they're disabled, and asks before letting one back in. It gives the address beside the pen name of each holder and each shut-out writer.
 - Until the oldest thread is compulsory, a writer may resolve any open thread, or none. A passage can't resolve the thread that it opens.
 - Disabling a writer doesn't free the story that they hold.
 - A writer holds one story at a time, so that nobody can hoard them.
