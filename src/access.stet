@@ -28,8 +28,8 @@ pub fn story(db: State, id: Str) -> Story {
 // Returns why `user` can't claim the story, or none if they can. The lobby asks this too, so it
 // offers only what the server would allow.
 pub fn claim_refusal(db: State, user: User, id: Str, wanted: Story, now: Moment) -> Refusal? {
-  claimed = db.passages_claimed(id, user.id)
-  if wanted.claim_refusal(user.id, claimed, now) is some(reason) { return reason }
+  history = db.history(id, user.id)
+  if wanted.claim_refusal(user.id, history, now) is some(reason) { return reason }
   if db.stories.count_by(it => it.holder, user.id) > 0 { :holds_another } else { none }
 }
 
@@ -44,6 +44,9 @@ pub fn story_if_held(db: State, user: User, id: Str) -> Story? {
   saved = story(db, id)
   if saved.is_held_by(user.id) { saved } else { none }
 }
+
+// Or a moderator could follow a story by claiming it and handing it back.
+pub fn may_let_back_in(moderator_id: Str, writer_id: Str) -> Bool { moderator_id != writer_id }
 
 // ## Finished tales
 

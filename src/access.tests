@@ -3,9 +3,9 @@ import server/scenarios { anonymous, checkpoint, wait }
 import server/two_worlds
 import ./account { joined, mailed_code, signed_in }
 import ./main { play }
-import ./people { invited }
+import ./people { id_of, invited }
 import ./turns { add_passage, ready_to_write, started }
-import ./moderation { seen_by }
+import ./moderation { seen_by, shut_out }
 import ./turns
 import ./reset
 import ./tales
@@ -176,6 +176,11 @@ fn set_up_users(name: Str) -> Customer {
     (invited("clerk-{name}", :moderator), invited("left-{name}", :moderator))
   _ = clerk.send(Server.moderation.start("A Mistake", 2))
   clerk.send(Server.moderation.free(seen_by(clerk)))
+  clerk.send(Server.moderation.delete(seen_by(clerk)))
+
+  stranded = clerk.send(Server.moderation.start("The Long Wait", 8))
+  shut_out(stranded, user, admin, clerk)
+  clerk.send(Server.moderation.let_back_in(stranded, id_of(clerk, name)))
   clerk.send(Server.moderation.delete(seen_by(clerk)))
 
   tale = clerk.send(Server.moderation.start("The Nest", 2))

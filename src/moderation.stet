@@ -3,9 +3,10 @@ import calls { Seen }
 import server/backend { Staff, Tx }
 import ./access
 import ./new_text { NewTitle }
+import ./refusal { Refusal }
 import ./state { State }
 import ./stories { Holder }
-import ./story { Length, Pace, Story }
+import ./story { History, Length, Pace, Story }
 
 // What a moderator goes by. The page passes it back with a decision, which is refused if the story
 // has moved on since.
@@ -60,6 +61,43 @@ export mutation free(_: Staff, edit db: State, seen: Seen<Status>) {
   db.stories.put(seen.value.id, story)
 }
 
+// This takes no Status, since it's still wanted if the story has moved on.
+export mutation let_back_in(_: Staff, edit db: State, edit tx: Tx, id: Text, writer_id: Text) {
+  spec is_shut_out = (old db.stories).row(id) is some(was)
+    and was.turns.size < was.length
+    and was.shuts_out(writer_id, (old db).history(id, writer_id))
+  claim succeeds == (is_shut_out and writer_id != old tx.user_id)
+  claim if succeeds {
+    db.stories.row(id) is some(now) and not now.shuts_out(writer_id, db.history(id, writer_id))
+  } else {
+    identical(db, old db)
+  }
+
+  // However the story goes on, and whatever they claim, their next missed turn shuts them out.
+  claim if succeeds and db.stories.row(id) is some(now) {
+    history = db.history(id, writer_id)
+    every later: Story {
+      every claimed: List<Int> {
+        then = History { ..history, claimed }
+        later.shuts_out(writer_id, then)
+          == (later.missed_turns(writer_id, then) > now.missed_turns(writer_id, history))
+      }
+    }
+  }
+
+  claim identical(db, State { ..old db, forgiven: db.forgiven })
+  claim db.forgiven.differs_only_at(old db.forgiven, (id, writer_id))
+
+  if not access.may_let_back_in(tx.user_id, writer_id) {
+    fail calls.forbidden("Another moderator has to let you back in.")
+  }
+
+  (story, history) = (access.story(db, id), db.history(id, writer_id))
+  if story.is_finished() { fail Refusal.finished.for_page() }
+  if not story.shuts_out(writer_id, history) { fail Refusal.not_shut_out.for_page() }
+  db.forgiven.put((id, writer_id), story.missed_turns(writer_id, history))
+}
+
 export mutation delete(_: Staff, edit db: State, seen: Seen<Status>) {
   claim if succeeds { db.stories.row(seen.value.id) is none }
   claim db.stories.differs_only_at(old db.stories, seen.value.id)
@@ -83,6 +121,7 @@ export mutation delete(_: Staff, edit db: State, seen: Seen<Status>) {
   }
 
   _ = db.claimed.remove_range(:under(id))
+  _ = db.forgiven.remove_range(:under(id))
   db.stories.remove(id)
 }
 

@@ -1,9 +1,10 @@
+import tasks
 import test_tabs { css }
-import server/scenarios { TestClient, anonymous, wait }
+import server/scenarios { TestClient, anonymous, kill, wait }
 import ./account { joined, signed_in }
 import ./main { play }
-import ./people { invited }
-import ./turns { add_passage, ready_to_write, started }
+import ./people { id_of, invited }
+import ./turns { add_passage, claim_and_hand_back, ready_to_write, started }
 
 with scenarios
 
@@ -144,5 +145,128 @@ test "a moderator sees where each story stands, frees one and deletes one" with 
     tab.click("Delete Held")
     tab.click("Delete it")
     expect tab.texts(css("tbody a")) == ["Done"]
+  })
+}
+
+// ## Letting a writer back in
+
+// Writes the first five passages, of which `bo` misses the second and the last.
+pub fn shut_out(id: Str, bo: TestClient, ann: TestClient, cy: TestClient) {
+  add_passage(ann, id, "One.")
+  claim_and_hand_back(bo, id)
+  add_passage(cy, id, "Two.")
+  add_passage(bo, id, "Three.")
+  add_passage(cy, id, "Four.")
+  claim_and_hand_back(bo, id)
+  add_passage(ann, id, "Five.")
+}
+
+// Bo is shut out of this story of eight passages.
+data Group {
+  id: Text,
+  admin: TestClient,
+  ann: TestClient,
+  bo: TestClient,
+  bo_id: Text,
+  cy: TestClient,
+}
+
+fn Group.new() -> Group {
+  (id, admin) = (started(8), signed_in("admin"))
+  (ann, bo, cy) = (joined("ann"), joined("bo"), joined("cy"))
+  shut_out(id, bo, ann, cy)
+  Group { id, admin, ann, bo, bo_id: id_of(admin, "bo"), cy }
+}
+
+fn is_kept_out(writer: TestClient, id: Str) -> Bool {
+  writer.post_call(Server.turns.claim_story(id)).contains("seen_too_much")
+}
+
+test "a writer who is let back in plays by the usual rules, even after a restart" {
+  play(() => {
+    Group { id, admin, ann, bo, bo_id, .. } = Group()
+    admin.send(Server.people.set_disabled(id_of(admin, "cy"), true))
+    expect is_kept_out(bo, id)
+    admin.send(Server.moderation.let_back_in(id, bo_id))
+    kill()
+    scenarios.start([])
+
+    writing = ready_to_write(bo, id, "Six.")
+    wait(59m)
+    expect admin.send(Server.turns.claim_story(id)) fails e and e.code == "held"
+    bo.send(writing)
+    expect bo.send(Server.stories.progress(id)).legs.filter_map(leg => leg.text)
+      == ["Three.", "Six."]
+    expect bo.send(Server.turns.claim_story(id)) fails e and e.code == "wrote_last"
+
+    // A turn isn't missed until someone else has written it.
+    add_passage(ann, id, "Seven.")
+    claim_and_hand_back(bo, id)
+    bo.send(Server.turns.claim_story(id))
+    admin.send(Server.turns.claim_story(id))
+  })
+}
+
+test "one more missed turn shuts a writer out again, and they can be let back in again" {
+  play(() => {
+    Group { id, admin, bo, bo_id, cy, .. } = Group()
+    for author in [joined("di"), cy] {
+      admin.send(Server.moderation.let_back_in(id, bo_id))
+      claim_and_hand_back(bo, id)
+      add_passage(author, id, "More.")
+      expect is_kept_out(bo, id)
+    }
+  })
+}
+
+test "two moderators who let a writer back in at once give one more chance" {
+  play(() => {
+    Group { id, admin, bo, bo_id, cy, .. } = Group()
+    (moderators, letting_in) =
+      ([admin, invited("mo", :moderator).0], Server.moderation.let_back_in(id, bo_id))
+    simulate(only: [], () => {
+      replies = tasks.map_index(2, i => moderators[i].post_call(letting_in))
+      expect replies.count(reply => reply.status() == 200) == 1
+      expect replies.count(reply => reply.contains("not_shut_out")) == 1
+    })
+
+    claim_and_hand_back(bo, id)
+    add_passage(cy, id, "Six.")
+    expect is_kept_out(bo, id)
+  })
+}
+
+test "nobody is let back in who isn't shut out, or to a finished or deleted story" {
+  play(() => {
+    Group { id, admin, ann, bo, bo_id, cy } = Group()
+    for other_id in [id_of(admin, "ann"), "nobody"] {
+      expect admin.send(Server.moderation.let_back_in(id, other_id)) fails e
+        and e.code == "not_shut_out"
+    }
+
+    other = started(8, "Other")
+    shut_out(other, bo, ann, cy)
+    admin.send(Server.moderation.let_back_in(other, bo_id))
+    expect is_kept_out(bo, id)
+    admin.send(Server.moderation.delete(seen_by(admin)))
+    expect admin.send(Server.moderation.let_back_in(other, bo_id)) fails e and e.kind is :not_found
+
+    for author in [copy cy, ann, cy] { add_passage(author, id, "More.") }
+    expect admin.send(Server.moderation.let_back_in(id, bo_id)) fails e and e.code == "finished"
+    expect scenarios.stored_rows("forgiven").is_empty()
+  })
+}
+
+test "only another moderator lets an admin back in" {
+  play(() => {
+    (id, admin, ann, (mo, _)) =
+      (started(8), signed_in("admin"), joined("ann"), invited("mo", :moderator))
+    shut_out(id, admin, ann, mo)
+    letting_in = Server.moderation.let_back_in(id, id_of(admin, "admin"))
+    expect admin.send(letting_in) fails e and e.kind is :forbidden
+    expect ann.send(letting_in) fails e and e.kind is :forbidden
+    expect is_kept_out(admin, id)
+    mo.send(letting_in)
+    admin.send(Server.turns.claim_story(id))
   })
 }

@@ -6,6 +6,7 @@ pub table Refusal     | message: Str {
   wrote_last          | "You wrote the last passage, so someone else has to write the next."
   already_yours       | "You already hold this story."
   seen_too_much       | "You've missed two turns in this story, so you've seen too much of it."
+  not_shut_out        | "That writer isn't shut out. Another moderator may have let them back in."
   held                | "Another writer has just claimed this story."
   holds_another       | "You can hold one story at a time. Write your passage or hand that story back first."
   not_holder          | "You no longer hold this story."

@@ -1,6 +1,6 @@
 // What one change may do to a story. state.stet holds every mutation to these. What's true of a
 // story at rest is claimed on its type, in story.stet.
-import ./story { Hold, Story }
+import ./story { History, Hold, Story }
 
 pub fn keeps_plan(was: Story, now: Story) -> Bool {
   now.title == was.title and now.length == was.length and now.pace == was.pace
@@ -31,6 +31,13 @@ pub fn gives_one_turn(old_hold: Hold?, now: Story, claimed: [Int], time: Moment)
   held = now.hold else return true
   if old_hold?.writer_id == held.writer_id { return old_hold?.until == held.until }
   held.until == if claimed.has(now.turns.size + 1) { time } else { time + now.pace.duration }
+}
+
+// Only the turns that were already missed are forgiven, so chances can't be saved up.
+pub fn gives_one_chance(story: Story, writer_id: Str, was: History, forgiven: Int) -> Bool {
+  story.turns.size < story.length
+    and story.shuts_out(writer_id, was)
+    and forgiven == story.missed_turns(writer_id, was)
 }
 
 pub fn only_holder_adds(was: Story, now: Story, user_id: Str) -> Bool {

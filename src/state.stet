@@ -10,7 +10,7 @@ import ./access
 import ./roles { Role }
 import ./rules
 import ./secrets { words_in }
-import ./story { Story, Turn }
+import ./story { History, Story, Turn }
 
 // A form shows the message that follows each `where`.
 pub type UserName = Text
@@ -68,6 +68,9 @@ pub type State {
   // The numbers of the passages that each writer has claimed, by story and user.
   pub claimed: store.Table<(Text, Text), List<Int>> = store.Table(),
 
+  // How many turns each writer had missed when they were last let back in, by story and user.
+  pub forgiven: store.Table<(Text, Text), Int> = store.Table(),
+
   // When each author first opened a finished tale, by user and story.
   pub opened: store.Table<(Text, Text), Moment> = store.Table(),
 
@@ -79,6 +82,13 @@ pub State is store.Tables
 
 pub fn State.passages_claimed(self, id: Str, writer_id: Str) -> List<Int> {
   @claimed.get((id, writer_id)) else []
+}
+
+pub fn State.history(self, id: Str, writer_id: Str) -> History {
+  History {
+    claimed: @passages_claimed(id, writer_id),
+    forgiven: @forgiven.get((id, writer_id)) else 0,
+  }
 }
 
 pub const database = saved_state.Database<State>.new()
@@ -102,7 +112,7 @@ pub State is saved_state.Stored {
   // This runs after every change, whichever mutation, job or sign-up made it. If a rule is broken,
   // nothing is saved.
   fn rules(before: State, after: State, edit tx: saved_state.Tx) {
-    State { names, stories, passages, claimed, opened, applause } = after
+    State { names, stories, passages, claimed, forgiven, opened, applause } = after
     (user_id, is_moderator, time) = (copy tx.user_id, tx.role >= Role.moderator.rank(), tx.now)
 
     only_own_name = names.all_changes(before.names, (member_id, _, _) => member_id == tx.user_id)
@@ -176,7 +186,7 @@ pub State is saved_state.Stored {
     looks_are_few = stories.all_changes(before.stories, (id, was, now) => {
       story = now else return true
       not rules.has_new_holder(was?.hold, story)
-        or not story.has_shown_too_much(user_id, before.passages_claimed(id, user_id))
+        or not story.shuts_out(user_id, before.history(id, user_id))
     })
 
     kept_looks = tx.keeps_rule("nobody gets a story that they've seen too much of", looks_are_few)
@@ -199,6 +209,25 @@ pub State is saved_state.Stored {
     kept_claims =
       tx.keeps_rule("a writer's claims are their own, and only go with the story", claims_stay)
     proved require kept_claims
+
+    others_forgive = forgiven.all_changes(before.forgiven, (key, _, now) => {
+      if now is none { not stories.has(key.0) } else { is_moderator and key.1 != user_id }
+    })
+
+    kept_others = tx.keeps_rule(
+      "only another moderator lets a writer back in, and nobody undoes it",
+      others_forgive,
+    )
+    proved require kept_others
+
+    one_chance = forgiven.all_changes(before.forgiven, (key, _, now) => {
+      count = now else return true
+      stories.get(key.0) is some(story)
+        and rules.gives_one_chance(story, key.1, before.history(key.0, key.1), count)
+    })
+
+    kept_chance = tx.keeps_rule("a letting-in gives a shut-out writer one more chance", one_chance)
+    proved require kept_chance
 
     holders_write =
       all_edits(before, after, (was, now) => rules.only_holder_adds(was, now, user_id))

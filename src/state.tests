@@ -29,7 +29,7 @@ fn two_passages(length: Int = 4) -> Story {
 }
 
 fn claimed_by(writer_id: Str, delay: Duration = 0s, take story: Story = two_passages()) -> Story {
-  story.give_to(writer_id, [], Moment.epoch() + delay)
+  story.give_to(writer_id, History {}, Moment.epoch() + delay)
   story
 }
 
@@ -109,23 +109,51 @@ test "a new holder gets no more and no less than one turn, even of a story that 
 test "a second claim on a passage gives a writer no time" {
   var before = sample_state(), again = two_passages()
   before.claimed.put(("key", "di"), [3])
-  again.give_to("di", [3], Moment.epoch() + 1h)
+  again.give_to("di", History { claimed: [3] }, Moment.epoch() + 1h)
   expect broken_rule("di", :admin, 1h, before, db => db.stories.put("key", again)) is none
   expect broken_rule("di", :admin, 1h, before, db => db.stories.put("key", claimed_by("di", 1h)))
     == "a writer gets one turn's time for a passage"
 }
 
-test "not even an admin gets a story in which they've missed two turns" {
-  var before = sample_state(), story = two_passages()
+// Mo has missed the second and third passages, and the story is waiting for its last.
+fn with_mo_shut_out() -> (State, Story) {
+  var db = sample_state(), story = two_passages()
   take_turn(edit story, "ann", resolves: 1)
-  before.stories.put("key", story)
-  before.claimed.put(("key", "mo"), [2, 3])
+  db.stories.put("key", story)
+  db.claimed.put(("key", "mo"), [2, 3])
+  (db, story)
+}
+
+test "not even an admin gets a story in which they've missed two turns" {
+  (before, story) = with_mo_shut_out()
   expect broken_rule(
     "mo",
     :admin,
     before: before,
     db => db.stories.put("key", claimed_by("mo", story: story)),
   ) == "nobody gets a story that they've seen too much of"
+}
+
+test "only another moderator lets a writer back in, and nobody undoes it" {
+  rule = "only another moderator lets a writer back in, and nobody undoes it"
+  key = ("key", "mo")
+  var before = with_mo_shut_out().0
+  expect broken_rule("di", :moderator, before: before, db => db.forgiven.put(key, 2)) is none
+  expect broken_rule("di", before: before, db => db.forgiven.put(key, 2)) == rule
+  expect broken_rule("mo", :admin, before: before, db => db.forgiven.put(key, 2)) == rule
+  before.forgiven.put(key, 2)
+  expect broken_rule("di", :admin, before: before, db => db.forgiven.remove(key)) == rule
+}
+
+test "a letting-in is only for someone who is shut out, and forgives no turn in advance" {
+  var before = with_mo_shut_out().0
+  before.claimed.put(("key", "cy"), [3])
+  before.stories.put("done", finished_state().stories.get("key") else panic("it's there"))
+  before.claimed.put(("done", "mo"), [2, 3])
+  (id, writer_id, count) =
+    each(("key", "mo", 3), ("key", "mo", 1), ("key", "cy", 1), ("done", "mo", 2), ("gone", "mo", 2))
+  expect broken_rule("di", :admin, before: before, db => db.forgiven.put((id, writer_id), count))
+    == "a letting-in gives a shut-out writer one more chance"
 }
 
 test "a claim is recorded, by its own writer, and is never forgotten" {

@@ -106,30 +106,40 @@ pub fn Story.room(self) -> Room {
 }
 
 // ## Claiming
-// `claimed` has the passages of this story that the writer has claimed before.
+
+// One writer's past in one story. `claimed` has the passages that they've claimed, and `forgiven`
+// is how many turns they had missed when a moderator last let them back in.
+pub data History { claimed: List<Int> = [], forgiven: Int = 0 }
 
 // Each claim shows a writer the last passage, so with no limit they could follow the whole story.
 const max_missed_turns = 2
 
+fn History.is_too_many(self, missed: Int) -> Bool {
+  missed >= max_missed_turns and missed > @forgiven
+}
+
 // A turn is missed if someone else wrote the passage that the writer had claimed. The first passage
 // doesn't count, as there's nothing to read before it.
-pub fn Story.has_shown_too_much(self, writer_id: Str, claimed: [Int]) -> Bool {
-  missed = claimed.count(number => 2 <= number <= @turns.size and @author_of(number) != writer_id)
-  missed >= max_missed_turns
+pub fn Story.missed_turns(self, writer_id: Str, history: History) -> Int {
+  history.claimed.count(number => 2 <= number <= @turns.size and @author_of(number) != writer_id)
+}
+
+pub fn Story.shuts_out(self, writer_id: Str, history: History) -> Bool {
+  history.is_too_many(@missed_turns(writer_id, history))
 }
 
 // Returns why this writer can't claim the story, or none if they can.
-pub fn Story.claim_refusal(self, writer_id: Str, claimed: [Int], now: Moment) -> Refusal? {
+pub fn Story.claim_refusal(self, writer_id: Str, history: History, now: Moment) -> Refusal? {
   if @is_finished() { return :finished }
   if @turns.last()?.author_id == writer_id { return :wrote_last }
   if @is_held_by(writer_id) { return :already_yours }
-  if @has_shown_too_much(writer_id, claimed) { return :seen_too_much }
+  if @shuts_out(writer_id, history) { return :seen_too_much }
   if @hold is some(held) and now < held.until { return :held }
   none
 }
 
 // A second claim on a passage gives no more time, or its writer could keep the others out for ever.
-pub fn Story.give_to(edit self, writer_id: Str, claimed: [Int], now: Moment) {
+pub fn Story.give_to(edit self, writer_id: Str, history: History, now: Moment) {
   spec is_free = match old @hold {
     some(held) => held.writer_id != writer_id and held.until <= now
     none => true
@@ -139,16 +149,16 @@ pub fn Story.give_to(edit self, writer_id: Str, claimed: [Int], now: Moment) {
     == (is_free
       and old @turns.size < @length
       and (old @turns).last()?.author_id != writer_id
-      and not (old self).has_shown_too_much(writer_id, claimed))
+      and not (old self).shuts_out(writer_id, history))
   claim if succeeds {
     @hold == Hold {
       writer_id,
-      until: if claimed.has(@turns.size + 1) { now } else { now + @pace.duration },
+      until: if history.claimed.has(@turns.size + 1) { now } else { now + @pace.duration },
     }
   }
 
-  if @claim_refusal(writer_id, claimed, now) is some(reason) { fail reason }
-  until = if claimed.has(@next_number()) { now } else { now + @pace.duration }
+  if @claim_refusal(writer_id, history, now) is some(reason) { fail reason }
+  until = if history.claimed.has(@next_number()) { now } else { now + @pace.duration }
   @hold = Hold { writer_id, until }
 }
 

@@ -7,7 +7,7 @@ pub fn new_story(length: Length, title: Title = "The Key") -> Story {
 // Has a writer claim the story and write its next passage.
 pub fn take_turn(edit story: Story, writer_id: Str, opens: Bool = false, resolves: Int? = none) {
   var next = copy story
-  next.give_to(writer_id, [], start)
+  next.give_to(writer_id, History {}, start)
   next.add(Turn { author_id: writer_id, written_at: start, opens, resolves })
   story = next
 }
@@ -17,10 +17,10 @@ pub fn cut_to(story: Story, length: Length) -> Story { Story { ..story, length }
 
 test "a held story can be taken over once the time is up, and no sooner" {
   var story = new_story(4)
-  story.give_to("ann", [], start)
-  expect story.give_to("bo", [], start + 1h - 1ms) fails Refusal.held
-  expect story.give_to("ann", [], start + 2h) fails Refusal.already_yours
-  story.give_to("bo", [], start + 1h)
+  story.give_to("ann", History {}, start)
+  expect story.give_to("bo", History {}, start + 1h - 1ms) fails Refusal.held
+  expect story.give_to("ann", History {}, start + 2h) fails Refusal.already_yours
+  story.give_to("bo", History {}, start + 1h)
   expect story.hold == Hold { writer_id: "bo", until: start + 2h }
 }
 

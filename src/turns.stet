@@ -53,15 +53,15 @@ export mutation claim_story(user: User, edit db: State, edit tx: Tx, id: Text) {
   spec is_waiting = (old db.stories).row(id) is some(was)
     and was.turns.size < was.length
     and was.turns.last()?.author_id != user.id
-    and not was.has_shown_too_much(user.id, (old db).passages_claimed(id, user.id))
+    and not was.shuts_out(user.id, (old db).history(id, user.id))
     and (if was.hold is some(held) { held.until <= old tx.now })
   claim succeeds == (holds_none and is_waiting)
   claim if succeeds { db.stories.row(id)?.hold?.writer_id == user.id }
 
   var story = access.story(db, id)
   if access.claim_refusal(db, user, id, story, tx.now) is some(reason) { fail reason.for_page() }
+  story.give_to(user.id, db.history(id, user.id), tx.now) catch reason { fail reason.for_page() }
   var claimed = db.passages_claimed(id, user.id)
-  story.give_to(user.id, claimed, tx.now) catch reason { fail reason.for_page() }
   if not claimed.has(story.next_number()) { claimed.push(story.next_number()) }
   db.claimed.put((id, user.id), claimed)
   db.stories.put(id, story)

@@ -32,6 +32,11 @@ pub fn add_passage(writer: TestClient, id: Str, text: Str, opens: Str = "", reso
   writer.send(ready_to_write(writer, id, text, opens, resolves))
 }
 
+pub fn claim_and_hand_back(writer: TestClient, id: Str) {
+  writer.send(Server.turns.claim_story(id))
+  writer.send(Server.turns.hand_back(id, desk_of(writer, id).number))
+}
+
 fn desk_of(writer: TestClient, id: Str) -> Desk {
   writer.send(Server.turns.desk(id)) else panic("they don't hold it")
 }
