@@ -3,6 +3,7 @@
 import calls { CallError }
 import server/backend { fake_user }
 import server/saved_state { fake_tx }
+import ./moderation
 import ./state { State }
 import ./story { new_story }
 import ./turns { Submission }
@@ -61,6 +62,11 @@ fn Game.try_claim(edit self, writer: Str) -> Text? {
   none
 }
 
+fn Game.try_letting_in(edit self, writer: Str) -> Bool {
+  moderation.forgive(edit @db, "mo", "key", writer) catch _ { return false }
+  true
+}
+
 test "for each passage, a writer keeps the others out for one turn and no longer" (
   moves: List<Move>,
 ) {
@@ -117,5 +123,35 @@ test "a writer is kept out just when they've read two passages and followed on f
     if story.author_of(attempt.number - 2) == attempt.writer {
       expect attempt.refusal != "seen_too_much"
     }
+  }
+}
+
+// What happens to Ann next. Bo and Cy write whatever she doesn't.
+type Event = writes | misses | sits_out | is_let_in | is_let_in_while_holding
+
+test "each letting-in shows a writer just one more passage that they don't follow on from" (
+  events: List<Event>,
+) {
+  var game = played([:claim_it(:bo), :write]), spare_looks = 2
+  for event in events {
+    story = game.db.stories.get("key") else panic("it's never deleted")
+    if story.is_finished() { break }
+    if event is :is_let_in {
+      expect game.try_letting_in("ann") == (spare_looks == 0)
+      spare_looks = max(spare_looks, 1)
+      continue
+    }
+
+    if event is not :sits_out {
+      game.make(:claim_it(:ann))
+      has_looked = game.attempts.last()?.shown is not none
+      expect has_looked == (spare_looks > 0)
+      if has_looked and event is :is_let_in_while_holding { expect not game.try_letting_in("ann") }
+      if has_looked and event is not :writes { spare_looks -= 1 }
+      game.make(if event is :writes { :write } else { :wait(60) })
+    }
+
+    game.make(:claim_it(if story.turns.last()?.author_id == "bo" { :cy } else { :bo }))
+    game.make(:write)
   }
 }

@@ -88,7 +88,12 @@ export mutation let_back_in(_: Staff, edit db: State, edit tx: Tx, id: Text, wri
   claim identical(db, State { ..old db, forgiven: db.forgiven })
   claim db.forgiven.differs_only_at(old db.forgiven, (id, writer_id))
 
-  if not access.may_let_back_in(tx.user_id, writer_id) {
+  forgive(edit db, tx.user_id, id, writer_id)
+}
+
+// fair_play.tests calls this, since a test can't make a Staff.
+pub fn forgive(edit db: State, moderator_id: Str, id: Str, writer_id: Str) {
+  if not access.may_let_back_in(moderator_id, writer_id) {
     fail calls.forbidden("Another moderator has to let you back in.")
   }
 
