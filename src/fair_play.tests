@@ -146,6 +146,8 @@ test "each letting-in shows a writer just one more passage that they don't follo
       game.make(:claim_it(:ann))
       has_looked = game.attempts.last()?.shown is not none
       expect has_looked == (spare_looks > 0)
+      desk = turns.desk(fake_user("ann"), game.db, "key")
+      if has_looked { expect desk?.is_last_chance == (spare_looks == 1) }
       if has_looked and event is :is_let_in_while_holding { expect not game.try_letting_in("ann") }
       if has_looked and event is not :writes { spare_looks -= 1 }
       game.make(if event is :writes { :write } else { :wait(60) })

@@ -5,7 +5,7 @@ pub table Refusal     | message: Str {
   finished            | "That story has just been finished."
   wrote_last          | "You wrote the last passage, so someone else has to write the next."
   already_yours       | "You already hold this story."
-  seen_too_much       | "You've missed two turns in this story, so you've seen too much of it."
+  seen_too_much       | "You've missed too many turns in this story. A moderator can let you back in."
   not_shut_out        | "That writer isn't shut out. Another moderator may have let them back in."
   held                | "Another writer has just claimed this story."
   holds_another       | "You can hold one story at a time. Write your passage or hand that story back first."

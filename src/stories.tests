@@ -75,10 +75,15 @@ test "a writer is warned about missing turns, and after two is told why they can
   play(() => {
     (id, ann, bo, cy) = (started(8), joined("ann"), joined("bo"), joined("cy"))
     add_passage(ann, id, "One.")
-    for author in [bo, ann] {
+    for missed, author in [bo, ann] {
       cy.send(Server.turns.claim_story(id))
       desk = cy.open_tab("/stories/{id}")
-      expect desk.screen().contains("you can't claim it again")
+      expect desk.screen().contains("you can't claim it again") == (missed == 0)
+      warning = "Missing this turn would shut you out of this story"
+      expect desk.has_text(css(".desk"), warning) == (missed == 1)
+      desk.click("Hand it back")
+      expect desk.has_text(css("dialog"), "Hand this story back?")
+      expect desk.has_text(css("dialog"), warning) == (missed == 1)
       desk.close()
       wait(61m)
       add_passage(author, id, "More.")
@@ -86,7 +91,9 @@ test "a writer is warned about missing turns, and after two is told why they can
 
     tab = cy.open_tab("/")
     expect tab.texts(css("#elsewhere .standing"))
-      == ["You've missed two turns, so it's for the others to finish."]
+      == ["You've missed too many turns. A moderator can let you back in."]
+    expect cy.send(Server.turns.claim_story(id)) fails e
+      and e.message.contains("A moderator can let you back in.")
     expect not tab.is_visible("Claim The Key")
     cy.send(Server.turns.claim_story(started(4, "Another")))
   })

@@ -128,6 +128,10 @@ pub fn Story.shuts_out(self, writer_id: Str, history: History) -> Bool {
   history.is_too_many(@missed_turns(writer_id, history))
 }
 
+pub fn Story.is_last_chance(self, writer_id: Str, history: History) -> Bool {
+  history.is_too_many(@missed_turns(writer_id, history) + 1)
+}
+
 // Returns why this writer can't claim the story, or none if they can.
 pub fn Story.claim_refusal(self, writer_id: Str, history: History, now: Moment) -> Refusal? {
   if @is_finished() { return :finished }

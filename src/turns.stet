@@ -13,7 +13,14 @@ import ./story { is_fair, Turn }
 pub data OpenThread { key opened_in: Int, text: Text }
 
 // All that a story's holder gets to write from. The first writer has no `last_passage`.
-pub data Desk { number: Int, last_passage: Text?, threads: List<OpenThread>, room: Room }
+// `is_last_chance` says that missing this turn would shut them out.
+pub data Desk {
+  number: Int,
+  last_passage: Text?,
+  threads: List<OpenThread>,
+  room: Room,
+  is_last_chance: Bool,
+}
 
 pub data Submission { text: NewPassage, opens: NewThread? = none, resolves: Int? = none }
 
@@ -45,6 +52,7 @@ export query desk(user: User, db: State, id: Text) -> Desk? {
         else panic("a holder sees each open thread"),
     }),
     room: story.room(),
+    is_last_chance: story.is_last_chance(user.id, db.history(id, user.id)),
   }
 }
 

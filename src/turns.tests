@@ -135,6 +135,7 @@ test "the holder gets the last passage and the open threads, and nobody else get
         OpenThread { opened_in: 3, text: "The boat" },
       ],
       room: Room { open_threads: 2, passages_left: 5 },
+      is_last_chance: false,
     }
 
     for other in [ann, bo, signed_in("admin")] { expect other.send(Server.turns.desk(id)) is none }

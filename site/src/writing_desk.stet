@@ -11,6 +11,8 @@ import ../../src/turns { Desk, Submission }
 import ./countdown { Countdown }
 import ./thread_fields { NewThreadField, ResolveChoice }
 
+const last_chance = "Missing this turn would shut you out of this story, until a moderator lets you back in."
+
 pub view WritingDesk(story: Summary, desk: Desk) {
   live is_ending = desk.number == story.length
   var draft = Draft<Submission>.blank().preset((edit new) => {
@@ -32,6 +34,7 @@ pub view WritingDesk(story: Summary, desk: Desk) {
     // On a phone too, the writer has to see the threads before they begin.
     <aside class="stack">
       if story.holder is some(holder) { <Countdown until={holder.until}/> }
+      if desk.is_last_chance { <p class="alert warning">{last_chance}</p> }
       <ResolveChoice desk={desk} draft={edit @draft}/>
     </aside>
     <div class="card stack">
@@ -45,9 +48,9 @@ pub view WritingDesk(story: Summary, desk: Desk) {
           <Icon name={icons.send}/>
           if @is_ending { "Finish the tale" } else { "Pass it on" }
         </button>
-        <HandBackButton id={story.id} number={desk.number}/>
+        <HandBackButton id={story.id} desk={desk}/>
       </div>
-      if desk.last_passage is not none {
+      if desk.last_passage is not none and not desk.is_last_chance {
         <small class="muted">
           "If you leave two of your turns in this story to other writers, you can't claim it again."
         </small>
@@ -83,14 +86,15 @@ view PassageField(label: Str, edit draft: Draft<Submission>) {
   </div>
 }
 
-view HandBackButton(id: Str, number: Int) {
+view HandBackButton(id: Str, desk: Desk) {
   <button
     type="button"
     class="ghost"
     on.click={
-      detail = "Nothing that you've typed will be added, and you give up the rest of your time."
+      var detail = "Nothing that you've typed will be added, and you give up the rest of your time."
+      if desk.is_last_chance { detail += " {last_chance}" }
       if await dialog.confirm("Hand this story back?", detail, accept: "Yes, hand it back") {
-        await Server.turns.hand_back(id, number)
+        await Server.turns.hand_back(id, desk.number)
         router.push("/")
       }
     }
