@@ -39,6 +39,30 @@ test "only a moderator can tell what a member's email address is" with scenarios
   })
 }
 
+test "no writer can tell the address of a holder, or of someone who is shut out" with scenarios {
+  set_time_limit(5m)
+
+  // Cy would be given Ann's own call to sign in, with her password. The test above tries that
+  // route.
+  two_worlds.run(play, except: ["POST /_calls/account/sign_in"], worlds => {
+    (stranded, held, bo, cy) = (started(8), started(4), joined("bo"), joined("cy"))
+    (admin, since) = (signed_in("admin"), checkpoint())
+    _ = worlds.secretly_either(
+      owner: admin,
+      outsiders: [copy cy],
+      () => admin.post_call(Server.people.invite("Ann", "ann@example.com", :writer)),
+      () => admin.post_call(Server.people.invite("Ann", "amy@example.com", :writer)),
+    )
+
+    is_amy = admin.send(Server.people.list()).any(person => person.email == "amy@example.com")
+    mailbox = if is_amy { "amy" } else { "ann" }
+    anonymous().send(Server.reset.set_password(mailed_code(mailbox, since), "a-password"))
+    ann = signed_in(mailbox)
+    shut_out(stranded, ann, bo, cy)
+    ann.send(Server.turns.claim_story(held))
+  })
+}
+
 test "nobody else can tell what an earlier passage or a resolved thread says" with scenarios {
   set_time_limit(5m)
   two_worlds.run(play, worlds => {

@@ -1,10 +1,12 @@
 // What moderators do to stories.
 import calls { Seen }
 import server/backend { Staff, Tx }
+import server/members { Members }
 import ./access
+import ./account { name_of }
 import ./new_text { NewTitle }
 import ./refusal { Refusal }
-import ./state { State }
+import ./state { database, State }
 import ./stories { Holder }
 import ./story { History, Length, Pace, Story }
 
@@ -30,9 +32,31 @@ fn status_of(db: State, id: Str, story: Story) -> Status {
   }
 }
 
+// Pen names needn't be unique, so a moderator gets the address too.
+pub data Account { key id: Text, name: Text, email: Text }
+
+pub data Listing { status: Status, holder: Account? }
+
+// A query that takes `db` can't read the accounts.
+export query list(staff: Staff) -> List<Listing> {
+  // privacy.stet's proof only reaches `listings`.
+  claim never uses access.passage_text
+  claim never uses access.thread_text
+
+  listings(staff, database.state(), database.members())
+}
+
 // The newest comes first.
-export query list(staff: Staff, db: State) -> List<Status> {
-  access.all_stories(db, staff).map(((id, story)) => status_of(db, id, story))
+pub fn listings(staff: Staff, db: State, accounts: Members) -> List<Listing> {
+  access.all_stories(db, staff).map(((id, story)) => Listing {
+    status: status_of(db, id, story),
+    holder: story.hold.map(hold => account_of(db, accounts, hold.writer_id)),
+  })
+}
+
+fn account_of(db: State, accounts: Members, id: Str) -> Account {
+  email = accounts.get(id)?.name else panic("only an account that was never used is removed")
+  Account { id, name: name_of(db, id), email }
 }
 
 export mutation start(

@@ -10,7 +10,7 @@ with scenarios
 
 // The newest story, as a moderator sees it now.
 pub fn seen_by(moderator: TestClient) -> Seen<Status> {
-  Seen.of(moderator.send(Server.moderation.list())[0])
+  Seen.of(moderator.send(Server.moderation.list())[0].status)
 }
 
 test "a writer or a visitor can't start a story" {
@@ -145,6 +145,28 @@ test "a moderator sees where each story stands, frees one and deletes one" with 
     tab.click("Delete Held")
     tab.click("Delete it")
     expect tab.texts(css("tbody a")) == ["Done"]
+  })
+}
+
+test "a moderator can tell which of two Anns holds a story, and a writer can't" with test_tabs {
+  play(() => {
+    (id, ann, bo, cy) = (started(4), joined("ann"), joined("bo"), joined("cy"))
+    _ = ann.send(Server.account.rename(calls.Edit.of("ann", "Ann")))
+    _ = bo.send(Server.account.rename(calls.Edit.of("bo", "Ann")))
+    add_passage(ann, id, "One.")
+    tab = signed_in("admin").open_tab("/moderate")
+    bo.send(Server.turns.claim_story(id))
+    wait(10s)
+    expect tab.texts(css("tbody .holder, tbody .address")) == ["Ann", "bo@example.com"]
+
+    for reply in [
+      cy.post_call(Server.stories.lobby()),
+      cy.post_call(Server.stories.progress(id)),
+      cy.post_call(Server.turns.claim_story(id)),
+      cy.post_call(Server.moderation.list()),
+    ] {
+      expect not reply.contains("@example.com")
+    }
   })
 }
 

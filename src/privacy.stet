@@ -1,6 +1,7 @@
 // Proves that no query's reply or refusal depends on words that its caller may not read. Nothing
 // calls this code, and main.stet imports it so that it's proved.
 import server/backend { Now, Staff, User }
+import server/members { Members }
 import server/private_rows { Private }
 import ./access { passage_text, thread_text }
 import ./moderation
@@ -107,12 +108,12 @@ pub fn tale_keeps_secrets(edit db: State, user: User, id: Text, rewrite: Rewrite
 }
 
 // The moderators' table depends on no words at all.
-pub fn moderation_keeps_secrets(edit db: State, staff: Staff, rewrite: Rewrite) -> ProofOnly<Bool>
+pub fn moderation_keeps_secrets(edit db: State, staff: Staff, accounts: Members, rewrite: Rewrite) -> ProofOnly<Bool>
     fails nothing {
   claim result
 
-  before = outcome(() => moderation.list(staff, db))
+  before = moderation.listings(staff, db, accounts)
   rewrite.apply(edit db)
-  after = outcome(() => moderation.list(staff, db))
+  after = moderation.listings(staff, db, accounts)
   proof_only(identical(before, after))
 }

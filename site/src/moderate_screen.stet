@@ -4,7 +4,7 @@ import fields
 import extra/data_table
 import widgets/dialog
 import widgets/relative_time { RelativeTime }
-import ../../src/moderation { Status }
+import ../../src/moderation { Account, Listing, Status }
 import ./shell { Shell }
 import ./start_story { StartStory }
 
@@ -13,13 +13,16 @@ data Row { id: Text, title: Text, stage: Text, written: Int, holder: Text, last_
 
 Row is fields.Fields
 
-fn row_of(story: Status) -> Row {
+fn describe(writer: Account) -> Text { "{writer.name} ({writer.email})" }
+
+fn row_of(listing: Listing) -> Row {
+  story = listing.status
   Row {
     id: story.id,
     title: story.title,
     stage: stage_of(story).label,
     written: story.written,
-    holder: story.holder?.name else "",
+    holder: listing.holder.map(describe) else "",
     last_written_ms: story.last_written_at.ms(),
   }
 }
@@ -57,23 +60,25 @@ view ModerateScreen() at "/moderate" in Shell {
   </header>
   <data_table.DataTable table={@table} label="Stories" empty="No story has been started yet.">
     view cell(row, field) {
-      if @stories.first_where(story => story.id == row.id) is some(found) {
-        <Cell story={found} field={field}/>
+      if @stories.first_where(story => story.status.id == row.id) is some(found) {
+        <Cell listing={found} field={field}/>
       }
     }
   </data_table.DataTable>
 }
 
-view Cell(story: Status, field: Str) {
-  live stage = stage_of(story)
+view Cell(listing: Listing, field: Str) {
+  live stage = stage_of(listing.status)
 
+  story = listing.status
   match field {
     "title" => <a href="/stories/{story.id}">{story.title}</a>
     "stage" => <span class="status {@stage.tone}">{@stage.label}</span>
     "written" => <span class="written">"{story.written} of {story.length}"</span>
-    "holder" => if story.holder is some(holder) {
+    "holder" => if story.holder is some(holder) and listing.holder is some(account) {
       <span>
         <span class="holder">{holder.name}</span>
+        <span class="address muted">{account.email}</span>
         <small class="muted">"Due " <RelativeTime at={holder.until}/></small>
       </span>
     }

@@ -1,0 +1,1 @@
+.address { display: block; font-size: .8125rem; overflow-wrap: anywhere }
