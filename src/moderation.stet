@@ -33,9 +33,10 @@ fn status_of(db: State, id: Str, story: Story) -> Status {
 }
 
 // Pen names needn't be unique, so a moderator gets the address too.
-pub data Account { key id: Text, name: Text, email: Text }
+pub data Account { id: Text, name: Text, email: Text }
 
-pub data Listing { status: Status, holder: Account? }
+pub data ShutOut { writer: Account, may_let_back_in: Bool }
+pub data Listing { status: Status, holder: Account?, shut_out: List<ShutOut> }
 
 // A query that takes `db` can't read the accounts.
 export query list(staff: Staff) -> List<Listing> {
@@ -51,7 +52,17 @@ pub fn listings(staff: Staff, db: State, accounts: Members) -> List<Listing> {
   access.all_stories(db, staff).map(((id, story)) => Listing {
     status: status_of(db, id, story),
     holder: story.hold.map(hold => account_of(db, accounts, hold.writer_id)),
+    shut_out: shut_out_of(db, id, story).map(writer_id => ShutOut {
+      writer: account_of(db, accounts, writer_id),
+      may_let_back_in: access.may_let_back_in(staff.id, writer_id),
+    }),
   })
+}
+
+fn shut_out_of(db: State, id: Str, story: Story) -> List<Text> {
+  if story.is_finished() { return [] }
+  claimants = db.claimed.keys_in(:under(id)).map(key => key.1)
+  claimants.filter(writer_id => story.shuts_out(writer_id, db.history(id, writer_id)))
 }
 
 fn account_of(db: State, accounts: Members, id: Str) -> Account {

@@ -292,3 +292,56 @@ test "only another moderator lets an admin back in" {
     admin.send(Server.turns.claim_story(id))
   })
 }
+
+test "of two moderators who see that Bo is shut out, only the first lets him back in"
+    with test_tabs {
+  play(() => {
+    Group { id, admin, ann, bo, cy, .. } = Group()
+    (first, second) =
+      (admin.open_tab("/moderate"), invited("mo", :moderator).0.open_tab("/moderate"))
+    button = "Let back in: bo@example.com, to The Key"
+    expect first.texts(css(".shut-out span")) == ["bo", "bo@example.com"]
+    first.click(button)
+    expect first.is_visible("Let bo@example.com (bo) back in?")
+    first.click("Cancel")
+    expect is_kept_out(bo, id)
+
+    for tab in [copy first, copy second] { tab.click(button) }
+    second.set_network(:late_request(2s))
+    second.click("Let them back in")
+    first.click("Let them back in")
+    wait(5s)
+    expect second.screen().contains("That writer isn't shut out.")
+    expect first.count(css(".shut-out")) == 0 and second.count(css(".shut-out")) == 0
+
+    claim_and_hand_back(bo, id)
+    add_passage(joined("di"), id, "Six.")
+    wait(10s)
+    expect is_kept_out(bo, id) and first.is_visible(button)
+
+    for author in [ann, cy] { add_passage(author, id, "More.") }
+    wait(10s)
+    expect first.count(css(".shut-out")) == 0
+  })
+}
+
+test "a shut-out admin has no button for herself, and letting in another leaves her out"
+    with test_tabs {
+  play(() => {
+    Group { id, admin, ann, cy, .. } = Group()
+    for author in [cy, ann] {
+      claim_and_hand_back(admin, id)
+      add_passage(author, id, "More.")
+    }
+
+    _ = started(4, "Other")
+    tab = admin.open_tab("/moderate")
+    expect tab.texts(css(".shut-out span"))
+      == ["Admin", "admin@example.com", "bo", "bo@example.com"]
+    expect tab.texts(css(".shut-out button")) == ["Let back in"]
+    tab.click("Let back in: bo@example.com, to The Key")
+    tab.click("Let them back in")
+    expect tab.texts(css(".shut-out span")) == ["Admin", "admin@example.com"]
+    expect is_kept_out(admin, id)
+  })
+}

@@ -1,1 +1,5 @@
-.address { display: block; font-size: .8125rem; overflow-wrap: anywhere }
+a, .holder, .address, .shut-out { white-space: normal; overflow-wrap: anywhere }
+.address { display: block; font-size: .8125rem }
+.shut-out { display: grid; gap: .75rem; margin: 0; padding: 0; list-style: none }
+.shut-out li { margin: 0 }
+.shut-out button { margin-top: .25rem }

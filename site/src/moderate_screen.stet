@@ -4,12 +4,12 @@ import fields
 import extra/data_table
 import widgets/dialog
 import widgets/relative_time { RelativeTime }
-import ../../src/moderation { Account, Listing, Status }
+import ../../src/moderation { Account, Listing, ShutOut, Status }
 import ./shell { Shell }
 import ./start_story { StartStory }
 
 // What the table sorts, searches and filters by.
-data Row { id: Text, title: Text, stage: Text, written: Int, holder: Text, last_written_ms: Int }
+data Row { id: Text, title: Text, stage: Text, written: Int, holder: Text, shut_out: Text, last_written_ms: Int }
 
 Row is fields.Fields
 
@@ -23,6 +23,7 @@ fn row_of(listing: Listing) -> Row {
     stage: stage_of(story).label,
     written: story.written,
     holder: listing.holder.map(describe) else "",
+    shut_out: listing.shut_out.map(it => describe(it.writer)).join(", "),
     last_written_ms: story.last_written_at.ms(),
   }
 }
@@ -45,6 +46,7 @@ view ModerateScreen() at "/moderate" in Shell {
     data_table.column("stage", "Stage", filter: true),
     data_table.column("written", "Passages", searchable: false),
     data_table.column("holder", "Held by"),
+    data_table.column("shut_out", "Shut out"),
     data_table.column("last_written_ms", "Last moved", searchable: false),
     data_table.actions_column("Actions", 150),
   ]
@@ -82,9 +84,35 @@ view Cell(listing: Listing, field: Str) {
         <small class="muted">"Due " <RelativeTime at={holder.until}/></small>
       </span>
     }
+    "shut_out" => if not listing.shut_out.is_empty() {
+      <ul class="shut-out">
+        for entry in listing.shut_out key entry.writer.id { <ShutOutWriter story={story} entry={entry}/> }
+      </ul>
+    }
     "last_written_ms" => <RelativeTime at={story.last_written_at} is_past={true}/>
     else => if @stage is not :finished { <Decisions story={story}/> }
   }
+}
+
+view ShutOutWriter(story: Status, entry: ShutOut) {
+  fn let_back_in() {
+    // The address comes first, since a pen name can reverse the text that follows it.
+    question = "Let {entry.writer.email} ({entry.writer.name}) back in?"
+    detail = "They can claim “{story.title}” again, until they miss one more turn in it."
+    if await dialog.confirm(question, detail, accept: "Let them back in") {
+      await Server.moderation.let_back_in(story.id, entry.writer.id)
+    }
+  }
+
+  <li>
+    <span>{entry.writer.name}</span>
+    <span class="address muted">{entry.writer.email}</span>
+    if entry.may_let_back_in {
+      <button class="small" aria-label="Let back in: {entry.writer.email}, to {story.title}" on.click={await let_back_in()}>"Let back in"</button>
+    } else {
+      <small class="muted">"Ask another moderator."</small>
+    }
+  </li>
 }
 
 view Decisions(story: Status) {
