@@ -108,8 +108,12 @@ pub fn tale_keeps_secrets(edit db: State, user: User, id: Text, rewrite: Rewrite
 }
 
 // The moderators' table depends on no words at all.
-pub fn moderation_keeps_secrets(edit db: State, staff: Staff, accounts: Members, rewrite: Rewrite) -> ProofOnly<Bool>
-    fails nothing {
+pub fn moderation_keeps_secrets(
+  edit db: State,
+  staff: Staff,
+  accounts: Members,
+  rewrite: Rewrite,
+) -> ProofOnly<Bool> fails nothing {
   claim result
 
   before = moderation.listings(staff, db, accounts)

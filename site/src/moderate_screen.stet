@@ -9,7 +9,15 @@ import ./shell { Shell }
 import ./start_story { StartStory }
 
 // What the table sorts, searches and filters by.
-data Row { id: Text, title: Text, stage: Text, written: Int, holder: Text, shut_out: Text, last_written_ms: Int }
+data Row {
+  id: Text,
+  title: Text,
+  stage: Text,
+  written: Int,
+  holder: Text,
+  shut_out: Text,
+  last_written_ms: Int,
+}
 
 Row is fields.Fields
 
@@ -73,6 +81,7 @@ view Cell(listing: Listing, field: Str) {
   live stage = stage_of(listing.status)
 
   story = listing.status
+
   match field {
     "title" => <a href="/stories/{story.id}">{story.title}</a>
     "stage" => <span class="status {@stage.tone}">{@stage.label}</span>
@@ -86,7 +95,9 @@ view Cell(listing: Listing, field: Str) {
     }
     "shut_out" => if not listing.shut_out.is_empty() {
       <ul class="shut-out">
-        for entry in listing.shut_out key entry.writer.id { <ShutOutWriter story={story} entry={entry}/> }
+        for entry in listing.shut_out key entry.writer.id {
+          <ShutOutWriter story={story} entry={entry}/>
+        }
       </ul>
     }
     "last_written_ms" => <RelativeTime at={story.last_written_at} is_past={true}/>
@@ -108,7 +119,13 @@ view ShutOutWriter(story: Status, entry: ShutOut) {
     <span>{entry.writer.name}</span>
     <span class="address muted">{entry.writer.email}</span>
     if entry.may_let_back_in {
-      <button class="small" aria-label="Let back in: {entry.writer.email}, to {story.title}" on.click={await let_back_in()}>"Let back in"</button>
+      <button
+        class="small"
+        aria-label="Let back in: {entry.writer.email}, to {story.title}"
+        on.click={await let_back_in()}
+      >
+        "Let back in"
+      </button>
     } else {
       <small class="muted">"Ask another moderator."</small>
     }

@@ -31,7 +31,11 @@ pub view Standing(story: Summary) {
   <p class="standing">
     match (story.claim_refusal, story.holder, story.last_author) {
       (some(:already_yours), _, _) => "It's your turn."
-      (some(:seen_too_much), _, _) => "You've missed too many turns. A moderator can let you back in."
+      (
+        some(:seen_too_much),
+        _,
+        _,
+      ) => "You've missed too many turns. A moderator can let you back in."
       (some(:held), some(holder), _) => "{holder.name} is writing passage {story.written + 1}."
       (some(:wrote_last), some(holder), _) => "{holder.name} is following on from you."
       (some(:wrote_last), none, _) => "You wrote the last passage, so it's someone else's turn."

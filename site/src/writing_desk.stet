@@ -11,7 +11,8 @@ import ../../src/turns { Desk, Submission }
 import ./countdown { Countdown }
 import ./thread_fields { NewThreadField, ResolveChoice }
 
-const last_chance = "Missing this turn would shut you out of this story, until a moderator lets you back in."
+const last_chance =
+  "Missing this turn would shut you out of this story, until a moderator lets you back in."
 
 pub view WritingDesk(story: Summary, desk: Desk) {
   live is_ending = desk.number == story.length
