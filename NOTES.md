@@ -1,26 +1,27 @@
 # Notes
 
 ## Open questions about the spec
-There are none.
+- Should a letting-in shrink when a strike takes back a turn that it forgave? The ticket says that lettings-in stand, so for now it doesn't. A writer who was let in once is shut out by their third missed turn, counting only those that still stand.
+- Should a moderator decide their own report? The ticket's case 7 lets them. So one moderator can claim, report and strike over and over, and read a story backward as they undo it, without being kept out of it.
 
 ## Rules that must always hold
 ### Who may do what
 - A visitor can join or sign in, and sees no story.
 - A writer is an account, and anyone may join. So someone with a second address, even ann+2@…, counts as two writers in every rule.
-- A writer can claim a story, write its next passage or hand it back, and read the finished tales that they helped to write.
-- A moderator is a writer who can also start a story, free one from its holder, let a writer back into one, delete an unfinished one, and invite or disable writers. They read no more than any other writer.
+- A writer can claim a story, write its next passage or hand it back, report a passage, and read the finished tales that they helped to write.
+- A moderator is a writer who can also start a story, free one from its holder, let a writer back into one, delete an unfinished one, judge reports, and invite or disable writers. Except through an open report, they read no more than any other writer.
 - An admin is a moderator who can also give out roles.
 
 ### Stories
 - Only a moderator starts a story, and its title and number of passages never change.
 - A story never has more passages than that number.
 - Each turn is saved with its words, which name a thread just if the turn opens one.
-- A passage is never changed, and a finished tale is never deleted.
+- A passage that isn't struck keeps its words, its author and its place. A finished tale stays finished, and is never deleted.
 
 ### Turns
 - Only one writer holds a story at a time, and only they can add its next passage.
-- Nobody loses a story unless a moderator frees it or deletes it, or another writer takes it over once their time is up.
-- A writer's first claim on a passage gives them one turn's time, and a later one gives them none. Not even the holder can move a deadline.
+- Nobody loses a story unless a moderator frees it, deletes it or strikes its last passage, or another writer takes it over once their time is up.
+- A writer's first claim on a passage gives them one turn's time, and a later one gives them none, unless the first was forgotten at a strike. Not even the holder can move a deadline.
 - Nobody writes twice in a row in one story.
 
 ### Missed turns
@@ -31,7 +32,7 @@ There are none.
 
 ### Threads
 - A passage opens at most one thread, and resolves at most one that's open.
-- A thread is resolved only once, by a later passage, and is never open again.
+- A thread is resolved only once, by a later passage, and is never open again unless that passage is taken back.
 - A new thread is refused if too few passages would remain to resolve them all.
 - The ending is near when there are as many open threads as passages left. The next passage then has to resolve the oldest.
 - No tale ends with a thread open, and the threads never leave a writer without a passage that's allowed.
@@ -42,12 +43,31 @@ There are none.
 - Text that's already saved stays as it is, even if it breaks those two rules. The server starts on it, and its stories can be finished and read.
 
 ### Secrets
-- Until the end, a writer can read only their own passages, and the last passage and open threads of the story that they hold. No reply or refusal depends on any other words.
+- Until the end, a writer can read only their own passages, and the last passage and open threads of the story that they hold. A moderator can also read what they've been shown of an open report. No reply or refusal depends on any other words.
 - A finished tale can be read by all of its authors, and by nobody else, not even the moderator who started it.
 - Only moderators learn another writer's email address.
 
 ### Applause
 - Only a finished tale's authors applaud its passages, each in their own name, and never their own passage.
+- A struck passage loses its applause, and takes no more.
+
+### Reports
+- A holder can report the last passage, or one that opened an open thread. A finished tale's authors can report any of its passages.
+- Nobody reports their own passage, a struck one, or the same one twice, even after a dismissal. A passage that's written afresh is a different one.
+- A report doesn't hold up the game, and only its reporter and moderators know of it.
+- Moderators neither see nor decide reports on their own passages.
+- A moderator who asks for a reported passage's words gets just those and its thread's name, until its reports are closed. That's refused while they hold the story.
+- A moderator who has been shown a passage's words never claims that story again, and no letting-in changes that.
+- Dismissing or striking closes all of a passage's open reports. A decision on closed reports is refused and changes nothing, even if there are newer ones.
+- Deleting a story removes its reports.
+
+### Strikes
+- Only a moderator strikes, and only another's passage that has an open report. It can't be undone.
+- No reply has a struck passage's words or its thread's name, not even to its author or a moderator.
+- A struck passage's thread is gone, whether it was open or resolved, and needs no passage to resolve it.
+- An unfinished story never ends in a struck passage. Any at its end are taken back, and no longer make their writers its authors. The threads that they resolved are open again, in their old order, unless they're gone, and any hold ends.
+- Claims on passages beyond the one that's then next are forgotten. Other claims and lettings-in stand.
+- Any other struck passage keeps its place and its author. A thread that it resolved stays resolved, and any hold goes on.
 
 ## Other rules
 - Everyone who is signed in sees each story's title, who wrote each passage and when, who holds it, and how many threads are open.
@@ -67,3 +87,10 @@ There are none.
 - A finished tale is marked as new for each author until they open it.
 - An author can applaud each passage once, and can take that back.
 - A writer can change their pen name, which changes it on their earlier passages too. Two writers may have the same one.
+- A report's reason is Spam, Abuse or Nonsense. Its reporter then sees the passage and its thread marked as reported, and isn't told of a dismissal.
+- The Moderate screen lists each passage with open reports, the longest waiting first, with its story, number, author, reporters and reasons, and an address beside each pen name. The Moderate link counts those passages.
+- That screen asks before a strike, and before showing words from an unfinished story. The moderator's lobby then says why they can't claim it.
+- A decision also closes any report that joined the open ones after the screen was drawn. If a dismissed passage is reported again, a moderator has to ask for its words again.
+- Nobody else is told that a moderator was shown words. So if that moderator is also shut out, they're listed and can be let back in, though they still can't claim.
+- A struck passage that keeps its place reads "Struck by a moderator" on the story's screen, the shelf, the tale and its download.
+- A claim on the passage that's next after a strike is a missed turn only once someone else has written it afresh. That goes for the struck passage's author too, and claiming it again gives no time.
