@@ -77,6 +77,16 @@ pub fn may_applaud(user: User, tale: Story, number: Int) -> Bool {
   tale.author_of(number) is some(author_id) and author_id != user.id
 }
 
+// ## Reports
+
+// This leaves out whether they already have.
+pub fn may_report(user: User, saved: Story, number: Int) -> Bool {
+  turn = saved.turn(number) else return false
+  if turn.author_id == user.id { return false }
+  if saved.is_finished() { return saved.has_author(user.id) }
+  saved.is_held_by(user.id) and (number == saved.turns.size or saved.open_threads.has(number))
+}
+
 // ## Words
 // The next three are the only functions that can look inside a saved passage, as main.stet claims.
 

@@ -7,6 +7,7 @@ import ./people { id_of, invited }
 import ./turns { add_passage, ready_to_write, started }
 import ./moderation { seen_by, shut_out }
 import ./turns
+import ./reports
 import ./reset
 import ./tales
 
@@ -212,6 +213,7 @@ fn set_up_users(name: Str) -> Customer {
   add_passage(clerk, tale, "The {name} slept in it.")
   user.send(Server.tales.mark_opened(tale))
   user.send(Server.tales.set_applause(tale, 2, true))
+  user.send(Server.reports.report(tale, 2, :spam))
 
   id = clerk.send(Server.moderation.start("The Key", 4))
   user.send(Server.turns.claim_story(id))

@@ -162,6 +162,8 @@ export mutation delete(_: Staff, edit db: State, seen: Seen<Status>) {
 
   _ = db.claimed.remove_range(:under(id))
   _ = db.forgiven.remove_range(:under(id))
+  _ = db.cases.remove_range(:under(id))
+  _ = db.reported.remove_range(:under(id))
   db.stories.remove(id)
 }
 

@@ -5,6 +5,7 @@ import ./account
 import ./account_mail
 import ./moderation
 import ./people
+import ./reports
 import ./reset
 import ./state { database }
 import ./stories
@@ -23,6 +24,7 @@ pub fn add(edit router: backend.Router) {
   account.add_routes(edit router)
   moderation.add_routes(edit router)
   people.add_routes(edit router)
+  reports.add_routes(edit router)
   reset.add_routes(edit router)
   stories.add_routes(edit router)
   tales.add_routes(edit router)

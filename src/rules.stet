@@ -1,5 +1,6 @@
 // What one change may do to a story. state.stet holds every mutation to these. What's true of a
 // story at rest is claimed on its type, in story.stet.
+import ./state { Case }
 import ./story { History, Hold, Story }
 
 pub fn keeps_plan(was: Story, now: Story) -> Bool {
@@ -60,4 +61,20 @@ pub fn is_fellow_author(tale: Story, number: Int, writer_id: Str) -> Bool {
     and 1 <= number <= tale.turns.size
     and tale.turns[number - 1].author_id != writer_id
     and tale.turns.any(turn => turn.author_id == writer_id)
+}
+
+// ## Reports
+
+pub fn is_reportable(story: Story, number: Int, writer_id: Str) -> Bool {
+  turn = story.turn(number) else return false
+  is_on_desk = story.hold?.writer_id == writer_id
+    and (number == story.turns.size or story.open_threads.has(number))
+  turn.author_id != writer_id and (is_on_desk or is_fellow_author(story, number, writer_id))
+}
+
+pub fn adds_own_report(was: Case?, now: Case, user_id: Str) -> Bool {
+  earlier = was?.reports else []
+  now.reports.size == earlier.size + 1
+    and now.reports[..earlier.size] == earlier
+    and now.reports.last()?.reporter_id == user_id
 }

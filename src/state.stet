@@ -26,6 +26,18 @@ pub type ThreadText = Text
 // `thread` is the one that this passage opens.
 pub data Passage { text: PassageText, thread: ThreadText? }
 
+pub table Reason | label: Str {
+  spam           | "Spam"
+  abuse          | "Abuse"
+  nonsense       | "Nonsense"
+}
+
+pub data Report { reporter_id: Text, reason: Reason }
+
+// One passage's open reports, which are decided together. The id tells them from any later ones, on
+// that passage or on one that has taken its place.
+pub data Case { id: Text, opened_at: Moment, reports: List<Report> = [] }
+
 pub data StoryIndexes {
   unfinished: store.Index<Moment>,
   holder: store.Index<Text>,
@@ -76,6 +88,12 @@ pub type State {
 
   // When someone applauded a passage, by story, number and user.
   pub applause: store.Table<(Text, Int, Text), Moment> = store.Table(),
+
+  // By story and number. A decision removes the row.
+  pub cases: store.Table<(Text, Int), Case> = store.Table(),
+
+  // When someone reported a passage, by story, number and user. This outlasts a dismissal.
+  pub reported: store.Table<(Text, Int, Text), Moment> = store.Table(),
 }
 
 pub State is store.Tables
@@ -112,7 +130,7 @@ pub State is saved_state.Stored {
   // This runs after every change, whichever mutation, job or sign-up made it. If a rule is broken,
   // nothing is saved.
   fn rules(before: State, after: State, edit tx: saved_state.Tx) {
-    State { names, stories, passages, claimed, forgiven, opened, applause } = after
+    State { names, stories, passages, claimed, forgiven, opened, applause, cases, reported } = after
     (user_id, is_moderator, time) = (copy tx.user_id, tx.role >= Role.moderator.rank(), tx.now)
 
     only_own_name = names.all_changes(before.names, (member_id, _, _) => member_id == tx.user_id)
@@ -253,6 +271,31 @@ pub State is saved_state.Stored {
     applause_is_own = applause.all_changes(before.applause, (key, _, _) => key.2 == user_id)
     kept_applause = tx.keeps_rule("nobody applauds in another's name", applause_is_own)
     proved require kept_applause
+
+    reports_once = reported.all_changes(before.reported, (key, was, now) => {
+      if now is none { return stories.get(key.0)?.turn(key.1) is none }
+      was is none
+        and key.2 == user_id
+        and stories.get(key.0) is some(story)
+        and rules.is_reportable(story, key.1, user_id)
+    })
+
+    kept_reports = tx.keeps_rule("a writer reports only what they may, and only once", reports_once)
+    proved require kept_reports
+
+    cases_are_reported = cases.all_changes(before.cases, (key, was, now) => {
+      case = now else return is_moderator
+      own_report = (key.0, key.1, user_id)
+      rules.adds_own_report(was, case, user_id)
+        and reported.has(own_report)
+        and not before.reported.has(own_report)
+    })
+
+    kept_cases = tx.keeps_rule(
+      "a case has the reports that were made, until a moderator closes it",
+      cases_are_reported,
+    )
+    proved require kept_cases
 
     if not tx.skips_proof {
       proved require if before.is_valid() { after.is_valid() }

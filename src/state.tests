@@ -303,3 +303,37 @@ test "nobody applauds before the end" {
   expect broken_rule("bo", db => db.applause.put(("key", 1, "bo"), Moment.epoch()))
     == "a finished tale's authors applaud only each other"
 }
+
+// ## Reports
+
+fn add_report(edit db: State, number: Int, reporter_id: Str) {
+  var case = db.cases.get(("key", number)) else Case { id: "case", opened_at: Moment.epoch() }
+  case.reports.push(Report { reporter_id, reason: :spam })
+  db.cases.put(("key", number), case)
+  db.reported.put(("key", number, reporter_id), Moment.epoch())
+}
+
+fn reported_by_cy(number: Int, take db: State = sample_state()) -> State {
+  add_report(edit db, number, "cy")
+  db
+}
+
+test "a writer reports only what they may, in their own name, and that's never forgotten" {
+  rule = "a writer reports only what they may, and only once"
+  expect broken_rule("cy", db => add_report(edit db, 2, "cy")) is none
+  expect broken_rule("cy", db => add_report(edit db, 3, "cy")) == rule
+  expect broken_rule("cy", db => add_report(edit db, 2, "ann")) == rule
+  expect broken_rule("ann", :admin, db => add_report(edit db, 2, "ann")) == rule
+  before = reported_by_cy(2)
+  key = ("key", 2, "cy")
+  expect broken_rule("cy", before: before, db => db.reported.put(key, Moment.epoch() + 1h)) == rule
+  expect broken_rule("cy", :admin, before: before, db => db.reported.remove(key)) == rule
+}
+
+test "nobody makes up a case or repeats a report, and no writer closes one" {
+  rule = "a case has the reports that were made, until a moderator closes it"
+  (before, empty) = (reported_by_cy(2), Case { id: "case", opened_at: Moment.epoch() })
+  expect broken_rule("mo", :admin, db => db.cases.put(("key", 1), empty)) == rule
+  expect broken_rule("cy", before: before, db => add_report(edit db, 2, "cy")) == rule
+  expect broken_rule("bo", before: before, db => db.cases.remove(("key", 2))) == rule
+}

@@ -1,0 +1,117 @@
+import tasks
+import server/scenarios { TestClient }
+import ./account { joined, signed_in }
+import ./main { play }
+import ./moderation { seen_by }
+import ./tales
+import ./turns { add_passage, started }
+
+with scenarios
+
+// The writers of the three stories below, in each of which Eve has written spam.
+pub data Cast { ann: TestClient, bo: TestClient, cy: TestClient, eve: TestClient }
+
+pub fn Cast.new() -> Cast {
+  Cast { ann: joined("ann"), bo: joined("bo"), cy: joined("cy"), eve: joined("eve") }
+}
+
+// Cy holds the fourth passage of six.
+pub fn Cast.spam_at_end(self) -> Text {
+  id = started(6)
+  add_passage(@ann, id, "One.", opens: "The key")
+  add_passage(@bo, id, "Two.")
+  add_passage(@eve, id, "Cheap pills!", opens: "Buy pills", resolves: 1)
+  @cy.send(Server.turns.claim_story(id))
+  id
+}
+
+// Cy holds the fourth passage of five, and has to resolve "The key".
+pub fn Cast.spam_in_middle(self) -> Text {
+  id = started(5)
+  add_passage(@ann, id, "One.", opens: "The key")
+  add_passage(@eve, id, "Cheap pills!", opens: "Buy pills")
+  add_passage(@bo, id, "Three.")
+  @cy.send(Server.turns.claim_story(id))
+  id
+}
+
+pub fn Cast.spam_in_tale(self) -> Text {
+  id = started(3, "The Tale")
+  add_passage(@eve, id, "Cheap pills!", opens: "Buy pills")
+  add_passage(@ann, id, "Two.", resolves: 1)
+  add_passage(@bo, id, "Three.")
+  @bo.send(Server.tales.set_applause(id, 1, true))
+  id
+}
+
+pub fn send_report(writer: TestClient, id: Str, number: Int, reason: Reason = :spam) {
+  writer.send(Server.reports.report(id, number, reason))
+}
+
+// Reports every passage, and some that don't exist, and returns those that were accepted.
+fn report_all(writer: TestClient, id: Str) -> List<Int> {
+  var accepted = List<Int>()
+  for number in -1..=7 {
+    status = writer.post_call(Server.reports.report(id, number, :spam)).status()
+    expect status is 200 | 403
+    if status == 200 { accepted.push(number) }
+  }
+
+  accepted
+}
+
+test "only the holder reports the last passage, and only once, and the game goes on" {
+  play(() => {
+    cast = Cast()
+    id = cast.spam_at_end()
+    for other in [copy cast.ann, copy cast.eve, signed_in("admin")] {
+      expect report_all(other, id) == []
+    }
+
+    expect report_all(cast.cy, id) == [3]
+    expect send_report(cast.cy, id, 3, :abuse) fails e and e.code == "already_reported"
+    cast.cy.send(Server.turns.write(id, 4, turns.Submission { text: "Four.", resolves: 3 }))
+  })
+}
+
+test "a holder reports the open threads, apart from their own" {
+  play(() => {
+    cast = Cast()
+    id = cast.spam_in_middle()
+    expect report_all(cast.cy, id) == [1, 2, 3]
+    cast.cy.send(Server.turns.hand_back(id, 4))
+    cast.ann.send(Server.turns.claim_story(id))
+    expect report_all(cast.ann, id) == [2, 3]
+  })
+}
+
+test "a finished tale's authors report each other's passages, and nobody else does" {
+  play(() => {
+    cast = Cast()
+    id = cast.spam_in_tale()
+    expect report_all(cast.ann, id) == [1, 3] and report_all(cast.bo, id) == [1, 2]
+    expect report_all(cast.cy, id) == [] and report_all(signed_in("admin"), id) == []
+  })
+}
+
+test "a writer who reports a passage twice at once has reported it once" {
+  play(() => {
+    cast = Cast()
+    reporting = Server.reports.report(cast.spam_at_end(), 3, :spam)
+    simulate(only: [], () => {
+      replies = tasks.map_index(2, _ => cast.cy.post_call(reporting))
+      expect replies.count(reply => reply.status() == 200) == 1
+      expect replies.count(reply => reply.contains("already_reported")) == 1
+    })
+  })
+}
+
+test "deleting a story removes its reports, and no others" {
+  play(() => {
+    (cast, admin) = (Cast(), signed_in("admin"))
+    send_report(cast.ann, cast.spam_in_tale(), 1)
+    send_report(cast.cy, cast.spam_at_end(), 3)
+    admin.send(Server.moderation.delete(seen_by(admin)))
+    expect scenarios.stored_rows("cases").size == 1 and scenarios.stored_rows("reported").size == 1
+  })
+}
