@@ -1,4 +1,5 @@
 import tasks
+import test_tabs { css }
 import server/scenarios { TestClient }
 import ./account { joined, signed_in }
 import ./main { play }
@@ -113,5 +114,46 @@ test "deleting a story removes its reports, and no others" {
     send_report(cast.cy, cast.spam_at_end(), 3)
     admin.send(Server.moderation.delete(seen_by(admin)))
     expect scenarios.stored_rows("cases").size == 1 and scenarios.stored_rows("reported").size == 1
+  })
+}
+
+// ## On the page
+
+test "at the desk, a report marks both the passage and its thread, and keeps what was typed"
+    with test_tabs {
+  play(() => {
+    cast = Cast()
+    id = cast.spam_at_end()
+    tab = cast.cy.open_tab("/stories/{id}")
+    tab.type("Your passage", "Hard-won words.")
+    tab.click(
+      if each(false, true) { "Report the last passage" } else { "Report the thread Buy pills" }
+    )
+    expect tab.texts(css("[role=menuitem]")) == ["Spam", "Abuse", "Nonsense"]
+    tab.click("Spam")
+    expect tab.texts(css(".reported")) == ["Reported", "Reported"]
+      and tab.count(css(".report")) == 0
+    expect tab.value("Your passage") == "Hard-won words." and not tab.is_checked("Buy pills")
+
+    cast.cy.send(Server.turns.hand_back(id, 4))
+    cast.ann.send(Server.turns.claim_story(id))
+    next = cast.ann.open_tab("/stories/{id}")
+    expect next.count(css(".reported")) == 0 and next.count(css(".report")) == 2
+  })
+}
+
+test "a tale offers to report only the others' passages, and shows a mark only to the reporter"
+    with test_tabs {
+  play(() => {
+    cast = Cast()
+    id = cast.spam_in_tale()
+    tab = cast.ann.open_tab("/tales/{id}")
+    tab.click("Report passage 1")
+    tab.click("Abuse")
+    expect tab.texts(css("#passage-1 .reported")) == ["Reported"]
+    expect tab.count(css(".report")) == 1 and tab.is_visible("Report passage 3")
+    for other in [copy cast.bo, copy cast.eve] {
+      expect other.open_tab("/tales/{id}").count(css(".reported")) == 0
+    }
   })
 }

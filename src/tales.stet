@@ -4,6 +4,7 @@ import unicode
 import server/backend { Tx, User }
 import ./access
 import ./account { name_of }
+import ./reports { mark_for, ReportMark }
 import ./rules
 import ./secrets { may_read_tale, saved_words }
 import ./state { State }
@@ -20,7 +21,15 @@ pub data Cover {
 }
 
 pub data Applause { count: Int, is_given: Bool, may_give: Bool }
-pub data TalePassage { key number: Int, author: Text, text: Text, applause: Applause }
+
+pub data TalePassage {
+  key number: Int,
+  author: Text,
+  text: Text,
+  applause: Applause,
+  mark: ReportMark,
+}
+
 pub data Thread { key opened_in: Int, resolved_in: Int, text: Text }
 
 // The oldest thread comes first.
@@ -72,6 +81,7 @@ export query read(user: User, db: State, id: Text) -> Tale {
     author: name_of(db, story.turns[index].author_id),
     text: text_of(db, user, id, index + 1),
     applause: applause_for(db, user, id, story, index + 1),
+    mark: mark_for(db, user, id, story, index + 1),
   })
 
   threads = thread_ends(story.turns).map(((opened_in, resolved_in)) => Thread {

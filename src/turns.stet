@@ -6,17 +6,19 @@ import ../share/threads { Room }
 import ./access
 import ./account { name_of }
 import ./new_text { NewPassage, NewThread }
+import ./reports { mark_for, ReportMark }
 import ./secrets { saved_words }
 import ./state { Passage, State }
 import ./story { is_fair, Turn }
 
-pub data OpenThread { key opened_in: Int, text: Text }
+pub data OpenThread { key opened_in: Int, text: Text, mark: ReportMark }
 
 // All that a story's holder gets to write from. The first writer has no `last_passage`.
 // `is_last_chance` says that missing this turn would shut them out.
 pub data Desk {
   number: Int,
   last_passage: Text?,
+  last_mark: ReportMark,
   threads: List<OpenThread>,
   room: Room,
   is_last_chance: Bool,
@@ -46,10 +48,12 @@ export query desk(user: User, db: State, id: Text) -> Desk? {
   Desk {
     number: story.next_number(),
     last_passage: access.passage_text(db, user, id, story.turns.size),
+    last_mark: mark_for(db, user, id, story, story.turns.size),
     threads: story.open_threads.map(opened_in => OpenThread {
       opened_in,
       text: access.thread_text(db, user, id, opened_in)
         else panic("a holder sees each open thread"),
+      mark: mark_for(db, user, id, story, opened_in),
     }),
     room: story.room(),
     is_last_chance: story.is_last_chance(user.id, db.history(id, user.id)),

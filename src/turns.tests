@@ -130,9 +130,10 @@ test "the holder gets the last passage and the open threads, and nobody else get
     expect desk_of(cy, id) == Desk {
       number: 4,
       last_passage: "Three.",
+      last_mark: :reportable,
       threads: [
-        OpenThread { opened_in: 1, text: "The key" },
-        OpenThread { opened_in: 3, text: "The boat" },
+        OpenThread { opened_in: 1, text: "The key", mark: :reportable },
+        OpenThread { opened_in: 3, text: "The boat", mark: :reportable },
       ],
       room: Room { open_threads: 2, passages_left: 5 },
       is_last_chance: false,
@@ -333,7 +334,8 @@ test "words that show nothing or have a control character are refused, and the t
     bo = joined("bo")
     bo.send(Server.turns.claim_story(id))
     expect desk_of(bo, id).last_passage == "Mara climbed.\nShe waited."
-    expect desk_of(bo, id).threads == [OpenThread { opened_in: 1, text: "The key" }]
+    expect desk_of(bo, id).threads
+      == [OpenThread { opened_in: 1, text: "The key", mark: :reportable }]
   })
 }
 

@@ -3,6 +3,7 @@ import browser
 import icons { Icon }
 import locale
 import ../../src/tales { Tale, TalePassage }
+import ./report_menu { ReportMenu }
 import ./shell { Shell }
 import ./story_parts { thread_color }
 import ./weave { Weave }
@@ -46,6 +47,12 @@ view PassageRow(tale: Tale, passage: TalePassage) {
       <div class="row credit">
         <p><strong>"{passage.number}. {passage.author}"</strong></p>
         <ApplauseButton id={tale.cover.id} passage={passage}/>
+        <ReportMenu
+          id={tale.cover.id}
+          number={passage.number}
+          mark={passage.mark}
+          subject="passage {passage.number}"
+        />
       </div>
       for thread in tale.threads {
         color = thread_color(thread.opened_in)

@@ -2,9 +2,10 @@
 // fields, since a passage that's sent by accident can't be taken back.
 import editing { Draft }
 import ../../src/turns { Desk, Submission }
+import ./report_menu { ReportMenu }
 import ./story_parts { thread_color }
 
-pub view ResolveChoice(desk: Desk, edit draft: Draft<Submission>) {
+pub view ResolveChoice(id: Str, desk: Desk, edit draft: Draft<Submission>) {
   live is_compulsory = desk.room.must_resolve_oldest()
 
   <fieldset>
@@ -15,19 +16,27 @@ pub view ResolveChoice(desk: Desk, edit draft: Draft<Submission>) {
       </p>
     }
     for index, thread in desk.threads {
-      <label class="choice thread {thread_color(thread.opened_in)}">
-        <input
-          type="radio"
-          value={thread.opened_in}
-          checked={edit @draft.resolves}
-          disabled={@is_compulsory and index > 0}
-          aria-label={thread.text}
-          on.keydown.enter.prevent={}
+      <div class="thread-row">
+        <label class="choice thread {thread_color(thread.opened_in)}">
+          <input
+            type="radio"
+            value={thread.opened_in}
+            checked={edit @draft.resolves}
+            disabled={@is_compulsory and index > 0}
+            aria-label={thread.text}
+            on.keydown.enter.prevent={}
+          />
+          <span>
+            <strong>{thread.text}</strong><small>"Open since passage {thread.opened_in}"</small>
+          </span>
+        </label>
+        <ReportMenu
+          id={id}
+          number={thread.opened_in}
+          mark={thread.mark}
+          subject="the thread {thread.text}"
         />
-        <span>
-          <strong>{thread.text}</strong><small>"Open since passage {thread.opened_in}"</small>
-        </span>
-      </label>
+      </div>
     }
     if desk.threads.is_empty() {
       <p class="muted">"No thread is open."</p>

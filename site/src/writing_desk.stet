@@ -9,6 +9,7 @@ import ../../share/limits { max_passage_size }
 import ../../src/stories { Summary }
 import ../../src/turns { Desk, Submission }
 import ./countdown { Countdown }
+import ./report_menu { ReportMenu }
 import ./thread_fields { NewThreadField, ResolveChoice }
 
 const last_chance =
@@ -30,13 +31,13 @@ pub view WritingDesk(story: Summary, desk: Desk) {
       if @is_ending { router.push("/tales/{story.id}") }
     }
   >
-    <LastPassage text={desk.last_passage} author={story.last_author else ""}/>
+    <LastPassage id={story.id} desk={desk} author={story.last_author else ""}/>
 
     // On a phone too, the writer has to see the threads before they begin.
     <aside class="stack">
       if story.holder is some(holder) { <Countdown until={holder.until}/> }
       if desk.is_last_chance { <p class="alert warning">{last_chance}</p> }
-      <ResolveChoice desk={desk} draft={edit @draft}/>
+      <ResolveChoice id={story.id} desk={desk} draft={edit @draft}/>
     </aside>
     <div class="card stack">
       <PassageField
@@ -61,10 +62,18 @@ pub view WritingDesk(story: Summary, desk: Desk) {
   </form>
 }
 
-view LastPassage(text: Text?, author: Str) {
+view LastPassage(id: Str, desk: Desk, author: Str) {
   <div class="card last-passage">
-    if text is some(words) {
-      <p class="eyebrow">"Where {author} left off"</p>
+    if desk.last_passage is some(words) {
+      <div class="row">
+        <p class="eyebrow">"Where {author} left off"</p>
+        <ReportMenu
+          id={id}
+          number={desk.number - 1}
+          mark={desk.last_mark}
+          subject="the last passage"
+        />
+      </div>
       <p class="prose">{words}</p>
     } else {
       <p class="eyebrow">"A blank page"</p>

@@ -1,0 +1,5 @@
+.report { color: var(--muted-foreground) }
+
+@media print {
+  .report, .reported { display: none }
+}
