@@ -5,7 +5,7 @@ import server/backend { Staff, User }
 import server/private_rows { Private }
 import ./refusal { Refusal }
 import ./secrets { may_read_passage, may_read_tale, may_read_thread, saved_words, words_in }
-import ./state { Passage, State }
+import ./state { Case, Passage, State }
 import ./story { Story }
 
 // ## Stories
@@ -85,6 +85,16 @@ pub fn may_report(user: User, saved: Story, number: Int) -> Bool {
   if turn.author_id == user.id { return false }
   if saved.is_finished() { return saved.has_author(user.id) }
   saved.is_held_by(user.id) and (number == saved.turns.size or saved.open_threads.has(number))
+}
+
+pub fn may_judge(db: State, moderator_id: Str, id: Str, number: Int) -> Bool {
+  db.stories.get(id)?.author_of(number) != moderator_id
+}
+
+pub fn cases_to_judge(db: State, staff: Staff) -> List<((Text, Int), Case)> {
+  claim every found in result { db.stories.row(found.0.0)?.author_of(found.0.1) != staff.id }
+
+  db.cases.all().to_list().filter(((key, _)) => may_judge(db, staff.id, key.0, key.1))
 }
 
 // ## Words

@@ -2,6 +2,7 @@ import server/access_test { Customer }
 import server/scenarios { anonymous, checkpoint, wait }
 import server/two_worlds
 import ./account { joined, mailed_code, signed_in }
+import ./judging { first_case }
 import ./main { play }
 import ./people { id_of, invited }
 import ./turns { add_passage, ready_to_write, started }
@@ -214,6 +215,7 @@ fn set_up_users(name: Str) -> Customer {
   user.send(Server.tales.mark_opened(tale))
   user.send(Server.tales.set_applause(tale, 2, true))
   user.send(Server.reports.report(tale, 2, :spam))
+  admin.send(Server.judging.dismiss(first_case(admin)))
 
   id = clerk.send(Server.moderation.start("The Key", 4))
   user.send(Server.turns.claim_story(id))
@@ -224,7 +226,7 @@ fn set_up_users(name: Str) -> Customer {
   Customer {
     people: [user],
     staff: [copy admin, copy clerk],  // They may see every user's data.
-    staff_only: ["/_calls/people/*", "/_calls/moderation/*"],
+    staff_only: ["/_calls/people/*", "/_calls/moderation/*", "/_calls/judging/*"],
     refused: [(signed_out, "/_calls/account/my_name"), (clerk, only_for_admins)],
     leavers: [(leaver, admin.new_call(Server.people.set_disabled(leaver_id, true)))],
   }

@@ -65,7 +65,7 @@ fn shut_out_of(db: State, id: Str, story: Story) -> List<Text> {
   claimants.filter(writer_id => story.shuts_out(writer_id, db.history(id, writer_id)))
 }
 
-fn account_of(db: State, accounts: Members, id: Str) -> Account {
+pub fn account_of(db: State, accounts: Members, id: Str) -> Account {
   email = accounts.get(id)?.name else panic("only an account that was never used is removed")
   Account { id, name: name_of(db, id), email }
 }

@@ -4,6 +4,7 @@ import server/backend { Now, Staff, User }
 import server/members { Members }
 import server/private_rows { Private }
 import ./access { passage_text, thread_text }
+import ./judging
 import ./moderation
 import ./secrets { may_read_passage, may_read_thread, saved_words }
 import ./state { Passage, State }
@@ -119,5 +120,20 @@ pub fn moderation_keeps_secrets(
   before = moderation.listings(staff, db, accounts)
   rewrite.apply(edit db)
   after = moderation.listings(staff, db, accounts)
+  proof_only(identical(before, after))
+}
+
+// Nor does their list of reports.
+pub fn cases_keep_secrets(
+  edit db: State,
+  staff: Staff,
+  accounts: Members,
+  rewrite: Rewrite,
+) -> ProofOnly<Bool> fails nothing {
+  claim result
+
+  before = judging.listed_cases(staff, db, accounts)
+  rewrite.apply(edit db)
+  after = judging.listed_cases(staff, db, accounts)
   proof_only(identical(before, after))
 }

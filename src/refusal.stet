@@ -14,6 +14,7 @@ pub table Refusal     | message: Str {
   must_resolve_oldest | "The ending is near, so this passage has to resolve the oldest thread."
   no_room_for_thread  | "Too few passages remain to resolve another thread."
   already_reported    | "You've already reported that passage."
+  no_open_report      | "That report isn't open. Another moderator may have decided it."
 }
 
 pub fn Refusal.for_page(self) -> CallError { calls.invalid(@message).with_code(@name) }

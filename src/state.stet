@@ -284,7 +284,9 @@ pub State is saved_state.Stored {
     proved require kept_reports
 
     cases_are_reported = cases.all_changes(before.cases, (key, was, now) => {
-      case = now else return is_moderator
+      case = now
+        else return is_moderator
+          and (not stories.has(key.0) or before.stories.get(key.0)?.author_of(key.1) != user_id)
       own_report = (key.0, key.1, user_id)
       rules.adds_own_report(was, case, user_id)
         and reported.has(own_report)
@@ -292,7 +294,7 @@ pub State is saved_state.Stored {
     })
 
     kept_cases = tx.keeps_rule(
-      "a case has the reports that were made, until a moderator closes it",
+      "a case has the reports that were made, until another moderator closes it",
       cases_are_reported,
     )
     proved require kept_cases

@@ -330,10 +330,12 @@ test "a writer reports only what they may, in their own name, and that's never f
   expect broken_rule("cy", :admin, before: before, db => db.reported.remove(key)) == rule
 }
 
-test "nobody makes up a case or repeats a report, and no writer closes one" {
-  rule = "a case has the reports that were made, until a moderator closes it"
+test "nobody makes up a case or repeats a report, and only a moderator who isn't its author closes one" {
+  rule = "a case has the reports that were made, until another moderator closes it"
   (before, empty) = (reported_by_cy(2), Case { id: "case", opened_at: Moment.epoch() })
   expect broken_rule("mo", :admin, db => db.cases.put(("key", 1), empty)) == rule
   expect broken_rule("cy", before: before, db => add_report(edit db, 2, "cy")) == rule
-  expect broken_rule("bo", before: before, db => db.cases.remove(("key", 2))) == rule
+  expect broken_rule(each("bo", "cy"), before: before, db => db.cases.remove(("key", 2))) == rule
+  expect broken_rule("bo", :admin, before: before, db => db.cases.remove(("key", 2))) == rule
+  expect broken_rule("mo", :moderator, before: before, db => db.cases.remove(("key", 2))) is none
 }

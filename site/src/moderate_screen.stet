@@ -1,12 +1,14 @@
-// The moderators' table of every story.
+// The moderators' screen, with the open reports and a table of every story.
 import calls
 import fields
 import extra/data_table
 import widgets/dialog
 import widgets/relative_time { RelativeTime }
 import ../../src/moderation { Account, Listing, ShutOut, Status }
+import ./reported_passages { ReportedPassages }
 import ./shell { Shell }
 import ./start_story { StartStory }
+import ../../src/judging
 
 // What the table sorts, searches and filters by.
 data Row {
@@ -21,7 +23,7 @@ data Row {
 
 Row is fields.Fields
 
-fn describe(writer: Account) -> Text { "{writer.name} ({writer.email})" }
+pub fn describe(writer: Account) -> Text { "{writer.name} ({writer.email})" }
 
 fn row_of(listing: Listing) -> Row {
   story = listing.status
@@ -49,6 +51,7 @@ fn stage_of(story: Status) -> Stage {
 
 view ModerateScreen() at "/moderate" in Shell {
   live stories = await Server.moderation.list()
+  live cases = await Server.judging.list()
   live columns = [
     data_table.column("title", "Story"),
     data_table.column("stage", "Stage", filter: true),
@@ -64,10 +67,17 @@ view ModerateScreen() at "/moderate" in Shell {
   <header>
     <hgroup>
       <h1>"Moderate"</h1>
-      <p>"Keep the stories moving. You get no spoilers here, so you can play too."</p>
+      <p>"Keep the stories moving. You get no spoilers unless you ask, so you can play too."</p>
     </hgroup>
     <StartStory/>
   </header>
+  <h2>"Reported passages"</h2>
+  if @cases.is_empty() {
+    <p class="muted">"No report is waiting."</p>
+  } else {
+    <ReportedPassages cases={@cases}/>
+  }
+  <h2>"All stories"</h2>
   <data_table.DataTable table={@table} label="Stories" empty="No story has been started yet.">
     view cell(row, field) {
       if @stories.first_where(story => story.status.id == row.id) is some(found) {

@@ -6,6 +6,7 @@ import router
 import widgets/dialog
 import widgets/toasts
 import ../../src/account
+import ../../src/judging
 import ../../src/tales
 import ./layout { Layout }
 
@@ -35,7 +36,7 @@ pub view Shell(children: view()) in Layout {
         </a>
         if @is_moderator {
           <a href="/moderate" aria-current={if @section == "moderate" { "page" }}>
-            <Icon name={icons.scissors}/>"Moderate"
+            <Icon name={icons.scissors}/><span>"Moderate" <ReportsWaiting/></span>
           </a>
           <a href="/people" aria-current={if @section == "people" { "page" }}>
             <Icon name={icons.users}/>"People"
@@ -53,4 +54,13 @@ pub view Shell(children: view()) in Layout {
   </div>
   <dialog.ConfirmDialog/>
   <toasts.ToastList/>
+}
+
+// This is a view of its own, since the query is refused for anyone but a moderator.
+view ReportsWaiting() {
+  live waiting = Server.judging.waiting()
+
+  if @waiting is some(count) and count > 0 {
+    " " <span class="badge primary">"{count} waiting"</span>
+  }
 }

@@ -1,0 +1,77 @@
+// The part of the Moderate screen where reports are judged.
+import fields
+import extra/data_table
+import widgets/relative_time { RelativeTime }
+import ../../src/judging { ListedCase }
+import ../../src/moderation { Account }
+import ./moderate_screen { describe }
+
+// What the table sorts and searches by.
+data Row { id: Text, title: Text, author: Text, reports: Text, opened_ms: Int }
+
+Row is fields.Fields
+
+fn row_of(case: ListedCase) -> Row {
+  Row {
+    id: case.key.case_id,
+    title: case.title,
+    author: describe(case.author),
+    reports: case.reports.map(it => "{it.reason.label} {describe(it.reporter)}").join(", "),
+    opened_ms: case.opened_at.ms(),
+  }
+}
+
+pub view ReportedPassages(cases: List<ListedCase>) {
+  live columns = [
+    data_table.column("title", "Passage"),
+    data_table.column("author", "Author"),
+    data_table.column("reports", "Reported by"),
+    data_table.column("opened_ms", "First reported", searchable: false),
+    data_table.actions_column("Actions", 170),
+  ]
+  live table = data_table.table(cases.map(row_of), row => row.id, @columns)
+
+  <data_table.DataTable table={@table} label="Reported passages">
+    view cell(row, field) {
+      if cases.first_where(case => case.key.case_id == row.id) is some(found) {
+        <Cell case={found} field={field}/>
+      }
+    }
+  </data_table.DataTable>
+}
+
+view Cell(case: ListedCase, field: Str) {
+  match field {
+    "title" => <div class="subject">
+      <a href="/stories/{case.key.story_id}">{case.title}</a>
+      <span class="detail muted">"Passage {case.key.number}"</span>
+    </div>
+    "author" => <span class="author"><Writer account={case.author}/></span>
+    "reports" => <ul class="reporters">
+      for report in case.reports key report.reporter.id {
+        <li>
+          <span class="badge">{report.reason.label}</span> " " <Writer account={report.reporter}/>
+        </li>
+      }
+    </ul>
+    "opened_ms" => <RelativeTime at={case.opened_at} is_past={true}/>
+    else => <Decisions case={case}/>
+  }
+}
+
+view Writer(account: Account) {
+  <span>{account.name}</span>
+  <span class="detail muted">{account.email}</span>
+}
+
+fn subject_of(case: ListedCase) -> Text { "passage {case.key.number} of {case.title}" }
+
+view Decisions(case: ListedCase) {
+  <button
+    class="ghost small"
+    aria-label="Dismiss: {subject_of(case)}"
+    on.click={await Server.judging.dismiss(case.key)}
+  >
+    "Dismiss"
+  </button>
+}

@@ -1,0 +1,89 @@
+// What moderators do about reported passages.
+import calls
+import server/backend { Staff, Tx }
+import server/members { Members }
+import ./access
+import ./moderation { Account, account_of }
+import ./refusal { Refusal }
+import ./state { Case, database, Reason, State }
+
+// Names the reports that a moderator was shown. The page passes it back with a request, which is
+// refused if those have been closed since.
+pub data CaseKey { story_id: Text, number: Int, case_id: Text }
+
+pub data ListedReport { reporter: Account, reason: Reason }
+
+pub data ListedCase {
+  key: CaseKey,
+  title: Text,
+  author: Account,
+  opened_at: Moment,
+  reports: List<ListedReport>,
+}
+
+export query waiting(staff: Staff, db: State) -> Int {
+  claim never uses access.passage_text
+  claim never uses access.thread_text
+
+  access.cases_to_judge(db, staff).size
+}
+
+// The one that has waited longest comes first. A query that takes `db` can't read the accounts.
+export query list(staff: Staff) -> List<ListedCase> {
+  // privacy.stet's proof only reaches `listed_cases`.
+  claim never uses access.passage_text
+  claim never uses access.thread_text
+
+  listed_cases(staff, database.state(), database.members())
+    .sorted_by(listed => (listed.opened_at, listed.key.case_id[..]))
+}
+
+pub fn listed_cases(staff: Staff, db: State, accounts: Members) -> List<ListedCase> {
+  access.cases_to_judge(db, staff).map((((story_id, number), case)) => {
+    story = db.stories.get(story_id) else panic("a case goes with its story")
+    author_id = story.author_of(number) else panic("a case goes with its passage")
+    ListedCase {
+      key: CaseKey { story_id, number, case_id: case.id },
+      title: story.title,
+      author: account_of(db, accounts, author_id),
+      opened_at: case.opened_at,
+      reports: case.reports.map(report => ListedReport {
+        reporter: account_of(db, accounts, report.reporter_id),
+        reason: report.reason,
+      }),
+    }
+  })
+}
+
+export mutation dismiss(_: Staff, edit db: State, edit tx: Tx, key: CaseKey) {
+  claim succeeds == is_open_to(old db, old tx.user_id, key)
+  claim if succeeds {
+    db.cases.row((key.story_id, key.number)) is none
+  } else {
+    identical(db, old db)
+  }
+
+  claim identical(db, State { ..old db, cases: db.cases })
+  claim db.cases.differs_only_at(old db.cases, (key.story_id, key.number))
+
+  _ = open_case(db, tx.user_id, key)
+  db.cases.remove((key.story_id, key.number))
+}
+
+// The author is refused first, or the refusal would tell them whether there's a report.
+fn open_case(db: State, moderator_id: Str, key: CaseKey) -> Case {
+  if not access.may_judge(db, moderator_id, key.story_id, key.number) {
+    fail calls.forbidden("Only another moderator can judge your own passage.")
+  }
+
+  if db.cases.get((key.story_id, key.number)) is some(case) and case.id == key.case_id {
+    return case
+  }
+
+  fail Refusal.no_open_report.for_page()
+}
+
+spec fn is_open_to(db: State, moderator_id: Str, key: CaseKey) -> Bool {
+  db.cases.row((key.story_id, key.number))?.id == key.case_id
+    and db.stories.row(key.story_id)?.author_of(key.number) != moderator_id
+}
