@@ -4,7 +4,9 @@ import calls
 import server/backend { Staff, User }
 import server/private_rows { Private }
 import ./refusal { Refusal }
-import ./secrets { may_read_passage, may_read_tale, may_read_thread, saved_words, words_in }
+import ./secrets {
+  may_read_passage, may_read_reported, may_read_tale, may_read_thread, saved_words, words_in,
+}
 import ./state { Case, Passage, State }
 import ./story { Story }
 
@@ -91,6 +93,11 @@ pub fn may_judge(db: State, moderator_id: Str, id: Str, number: Int) -> Bool {
   db.stories.get(id)?.author_of(number) != moderator_id
 }
 
+// A holder would go on to write, knowing what they'd read.
+pub fn may_peek(db: State, moderator_id: Str, id: Str) -> Bool {
+  db.stories.get(id)?.hold?.writer_id != moderator_id
+}
+
 pub fn cases_to_judge(db: State, staff: Staff) -> List<((Text, Int), Case)> {
   claim every found in result { db.stories.row(found.0.0)?.author_of(found.0.1) != staff.id }
 
@@ -98,7 +105,7 @@ pub fn cases_to_judge(db: State, staff: Staff) -> List<((Text, Int), Case)> {
 }
 
 // ## Words
-// The next three are the only functions that can look inside a saved passage, as main.stet claims.
+// The next four are the only functions that can look inside a saved passage, as main.stet claims.
 
 // Returns none unless `user` may read the passage.
 pub fn passage_text(db: State, user: User, id: Str, number: Int) -> Text? {
@@ -130,6 +137,17 @@ pub fn thread_text(db: State, user: User, id: Str, number: Int) -> Text? {
   if not (is_handed_on or may_read_as_author(user, saved, number)) { return none }
   stored = try db.passages.get((id, number))
   try stored.read(private_rows.read_as(stored.owner))?.thread
+}
+
+// Returns none unless the passage has an open report, and `staff` has asked to be shown it.
+pub fn reported_words(db: State, staff: Staff, id: Str, number: Int) -> Passage? {
+  claim result
+    == if may_read_reported(db, staff.id, id, number) { saved_words(db, id, number) } else { none }
+
+  case = try db.cases.get((id, number))
+  if not case.shown_to.has(staff.id) { return none }
+  stored = try db.passages.get((id, number))
+  stored.read(private_rows.read_as(stored.owner))
 }
 
 // This gives nothing away, since a turn's `opens` tells everyone the same.

@@ -215,6 +215,8 @@ fn set_up_users(name: Str) -> Customer {
   user.send(Server.tales.mark_opened(tale))
   user.send(Server.tales.set_applause(tale, 2, true))
   user.send(Server.reports.report(tale, 2, :spam))
+  admin.send(Server.judging.show_words(first_case(admin)))
+  _ = admin.send(Server.judging.words(tale, 2))
   admin.send(Server.judging.dismiss(first_case(admin)))
 
   id = clerk.send(Server.moderation.start("The Key", 4))

@@ -5,6 +5,7 @@ import server/members { Members }
 import ./access
 import ./moderation { Account, account_of }
 import ./refusal { Refusal }
+import ./secrets { may_read_reported, saved_words }
 import ./state { Case, database, Reason, State }
 
 // Names the reports that a moderator was shown. The page passes it back with a request, which is
@@ -19,11 +20,16 @@ pub data ListedCase {
   author: Account,
   opened_at: Moment,
   reports: List<ListedReport>,
+  is_finished: Bool,
+  is_shown: Bool,
 }
+
+pub data Words { text: Text, thread: Text? }
 
 export query waiting(staff: Staff, db: State) -> Int {
   claim never uses access.passage_text
   claim never uses access.thread_text
+  claim never uses access.reported_words
 
   access.cases_to_judge(db, staff).size
 }
@@ -33,6 +39,7 @@ export query list(staff: Staff) -> List<ListedCase> {
   // privacy.stet's proof only reaches `listed_cases`.
   claim never uses access.passage_text
   claim never uses access.thread_text
+  claim never uses access.reported_words
 
   listed_cases(staff, database.state(), database.members())
     .sorted_by(listed => (listed.opened_at, listed.key.case_id[..]))
@@ -51,8 +58,50 @@ pub fn listed_cases(staff: Staff, db: State, accounts: Members) -> List<ListedCa
         reporter: account_of(db, accounts, report.reporter_id),
         reason: report.reason,
       }),
+      is_finished: story.is_finished(),
+      is_shown: case.shown_to.has(staff.id),
     }
   })
+}
+
+// The words come from the query below. A mutation's reply is kept for repeats of its call, and so
+// would outlast the report.
+export mutation show_words(_: Staff, edit db: State, edit tx: Tx, key: CaseKey) {
+  spec is_holder = (old db.stories).row(key.story_id)?.hold?.writer_id == old tx.user_id
+  claim succeeds == (is_open_to(old db, old tx.user_id, key) and not is_holder)
+  claim if succeeds {
+    may_read_reported(db, old tx.user_id, key.story_id, key.number)
+  } else {
+    identical(db, old db)
+  }
+
+  claim identical(db, State { ..old db, cases: db.cases, peeked: db.peeked })
+  claim db.cases.differs_only_at(old db.cases, (key.story_id, key.number))
+  claim db.peeked.differs_only_at(old db.peeked, (key.story_id, old tx.user_id))
+
+  show_to(edit db, tx.user_id, key, tx.now)
+}
+
+// fair_play.tests calls this, since a test can't make a Staff.
+pub fn show_to(edit db: State, moderator_id: Str, key: CaseKey, now: Moment) {
+  var case = open_case(db, moderator_id, key)
+  if not access.may_peek(db, moderator_id, key.story_id) { fail Refusal.holds_reported.for_page() }
+  if not case.shown_to.has(moderator_id) { case.shown_to.push(moderator_id) }
+  db.cases.put((key.story_id, key.number), case)
+  db.peeked.put((key.story_id, moderator_id), now)
+}
+
+export query words(staff: Staff, db: State, id: Text, number: Int) -> Words? {
+  claim succeeds
+    and if may_read_reported(db, staff.id, id, number) {
+      result?.text == saved_words(db, id, number)?.text
+        and result?.thread == saved_words(db, id, number)?.thread
+    } else {
+      result is none
+    }
+
+  passage = try access.reported_words(db, staff, id, number)
+  Words { text: passage.text, thread: passage.thread }
 }
 
 export mutation dismiss(_: Staff, edit db: State, edit tx: Tx, key: CaseKey) {

@@ -19,11 +19,12 @@ import ./routes
 import ./state { database }
 import ./turns
 
-// No query can show a saved passage or thread without asking one of the first two. The third only
+// No query can show a saved passage or thread without asking one of the first three. The last only
 // says whether there is a thread.
 claim never uses private_rows.read_as except [
   access.passage_text,
   access.thread_text,
+  access.reported_words,
   access.has_thread,
 ]
 

@@ -43,6 +43,7 @@ export query list(staff: Staff) -> List<Listing> {
   // privacy.stet's proof only reaches `listings`.
   claim never uses access.passage_text
   claim never uses access.thread_text
+  claim never uses access.reported_words
 
   listings(staff, database.state(), database.members())
 }
@@ -164,6 +165,7 @@ export mutation delete(_: Staff, edit db: State, seen: Seen<Status>) {
   _ = db.forgiven.remove_range(:under(id))
   _ = db.cases.remove_range(:under(id))
   _ = db.reported.remove_range(:under(id))
+  _ = db.peeked.remove_range(:under(id))
   db.stories.remove(id)
 }
 

@@ -6,7 +6,7 @@ import server/private_rows { Private }
 import ./access { passage_text, thread_text }
 import ./judging
 import ./moderation
-import ./secrets { may_read_passage, may_read_thread, saved_words }
+import ./secrets { may_read_passage, may_read_reported, may_read_thread, saved_words }
 import ./state { Passage, State }
 import ./stories
 import ./tales
@@ -135,5 +135,21 @@ pub fn cases_keep_secrets(
   before = judging.listed_cases(staff, db, accounts)
   rewrite.apply(edit db)
   after = judging.listed_cases(staff, db, accounts)
+  proof_only(identical(before, after))
+}
+
+pub fn words_keep_secrets(
+  edit db: State,
+  staff: Staff,
+  id: Text,
+  number: Int,
+  rewrite: Rewrite,
+) -> ProofOnly<Bool> fails nothing {
+  proved require not may_read_reported(db, staff.id, rewrite.id, rewrite.number)
+  claim result
+
+  before = outcome(() => judging.words(staff, db, id, number))
+  rewrite.apply(edit db)
+  after = outcome(() => judging.words(staff, db, id, number))
   proof_only(identical(before, after))
 }

@@ -6,6 +6,7 @@ pub table Refusal     | message: Str {
   wrote_last          | "You wrote the last passage, so someone else has to write the next."
   already_yours       | "You already hold this story."
   seen_too_much       | "You've missed too many turns in this story. A moderator can let you back in."
+  has_peeked          | "You've read a reported passage of this story, so you can't claim it."
   not_shut_out        | "That writer isn't shut out. Another moderator may have let them back in."
   held                | "Another writer has just claimed this story."
   holds_another       | "You can hold one story at a time. Write your passage or hand that story back first."
@@ -15,6 +16,7 @@ pub table Refusal     | message: Str {
   no_room_for_thread  | "Too few passages remain to resolve another thread."
   already_reported    | "You've already reported that passage."
   no_open_report      | "That report isn't open. Another moderator may have decided it."
+  holds_reported      | "You can't be shown the words while you hold that story."
 }
 
 pub fn Refusal.for_page(self) -> CallError { calls.invalid(@message).with_code(@name) }

@@ -24,6 +24,10 @@ pub spec fn may_read_thread(db: State, writer_id: Str, id: Str, number: Int) -> 
       or (told.hold?.writer_id == writer_id and told.open_threads.has(number)))
 }
 
+pub spec fn may_read_reported(db: State, moderator_id: Str, id: Str, number: Int) -> Bool {
+  db.cases.row((id, number)) is some(case) and case.shown_to.has(moderator_id)
+}
+
 spec fn wrote(told: Story, writer_id: Str, number: Int) -> Bool {
   1 <= number <= told.turns.size and told.turns[number - 1].author_id == writer_id
 }

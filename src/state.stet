@@ -35,8 +35,9 @@ pub table Reason | label: Str {
 pub data Report { reporter_id: Text, reason: Reason }
 
 // One passage's open reports, which are decided together. The id tells them from any later ones, on
-// that passage or on one that has taken its place.
-pub data Case { id: Text, opened_at: Moment, reports: List<Report> = [] }
+// that passage or on one that has taken its place. `shown_to` has the moderators who have asked for
+// the words.
+pub data Case { id: Text, opened_at: Moment, reports: List<Report> = [], shown_to: List<Text> = [] }
 
 pub data StoryIndexes {
   unfinished: store.Index<Moment>,
@@ -94,6 +95,9 @@ pub type State {
 
   // When someone reported a passage, by story, number and user. This outlasts a dismissal.
   pub reported: store.Table<(Text, Int, Text), Moment> = store.Table(),
+
+  // When a moderator was last shown a reported passage, by story and user.
+  pub peeked: store.Table<(Text, Text), Moment> = store.Table(),
 }
 
 pub State is store.Tables
@@ -106,6 +110,7 @@ pub fn State.history(self, id: Str, writer_id: Str) -> History {
   History {
     claimed: @passages_claimed(id, writer_id),
     forgiven: @forgiven.get((id, writer_id)) else 0,
+    has_peeked: @peeked.has((id, writer_id)),
   }
 }
 
@@ -130,7 +135,19 @@ pub State is saved_state.Stored {
   // This runs after every change, whichever mutation, job or sign-up made it. If a rule is broken,
   // nothing is saved.
   fn rules(before: State, after: State, edit tx: saved_state.Tx) {
-    State { names, stories, passages, claimed, forgiven, opened, applause, cases, reported } = after
+    State {
+      names,
+      stories,
+      passages,
+      claimed,
+      forgiven,
+      opened,
+      applause,
+      cases,
+      reported,
+      peeked,
+    } = after
+
     (user_id, is_moderator, time) = (copy tx.user_id, tx.role >= Role.moderator.rank(), tx.now)
 
     only_own_name = names.all_changes(before.names, (member_id, _, _) => member_id == tx.user_id)
@@ -287,6 +304,7 @@ pub State is saved_state.Stored {
       case = now
         else return is_moderator
           and (not stories.has(key.0) or before.stories.get(key.0)?.author_of(key.1) != user_id)
+      if was?.reports == case.reports { return true }
       own_report = (key.0, key.1, user_id)
       rules.adds_own_report(was, case, user_id)
         and reported.has(own_report)
@@ -298,6 +316,39 @@ pub State is saved_state.Stored {
       cases_are_reported,
     )
     proved require kept_cases
+
+    peeks_are_noted = cases.all_changes(before.cases, (key, was, now) => {
+      case = now else return true
+      may_be_shown = is_moderator
+        and stories.get(key.0)?.author_of(key.1) != user_id
+        and peeked.has((key.0, user_id))
+      earlier = was?.shown_to else []
+      case.shown_to.all(
+        reader_id => earlier.has(reader_id) or (reader_id == user_id and may_be_shown)
+      )
+    })
+
+    kept_peeks = tx.keeps_rule(
+      "only a moderator is shown another's words, and that's recorded",
+      peeks_are_noted,
+    )
+    proved require kept_peeks
+
+    peeks_stay = peeked.all_changes(before.peeked, (key, _, now) => {
+      if now is none { return not stories.has(key.0) }
+      key.1 == user_id and stories.get(key.0)?.hold?.writer_id != user_id
+    })
+
+    holders_never_peeked = stories.all_changes(before.stories, (id, was, now) => {
+      story = now else return true
+      not rules.has_new_holder(was?.hold, story) or not peeked.has((id, user_id))
+    })
+
+    kept_out = tx.keeps_rule(
+      "whoever was shown a story's words never holds it",
+      peeks_stay and holders_never_peeked,
+    )
+    proved require kept_out
 
     if not tx.skips_proof {
       proved require if before.is_valid() { after.is_valid() }

@@ -339,3 +339,33 @@ test "nobody makes up a case or repeats a report, and only a moderator who isn't
   expect broken_rule("bo", :admin, before: before, db => db.cases.remove(("key", 2))) == rule
   expect broken_rule("mo", :moderator, before: before, db => db.cases.remove(("key", 2))) is none
 }
+
+fn show_words(edit db: State, reader_id: Str) {
+  _ = db.cases.update(("key", 2), case => case.shown_to.push(reader_id))
+  db.peeked.put(("key", reader_id), Moment.epoch())
+}
+
+test "only a moderator is shown another's words, in their own name, and that's recorded" {
+  (rule, before) =
+    ("only a moderator is shown another's words, and that's recorded", reported_by_cy(2))
+  expect broken_rule("mo", :moderator, before: before, db => show_words(edit db, "mo")) is none
+  expect broken_rule("ann", before: before, db => show_words(edit db, "ann")) == rule
+  expect broken_rule("bo", :admin, before: before, db => show_words(edit db, "bo")) == rule
+  expect broken_rule("mo", :admin, before: before, db => show_words(edit db, "max")) == rule
+  expect broken_rule("mo", :admin, before: before, db => {
+    show_words(edit db, "mo")
+    db.peeked.remove(("key", "mo"))
+  }) == rule
+}
+
+test "whoever was shown a story's words never holds it" {
+  rule = "whoever was shown a story's words never holds it"
+  var before = reported_by_cy(2)
+  expect broken_rule("cy", :admin, before: before, db => show_words(edit db, "cy")) == rule
+  show_words(edit before, "mo")
+  expect broken_rule("mo", :admin, before: before, db => db.peeked.remove(("key", "mo"))) == rule
+  expect broken_rule("mo", :admin, 1h, before, db => {
+    db.stories.put("key", claimed_by("mo", 1h))
+    db.claimed.put(("key", "mo"), [3])
+  }) == rule
+}

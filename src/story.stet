@@ -108,8 +108,9 @@ pub fn Story.room(self) -> Room {
 // ## Claiming
 
 // One writer's past in one story. `claimed` has the passages that they've claimed, and `forgiven`
-// is how many turns they had missed when a moderator last let them back in.
-pub data History { claimed: List<Int> = [], forgiven: Int = 0 }
+// is how many turns they had missed when a moderator last let them back in. `has_peeked` says
+// that, as a moderator, they were shown a reported passage.
+pub data History { claimed: List<Int> = [], forgiven: Int = 0, has_peeked: Bool = false }
 
 // Each claim shows a writer the last passage, so with no limit they could follow the whole story.
 const max_missed_turns = 2
@@ -135,6 +136,7 @@ pub fn Story.is_last_chance(self, writer_id: Str, history: History) -> Bool {
 // Returns why this writer can't claim the story, or none if they can.
 pub fn Story.claim_refusal(self, writer_id: Str, history: History, now: Moment) -> Refusal? {
   if @is_finished() { return :finished }
+  if history.has_peeked { return :has_peeked }
   if @turns.last()?.author_id == writer_id { return :wrote_last }
   if @is_held_by(writer_id) { return :already_yours }
   if @shuts_out(writer_id, history) { return :seen_too_much }
@@ -153,6 +155,7 @@ pub fn Story.give_to(edit self, writer_id: Str, history: History, now: Moment) {
     == (is_free
       and old @turns.size < @length
       and (old @turns).last()?.author_id != writer_id
+      and not history.has_peeked
       and not (old self).shuts_out(writer_id, history))
   claim if succeeds {
     @hold == Hold {

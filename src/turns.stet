@@ -66,6 +66,7 @@ export mutation claim_story(user: User, edit db: State, edit tx: Tx, id: Text) {
     and was.turns.size < was.length
     and was.turns.last()?.author_id != user.id
     and not was.shuts_out(user.id, (old db).history(id, user.id))
+    and (old db.peeked).row((id, user.id)) is none
     and (if was.hold is some(held) { held.until <= old tx.now })
   claim succeeds == (holds_none and is_waiting)
   claim if succeeds { db.stories.row(id)?.hold?.writer_id == user.id }

@@ -15,7 +15,10 @@ view LobbyScreen() at "/" in Shell {
   live held = @unfinished.first_where(story => story.claim_refusal is some(:already_yours))
   live waiting = @unfinished.filter(story => story.claim_refusal is none | some(:holds_another))
   live elsewhere = @unfinished.filter(
-    story => story.claim_refusal is some(:held) | some(:wrote_last) | some(:seen_too_much)
+    story => story.claim_refusal is some(:held)
+      | some(:wrote_last)
+      | some(:seen_too_much)
+      | some(:has_peeked)
   )
 
   <header>

@@ -1,8 +1,9 @@
 // The part of the Moderate screen where reports are judged.
 import fields
 import extra/data_table
+import widgets/dialog
 import widgets/relative_time { RelativeTime }
-import ../../src/judging { ListedCase }
+import ../../src/judging { CaseKey, ListedCase }
 import ../../src/moderation { Account }
 import ./moderate_screen { describe }
 
@@ -45,6 +46,7 @@ view Cell(case: ListedCase, field: Str) {
     "title" => <div class="subject">
       <a href="/stories/{case.key.story_id}">{case.title}</a>
       <span class="detail muted">"Passage {case.key.number}"</span>
+      if case.is_shown { <ShownWords case_key={case.key}/> } else { <ShowButton case={case}/> }
     </div>
     "author" => <span class="author"><Writer account={case.author}/></span>
     "reports" => <ul class="reporters">
@@ -65,6 +67,31 @@ view Writer(account: Account) {
 }
 
 fn subject_of(case: ListedCase) -> Text { "passage {case.key.number} of {case.title}" }
+
+view ShowButton(case: ListedCase) {
+  fn show() {
+    detail = "You'll never be able to claim “{case.title}” again."
+    if case.is_finished
+        or await dialog.confirm("Read part of an unfinished story?", detail, accept: "Show them") {
+      await Server.judging.show_words(case.key)
+    }
+  }
+
+  <button class="small" aria-label="Show the words: {subject_of(case)}" on.click={await show()}>
+    "Show the words"
+  </button>
+}
+
+view ShownWords(case_key: CaseKey) {
+  live shown = Server.judging.words(case_key.story_id, case_key.number)
+
+  if @shown is some(some(words)) {
+    <div class="words">
+      <p class="prose">{words.text}</p>
+      if words.thread is some(name) { <p>"Opens: {name}"</p> }
+    </div>
+  }
+}
 
 view Decisions(case: ListedCase) {
   <button

@@ -31,6 +31,7 @@ pub view Standing(story: Summary) {
   <p class="standing">
     match (story.claim_refusal, story.holder, story.last_author) {
       (some(:already_yours), _, _) => "It's your turn."
+      (some(:has_peeked), _, _) => "You've read a reported passage, so you can't claim this story."
       (
         some(:seen_too_much),
         _,
