@@ -22,8 +22,15 @@ pub table Pace | duration: Duration | label: Str {
 // A hold doesn't end at `until`. The writer can still finish, unless someone takes it over first.
 pub data Hold { writer_id: Text, until: Moment }
 
-// One passage, without its words.
-pub data Turn { author_id: Text, written_at: Moment, opens: Bool, resolves: Int? }
+// One passage, without its words. If it's struck, the thread that it opened is gone, though `opens`
+// and a later turn's `resolves` stay as they were.
+pub data Turn {
+  author_id: Text,
+  written_at: Moment,
+  opens: Bool,
+  resolves: Int?,
+  is_struck: Bool = false,
+}
 
 pub type Story {
   pub readonly title: Title,
@@ -42,13 +49,17 @@ pub type Story {
   claim if @hold is some(held) {
     @turns.size < @length and @turns.last()?.author_id != held.writer_id
   }
-  // The open threads were really opened, and are listed once each, oldest first.
-  claim every thread in @open_threads { 1 <= thread <= @turns.size and @turns[thread - 1].opens }
+  // An unfinished story never ends in a struck passage.
+  claim @turns.size == @length or @turns.last()?.is_struck != true
+  // The open threads were really opened, aren't gone, and are listed once each, oldest first.
+  claim every thread in @open_threads {
+    1 <= thread <= @turns.size and @turns[thread - 1].opens and not @turns[thread - 1].is_struck
+  }
   claim every i in 1..@open_threads.size { @open_threads[i - 1] < @open_threads[i] }
-  // No thread is forgotten: each is either still open, or was resolved by a later passage.
+  // No thread is forgotten: each is gone, still open, or resolved by a later passage.
   // allow(slow-guard): A story has at most 40 passages.
   claim every i in 0..@turns.size {
-    if @turns[i].opens {
+    if @turns[i].opens and not @turns[i].is_struck {
       @open_threads.has(i + 1) or any j in i + 1..@turns.size { @turns[j].resolves == i + 1 }
     }
   }
@@ -84,6 +95,7 @@ pub fn Story.turn(self, number: Int) -> Turn? {
 }
 
 pub fn Story.author_of(self, number: Int) -> Text? { @turn(number)?.author_id }
+pub fn Story.is_struck(self, number: Int) -> Bool { @turn(number)?.is_struck == true }
 
 pub fn Story.has_author(self, writer_id: Str) -> Bool {
   @turns.any(turn => turn.author_id == writer_id)
@@ -189,6 +201,7 @@ fn Story.thread_refusal(self, opens: Bool, resolves: Int?) -> Refusal? {
 
 // Adds the holder's passage, which ends their hold.
 pub fn Story.add(edit self, turn: Turn) {
+  require not turn.is_struck
   claim succeeds == (old @hold?.writer_id == turn.author_id and is_fair(old self, turn))
   claim if succeeds {
     @turns == old @turns + [turn] and @hold is none
@@ -239,9 +252,39 @@ pub proof fn can_always_go_on(story: Story) {
 pub proof fn ends_with_no_loose_end(story: Story) {
   claim if story.is_finished() {
     every i in 0..story.turns.size {
-      if story.turns[i].opens {
+      if story.turns[i].opens and not story.turns[i].is_struck {
         any j in i + 1..story.turns.size { story.turns[j].resolves == i + 1 }
       }
     }
+  }
+}
+
+// ## Striking
+
+pub fn Story.strike(edit self, number: Int) {
+  require 1 <= number <= @turns.size
+
+  // The turns that stay are as they were, apart from the mark on this one.
+  claim @turns.size <= old @turns.size and every i in 0..@turns.size {
+    was = (old @turns)[i]
+    @turns[i] == Turn { ..was, is_struck: was.is_struck or i + 1 == number }
+  }
+
+  // Only struck turns are taken back, and only from an unfinished story. Just that ends a hold.
+  claim every i in @turns.size..old @turns.size { (old @turns)[i].is_struck or i + 1 == number }
+  claim (@turns.size < old @turns.size) == (number == old @turns.size and number < @length)
+  claim @hold == if @turns.size < old @turns.size { none } else { old @hold }
+
+  @turns[number - 1].is_struck = true
+  if @open_threads.find(number) is some(position) { _ = @open_threads.remove(position) }
+  if @turns.size == @length { return }
+
+  while @turns.last()?.is_struck == true {
+    if @turns.pop()?.resolves is some(thread) and not @turns[thread - 1].is_struck {
+      position = @open_threads.find_where(other => other > thread) else @open_threads.size
+      @open_threads.insert(position, thread)
+    }
+
+    @hold = none
   }
 }

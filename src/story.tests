@@ -92,3 +92,72 @@ test "whatever the writers try, the story ends with each thread resolved once" (
     expect story.turns.count(other => other.resolves == i + 1) == if turn.opens { 1 } else { 0 }
   }
 }
+
+// ## Striking
+
+test "threads that were resolved by passages that are taken back reopen in their old order" {
+  var story = new_story(12)
+  for writer_id in ["ann", "bo", "cy", "di"] { take_turn(edit story, writer_id, opens: true) }
+  take_turn(edit story, "eve", resolves: 1)
+  take_turn(edit story, "flo", resolves: 4)
+  take_turn(edit story, "eve", opens: true, resolves: 2)
+  story.give_to("ann", History {}, start)
+  for number in [4, 6] { story.strike(number) }
+  expect story.turns.size == 7 and story.open_threads == [3, 7] and story.is_held_by("ann")
+  story.strike(7)
+  expect story.turns.size == 5 and story.open_threads == [2, 3] and story.hold is none
+  story.strike(5)
+  expect story.turns.size == 3 and story.open_threads == [1, 2, 3]
+}
+
+type Step = write(opens: Bool, pick: u8?) | strike_last | strike_any(pick: u8)
+
+// Works the open threads out afresh from the turns.
+fn loose_ends(turns: [Turn]) -> List<Int> {
+  var open = List<Int>()
+  for i, turn in turns {
+    is_resolved = turns.any(other => other.resolves == i + 1)
+    if turn.opens and not turn.is_struck and not is_resolved { open.push(i + 1) }
+  }
+
+  open
+}
+
+test "whatever is written and struck, the story matches a plain list of turns, and can be finished" (
+  length: Length,
+  steps: List<Step>,
+) {
+  var story = new_story(length), expected = List<Turn>()
+
+  // The extra passages keep the strikes from emptying the story.
+  for step in steps.flat_map(step => [Step.write(opens: true, pick: 1), step]) {
+    match step {
+      :write(opens, pick) => {
+        resolves = if pick is some(n) { story.open_threads.get(Int(n) % 3) } else { none }
+        author_id = "writer {expected.size}"
+        take_turn(edit story, author_id, opens, resolves) catch _ { continue }
+        expected.push(Turn { author_id, written_at: start, opens, resolves })
+      }
+      else => if not expected.is_empty() {
+        index = if step is :strike_any(pick) {
+          Int(pick) % expected.size
+        } else {
+          expected.size - 1
+        }
+
+        story.strike(index + 1)
+        expected[index].is_struck = true
+        last_kept = expected.find_last_where(turn => not turn.is_struck) else -1
+        if expected.size < length { expected.truncate(last_kept + 1) }
+      }
+    }
+
+    expect story.turns == expected and story.open_threads == loose_ends(expected)
+  }
+
+  while not story.is_finished() {
+    take_turn(edit story, "writer {story.turns.size}", resolves: story.open_threads.first())
+  }
+
+  expect loose_ends(story.turns).is_empty()
+}
