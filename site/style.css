@@ -27,6 +27,7 @@ nav .badge { padding-inline: .45rem; border-radius: 1rem; background: var(--prim
 .yarn-0 { --yarn: light-dark(#ac3777, #ee92c3) }
 
 .prose { font: 1.2rem/1.6 var(--font-heading); white-space: pre-wrap; overflow-wrap: anywhere }
+main p.struck { font-style: italic; color: var(--muted-foreground) }
 .eyebrow { font: 600 .75rem/1.5 var(--font-sans); letter-spacing: .08em; text-transform: uppercase; color: var(--primary-text) }
 
 .banner {

@@ -76,7 +76,7 @@ pub fn own_tale(db: State, user: User, id: Str) -> Story {
 }
 
 pub fn may_applaud(user: User, tale: Story, number: Int) -> Bool {
-  tale.author_of(number) is some(author_id) and author_id != user.id
+  tale.turn(number) is some(turn) and turn.author_id != user.id and not turn.is_struck
 }
 
 // ## Reports
@@ -84,7 +84,7 @@ pub fn may_applaud(user: User, tale: Story, number: Int) -> Bool {
 // This leaves out whether they already have.
 pub fn may_report(user: User, saved: Story, number: Int) -> Bool {
   turn = saved.turn(number) else return false
-  if turn.author_id == user.id { return false }
+  if turn.author_id == user.id or turn.is_struck { return false }
   if saved.is_finished() { return saved.has_author(user.id) }
   saved.is_held_by(user.id) and (number == saved.turns.size or saved.open_threads.has(number))
 }
@@ -116,7 +116,7 @@ pub fn passage_text(db: State, user: User, id: Str, number: Int) -> Text? {
       none
     }
 
-  saved = try db.stories.get(id)
+  saved = try story_unless_struck(db, id, number)
   is_handed_on = saved.is_held_by(user.id) and number == saved.turns.size
   if not (is_handed_on or may_read_as_author(user, saved, number)) { return none }
   stored = try db.passages.get((id, number))
@@ -132,7 +132,7 @@ pub fn thread_text(db: State, user: User, id: Str, number: Int) -> Text? {
       none
     }
 
-  saved = try db.stories.get(id)
+  saved = try story_unless_struck(db, id, number)
   is_handed_on = saved.is_held_by(user.id) and saved.open_threads.has(number)
   if not (is_handed_on or may_read_as_author(user, saved, number)) { return none }
   stored = try db.passages.get((id, number))
@@ -144,6 +144,7 @@ pub fn reported_words(db: State, staff: Staff, id: Str, number: Int) -> Passage?
   claim result
     == if may_read_reported(db, staff.id, id, number) { saved_words(db, id, number) } else { none }
 
+  _ = try story_unless_struck(db, id, number)
   case = try db.cases.get((id, number))
   if not case.shown_to.has(staff.id) { return none }
   stored = try db.passages.get((id, number))
@@ -155,6 +156,12 @@ pub fn has_thread(stored: Private<Passage>) -> Bool {
   claim result == (words_in(stored)?.thread is not none)
 
   stored.read(private_rows.read_as(stored.owner))?.thread is not none
+}
+
+fn story_unless_struck(db: State, id: Str, number: Int) -> Story? {
+  saved = try db.stories.get(id)
+  turn = try saved.turn(number)
+  if turn.is_struck { none } else { saved }
 }
 
 fn may_read_as_author(user: User, saved: Story, number: Int) -> Bool {

@@ -1,4 +1,5 @@
 import server/access_test { Customer }
+import server/backend { fake_user }
 import server/scenarios { anonymous, checkpoint, wait }
 import server/two_worlds
 import ./account { joined, mailed_code, signed_in }
@@ -10,6 +11,7 @@ import ./moderation { seen_by, shut_out }
 import ./turns
 import ./reports
 import ./reset
+import ./story { new_story, take_turn }
 import ./tales
 
 // This fails if a user can see or change what's another's, or use what's only for staff. It finds
@@ -185,6 +187,23 @@ test "only its authors can tell what a finished tale says" with scenarios {
       expect outsider.send(deleting) fails e and e.kind is :forbidden
     }
   })
+}
+
+test "no author gets a struck passage's words or thread, or may applaud or report it" {
+  var db = State {}, told = new_story(2)
+  take_turn(edit told, "eve", opens: true)
+  take_turn(edit told, "ann", resolves: 1)
+  told.strike(1)
+  db.stories.put("key", told)
+  db.passages.put(("key", 1), Private("eve", Passage { text: "Cheap pills!", thread: "Buy pills" }))
+  db.passages.put(("key", 2), Private("ann", Passage { text: "Two.", thread: none }))
+
+  user = fake_user(each("ann", "eve"))
+  tale = tales.read(user, db, "key")
+  expect tale.passages.map(passage => passage.text) == [none, "Two."]
+  expect tale.threads.is_empty() and tale.cover.opening is none
+  expect thread_text(db, user, "key", 1) is none
+  expect not may_applaud(user, told, 1) and not may_report(user, told, 1)
 }
 
 // List what a lower role may use after `except`, so that a route that's added later is refused too.

@@ -69,7 +69,9 @@ pub fn is_reportable(story: Story, number: Int, writer_id: Str) -> Bool {
   turn = story.turn(number) else return false
   is_on_desk = story.hold?.writer_id == writer_id
     and (number == story.turns.size or story.open_threads.has(number))
-  turn.author_id != writer_id and (is_on_desk or is_fellow_author(story, number, writer_id))
+  turn.author_id != writer_id
+    and not turn.is_struck
+    and (is_on_desk or is_fellow_author(story, number, writer_id))
 }
 
 pub fn adds_own_report(was: Case?, now: Case, user_id: Str) -> Bool {

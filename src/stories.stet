@@ -23,7 +23,7 @@ pub data Summary {
 }
 
 // One writer's leg of the relay. It has `text` only if the user may read that.
-pub data Leg { key number: Int, author: Text, written_at: Moment, text: Text? }
+pub data Leg { key number: Int, author: Text, written_at: Moment, text: Text?, is_struck: Bool }
 
 pub data Progress { summary: Summary, legs: List<Leg>, is_author: Bool }
 
@@ -77,6 +77,7 @@ export query progress(user: User, db: State, now: Now, id: Text) -> Progress {
     author: name_of(db, story.turns[index].author_id),
     written_at: story.turns[index].written_at,
     text: access.passage_text(db, user, id, index + 1),
+    is_struck: story.turns[index].is_struck,
   })
 
   Progress {

@@ -10,12 +10,13 @@ import ./secrets { may_read_tale, saved_words }
 import ./state { State }
 import ./story { Story, Turn }
 
-// `is_new` lasts until the user has opened the tale.
+// `is_new` lasts until the user has opened the tale. There's no `opening` if the first passage is
+// struck.
 pub data Cover {
   key id: Text,
   title: Text,
   authors: List<Text>,
-  opening: Text,
+  opening: Text?,
   finished_at: Moment,
   is_new: Bool,
 }
@@ -25,7 +26,7 @@ pub data Applause { count: Int, is_given: Bool, may_give: Bool }
 pub data TalePassage {
   key number: Int,
   author: Text,
-  text: Text,
+  text: Text?,  // It's none if the passage is struck.
   applause: Applause,
   mark: ReportMark,
 }
@@ -59,7 +60,7 @@ export query read(user: User, db: State, id: Text) -> Tale {
   }
 
   claim if succeeds and db.stories.row(id) is some(told) {
-    result.threads.size == told.turns.count(turn => turn.resolves is not none)
+    result.threads.size == told.turns.count(turn => ties_up_thread(told, turn))
       and every thread in result.threads {
         told.turns.get(thread.resolved_in - 1)?.resolves == thread.opened_in
           and thread.text == saved_words(db, id, thread.opened_in)?.thread
@@ -69,7 +70,7 @@ export query read(user: User, db: State, id: Text) -> Tale {
   // The count above would let one thread be listed twice, in another's place.
   claim if succeeds and db.stories.row(id) is some(told) {
     every i in 0..told.turns.size {
-      if told.turns[i].resolves is not none {
+      if ties_up_thread(told, told.turns[i]) {
         any thread in result.threads { thread.resolved_in == i + 1 }
       }
     }
@@ -79,12 +80,12 @@ export query read(user: User, db: State, id: Text) -> Tale {
   passages = List.filled_by(story.turns.size, index => TalePassage {
     number: index + 1,
     author: name_of(db, story.turns[index].author_id),
-    text: text_of(db, user, id, index + 1),
+    text: access.passage_text(db, user, id, index + 1),
     applause: applause_for(db, user, id, story, index + 1),
     mark: mark_for(db, user, id, story, index + 1),
   })
 
-  threads = thread_ends(story.turns).map(((opened_in, resolved_in)) => Thread {
+  threads = thread_ends(story).map(((opened_in, resolved_in)) => Thread {
     opened_in,
     resolved_in,
     text: access.thread_text(db, user, id, opened_in) else panic("an author sees each thread"),
@@ -93,19 +94,30 @@ export query read(user: User, db: State, id: Text) -> Tale {
   Tale { cover: cover_of(db, user, id, story), passages, threads }
 }
 
-// Where each resolved thread was opened and resolved, oldest first.
-fn thread_ends(turns: [Turn]) -> List<(Int, Int)> {
-  claim result.size == turns.count(turn => turn.resolves is not none)
-  claim every ends in result { turns.get(ends.1 - 1)?.resolves == ends.0 }
+// Whether the turn resolves a thread that isn't gone.
+spec fn ties_up_thread(told: Story, turn: Turn) -> Bool {
+  turn.resolves is some(opened_in) and told.turns.get(opened_in - 1)?.is_struck != true
+}
+
+// Where each thread that isn't gone was opened and resolved, oldest first.
+fn thread_ends(story: Story) -> List<(Int, Int)> {
+  spec turns = story.turns
+  claim result.size == turns.count(turn => ties_up_thread(story, turn))
+  claim every ends in result {
+    turns.get(ends.1 - 1)?.resolves == ends.0 and not story.is_struck(ends.0)
+  }
+
   claim every i in 0..turns.size {
-    if turns[i].resolves is not none {
+    if ties_up_thread(story, turns[i]) {
       any ends in result { ends.1 == i + 1 }
     }
   }
 
   var found = List<(Int, Int)>()
-  for index, turn in turns {
-    if turn.resolves is some(opened_in) { found.push((opened_in, index + 1)) }
+  for index, turn in story.turns {
+    if turn.resolves is some(opened_in) and not story.is_struck(opened_in) {
+      found.push((opened_in, index + 1))
+    }
   }
 
   found.sort_by(ends => ends.0)
@@ -127,12 +139,15 @@ export mutation set_applause(
 ) {
   spec is_fellow_author =
     (old db.stories).row(id) is some(tale) and rules.is_fellow_author(tale, number, user.id)
-  claim succeeds == is_fellow_author
+  spec is_struck = (old db.stories).row(id)?.turn(number)?.is_struck == true
+  claim succeeds == (is_fellow_author and not is_struck)
   claim if succeeds { db.applause.has((id, number, user.id)) == is_given }
   claim db.applause.differs_only_at(old db.applause, (id, number, user.id))
 
   if not access.may_applaud(user, access.own_tale(db, user, id), number) {
-    fail calls.forbidden("You can only applaud a passage that someone else wrote.")
+    fail calls.forbidden(
+      "You can only applaud a passage that someone else wrote, and that isn't struck."
+    )
   }
 
   key = (id, number, user.id)
@@ -147,13 +162,13 @@ fn applause_for(db: State, user: User, id: Str, story: Story, number: Int) -> Ap
   }
 }
 
-// This and `text_of` are inline so that the proof of `finds_every_word` can see into them.
+// This is inline so that the proof of `finds_every_word` can see into it.
 inline fn cover_of(db: State, user: User, id: Str, story: Story) -> Cover {
   Cover {
     id,
     title: story.title,
     authors: story.author_ids().map(author_id => name_of(db, author_id)),
-    opening: opening_of(text_of(db, user, id, 1)),
+    opening: access.passage_text(db, user, id, 1).map(text => opening_of(text)),
     finished_at: story.last_written_at(),
     is_new: not db.opened.has((user.id, id)),
   }
@@ -163,14 +178,13 @@ fn opening_of(passage: Str) -> Text {
   unicode.truncate(passage.words().list().join(" "), opening_size)
 }
 
-inline fn text_of(db: State, user: User, id: Str, number: Int) -> Text {
-  access.passage_text(db, user, id, number) else panic("an author sees each passage")
-}
-
-// A tale's words are never missing. Nothing calls this, since it's only here to be proved.
-pub fn finds_every_word(user: User, db: State, id: Text) {
+// A tale lacks only struck words. Nothing calls this, since it's only here to be proved.
+pub fn finds_every_word(user: User, db: State, id: Text) -> Tale {
   proved require db.is_valid()
   claim never panics
+  claim if succeeds and db.stories.row(id) is some(told) {
+    every i, passage in result.passages { (passage.text is none) == told.turns.get(i)?.is_struck }
+  }
 
-  _ = read(user, db, id)
+  read(user, db, id)
 }

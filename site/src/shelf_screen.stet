@@ -3,6 +3,7 @@ import locale
 import ../../share/legible
 import ../../src/tales { Cover }
 import ./shell { Shell }
+import ./story_parts { struck_notice }
 
 view ShelfScreen() at "/tales" in Shell {
   live covers = await Server.tales.shelf()
@@ -29,7 +30,7 @@ view TaleCard(cover: Cover) {
   <li class="card">
     <h2><a href="/tales/{cover.id}">{cover.title}</a></h2>
     <p class="byline muted">"By {locale.list(cover.authors)}"</p>
-    <p class="opening">{cover.opening}</p>
+    <p class="opening" class.struck={cover.opening is none}>{cover.opening else struck_notice}</p>
     <footer>
       <small class="muted">"Finished {locale.moment_date(cover.finished_at)}"</small>
       if cover.is_new { <span class="badge primary">"New"</span> }

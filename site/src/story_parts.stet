@@ -67,3 +67,5 @@ pub view ClaimButton(story: Summary, is_primary: Bool = false) {
 
 // Threads take six colors in turn, by the number of the passage that opened them.
 pub fn thread_color(opened_in: Int) -> HtmlName { "yarn-{opened_in % 6}" }
+
+pub const struck_notice = "Struck by a moderator"

@@ -4,7 +4,7 @@ import widgets/relative_time { RelativeTime }
 import ../../src/stories { Leg, Summary }
 import ../../src/turns
 import ./shell { Shell }
-import ./story_parts { ClaimButton, Facts, Standing, Stitches }
+import ./story_parts { ClaimButton, Facts, Standing, Stitches, struck_notice }
 import ./writing_desk { WritingDesk }
 
 view StoryScreen(id: Text) at "/stories/{id}" in Shell {
@@ -59,6 +59,8 @@ view LegRow(leg: Leg) {
       </p>
       if leg.text is some(text) {
         <p class="prose">{text}</p>
+      } else if leg.is_struck {
+        <p class="prose struck">{struck_notice}</p>
       } else {
         <p class="prose folded">"Folded away"</p>
       }

@@ -5,7 +5,7 @@ import locale
 import ../../src/tales { Tale, TalePassage }
 import ./report_menu { ReportMenu }
 import ./shell { Shell }
-import ./story_parts { thread_color }
+import ./story_parts { struck_notice, thread_color }
 import ./weave { Weave }
 
 view TaleScreen(id: Text) at "/tales/{id}" in Shell {
@@ -42,7 +42,7 @@ view TaleScreen(id: Text) at "/tales/{id}" in Shell {
 
 view PassageRow(tale: Tale, passage: TalePassage) {
   <div class="passage" id="passage-{passage.number}">
-    <p class="prose">{passage.text}</p>
+    <p class="prose" class.struck={passage.text is none}>{passage.text else struck_notice}</p>
     <div class="margin">
       <div class="row credit">
         <p><strong>"{passage.number}. {passage.author}"</strong></p>
@@ -86,6 +86,6 @@ view ApplauseButton(id: Str, passage: TalePassage) {
 }
 
 fn plain_text(tale: Tale) -> Text {
-  body = tale.passages.map(passage => passage.text).join("\n\n")
+  body = tale.passages.map(passage => passage.text else struck_notice).join("\n\n")
   "{tale.cover.title}\nBy {locale.list(tale.cover.authors)}\n\n{body}\n"
 }
