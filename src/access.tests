@@ -238,6 +238,12 @@ fn set_up_users(name: Str) -> Customer {
   _ = admin.send(Server.judging.words(tale, 2))
   admin.send(Server.judging.dismiss(first_case(admin)))
 
+  spoiled = clerk.send(Server.moderation.start("The Egg", 4))
+  add_passage(clerk, spoiled, "Cheap pills!")
+  user.send(Server.turns.claim_story(spoiled))
+  user.send(Server.reports.report(spoiled, 1, :spam))
+  admin.send(Server.judging.strike(first_case(admin)))
+
   id = clerk.send(Server.moderation.start("The Key", 4))
   user.send(Server.turns.claim_story(id))
   user.send(Server.turns.hand_back(id, 1))

@@ -119,6 +119,51 @@ export mutation dismiss(_: Staff, edit db: State, edit tx: Tx, key: CaseKey) {
   db.cases.remove((key.story_id, key.number))
 }
 
+export mutation strike(_: Staff, edit db: State, edit tx: Tx, key: CaseKey) {
+  claim succeeds == is_open_to(old db, old tx.user_id, key)
+  claim if succeeds {
+    db.stories.row(key.story_id) is some(now)
+      and now.turn(key.number)?.is_struck != false
+      and db.cases.row((key.story_id, key.number)) is none
+      and every writer_id: Text {
+        db.applause.row((key.story_id, key.number, writer_id)) is none
+      }
+  } else {
+    identical(db, old db)
+  }
+
+  claim db.stories.differs_only_at(old db.stories, key.story_id)
+  claim db.cases.differs_only_at(old db.cases, (key.story_id, key.number))
+  claim identical(db.forgiven, old db.forgiven)
+
+  strike_as(edit db, tx.user_id, key)
+}
+
+// fair_play.tests calls this too.
+pub fn strike_as(edit db: State, moderator_id: Str, key: CaseKey) {
+  _ = open_case(db, moderator_id, key)
+  (id, number) = (key.story_id, key.number)
+  var story = db.stories.get(id) else panic("a case goes with its story")
+  written = story.turns.size
+  story.strike(number)
+
+  for taken_back in story.next_number()..=written {
+    db.passages.remove((id, taken_back))
+    _ = db.reported.remove_range(:under((id, taken_back)))
+  }
+
+  if story.turns.size < written { forget_claims_after(edit db, id, story.next_number()) }
+  _ = db.applause.remove_range(:under((id, number)))
+  db.cases.remove((id, number))
+  db.stories.put(id, story)
+}
+
+fn forget_claims_after(edit db: State, id: Str, next: Int) {
+  for key in db.claimed.keys_in(:under(id)) {
+    _ = db.claimed.update(key, numbers => numbers.retain(number => number <= next))
+  }
+}
+
 // The author is refused first, or the refusal would tell them whether there's a report.
 fn open_case(db: State, moderator_id: Str, key: CaseKey) -> Case {
   if not access.may_judge(db, moderator_id, key.story_id, key.number) {

@@ -1,7 +1,7 @@
 // What one change may do to a story. state.stet holds every mutation to these. What's true of a
 // story at rest is claimed on its type, in story.stet.
 import ./state { Case }
-import ./story { History, Hold, Story }
+import ./story { History, Hold, Story, Turn }
 
 pub fn keeps_plan(was: Story, now: Story) -> Bool {
   now.title == was.title and now.length == was.length and now.pace == was.pace
@@ -41,12 +41,19 @@ pub fn gives_one_chance(story: Story, writer_id: Str, was: History, forgiven: In
     and forgiven == story.missed_turns(writer_id, was)
 }
 
+// Other rules say who may strike a turn or take one back.
 pub fn only_holder_adds(was: Story, now: Story, user_id: Str) -> Bool {
-  if now.turns == was.turns { return true }
+  if now.turns.size <= was.turns.size {
+    return every i in 0..now.turns.size {
+      now.turns[i] == was.turns[i] or now.turns[i] == Turn { ..was.turns[i], is_struck: true }
+    }
+  }
+
   now.turns.size == was.turns.size + 1
     and now.turns[..was.turns.size] == was.turns
     and was.hold?.writer_id == user_id
     and now.turns.last()?.author_id == user_id
+    and now.turns.last()?.is_struck == false
 }
 
 pub fn resolves_oldest_in_time(was: Story, now: Story) -> Bool {
@@ -79,4 +86,15 @@ pub fn adds_own_report(was: Case?, now: Case, user_id: Str) -> Bool {
   now.reports.size == earlier.size + 1
     and now.reports[..earlier.size] == earlier
     and now.reports.last()?.reporter_id == user_id
+}
+
+// ## Strikes
+
+// To take back a turn that wasn't struck is to strike it.
+pub fn strikes(was: Story, now: Story, number: Int) -> Bool {
+  was.turn(number)?.is_struck == false and now.turn(number)?.is_struck != false
+}
+
+pub fn takes_back_cleanly(was: Story, now: Story) -> Bool {
+  now.turns.size >= was.turns.size or (was.turns.size < was.length and now.hold is none)
 }

@@ -238,11 +238,17 @@ pub State is saved_state.Stored {
 
     claims_stay = claimed.all_changes(before.claimed, (key, was, now) => {
       numbers = now else return not stories.has(key.0)
+      if was is some(earlier) and next_after_take_back(before, after, key.0) is some(next) {
+        return numbers == earlier.filter(number => number <= next)
+      }
+
       key.1 == user_id and (was else []).all(number => numbers.has(number))
     })
 
-    kept_claims =
-      tx.keeps_rule("a writer's claims are their own, and only go with the story", claims_stay)
+    kept_claims = tx.keeps_rule(
+      "a writer's claims are their own, and only go with the story or a strike",
+      claims_stay,
+    )
     proved require kept_claims
 
     others_forgive = forgiven.all_changes(before.forgiven, (key, _, now) => {
@@ -269,23 +275,48 @@ pub State is saved_state.Stored {
     kept_turns = tx.keeps_rule("only its holder adds to a story", holders_write)
     proved require kept_turns
 
+    strikes_are_reported = stories.all_changes(before.stories, (id, old_story, new_story) => {
+      (some(was), some(now)) = (old_story, new_story) else return true
+      every number in 1..=was.turns.size {
+        not rules.strikes(was, now, number)
+          or (is_moderator
+            and was.author_of(number) != user_id
+            and before.cases.has((id, number))
+            and not cases.has((id, number)))
+      }
+    })
+
+    kept_strikes = tx.keeps_rule(
+      "a strike is a moderator's decision on another's reported passage",
+      strikes_are_reported,
+    )
+    proved require kept_strikes
+
+    take_backs_are_clean = all_edits(before, after, rules.takes_back_cleanly)
+    kept_clean =
+      tx.keeps_rule("a take-back ends any hold, and never reopens a tale", take_backs_are_clean)
+    proved require kept_clean
+
     oldest_first = all_edits(before, after, rules.resolves_oldest_in_time)
     kept_oldest = tx.keeps_rule("near the end, the oldest thread is resolved", oldest_first)
     proved require kept_oldest
 
     words_stay = passages.all_changes(
       before.passages,
-      (key, was, now) => was is none or (now is none and not stories.has(key.0)),
+      (key, was, now) => was is none or (now is none and stories.get(key.0)?.turn(key.1) is none),
     )
     kept_words =
-      tx.keeps_rule("a passage is never changed, and only goes with its story", words_stay)
+      tx.keeps_rule("a passage is never changed, and only goes with its turn", words_stay)
     proved require kept_words
 
     opens_own = opened.all_changes(before.opened, (key, _, _) => key.0 == user_id)
     kept_opened = tx.keeps_rule("nobody marks a tale as opened for someone else", opens_own)
     proved require kept_opened
 
-    applause_is_own = applause.all_changes(before.applause, (key, _, _) => key.2 == user_id)
+    applause_is_own = applause.all_changes(before.applause, (key, _, now) => {
+      key.2 == user_id or (now is none and stories.get(key.0)?.is_struck(key.1) == true)
+    })
+
     kept_applause = tx.keeps_rule("nobody applauds in another's name", applause_is_own)
     proved require kept_applause
 
@@ -377,7 +408,7 @@ pub State is saved_state.Stored {
 
     checks.guard_rule("a passage names a thread just if its turn opens one", threads_have_words)
 
-    // A finished tale's turns never change, so only new applause can break this.
+    // A finished tale's authors never change, so only new applause can break this.
     authors_applaud = applause.all_changes(before.applause, (key, _, given_at) => {
       given_at is none
         or (stories.get(key.0) is some(tale) and rules.is_fellow_author(tale, key.1, key.2))
@@ -386,6 +417,22 @@ pub State is saved_state.Stored {
     kept_applause =
       checks.keeps_rule("a finished tale's authors applaud only each other", authors_applaud)
     proved require kept_applause
+
+    applause_is_unstruck = applause.all_changes(before.applause, (key, _, given_at) => {
+      given_at is none or stories.get(key.0)?.is_struck(key.1) == false
+    })
+
+    struck_lose_applause = stories.all_changes(before.stories, (id, _, now) => {
+      story = now else return true
+      every number in 1..=story.turns.size {
+        not story.is_struck(number) or applause.count_under((id, number)) == 0
+      }
+    })
+
+    checks.guard_rule(
+      "a struck passage has no applause",
+      applause_is_unstruck and struck_lose_applause,
+    )
 
     // `before` is empty when the server starts. A proof can't get from the count above to each
     // turn's passage, so the stored rows are then also tested one by one.
@@ -445,6 +492,12 @@ spec fn has_legible_new_words(before: State, after: State) -> Bool {
         and (if words.thread is some(name) { legible.is_line(name) })
     }
   }
+}
+
+// Returns none unless the change took back some of the story's passages.
+fn next_after_take_back(before: State, after: State, id: Str) -> Int? {
+  (was, now) = (try before.stories.get(id), try after.stories.get(id))
+  if now.turns.size < was.turns.size { now.turns.size + 1 } else { none }
 }
 
 // Tests each story that a change has edited, as it was and as it is now.

@@ -160,7 +160,7 @@ test "a claim is recorded, by its own writer, and is never forgotten" {
   expect broken_rule("di", delay: 1h, db => db.stories.put("key", claimed_by("di", 1h)))
     == "each claim is recorded"
 
-  rule = "a writer's claims are their own, and only go with the story"
+  rule = "a writer's claims are their own, and only go with the story or a strike"
   var before = sample_state()
   before.claimed.put(("key", "cy"), [3])
   expect broken_rule("cy", :admin, before: before, db => db.claimed.remove(("key", "cy"))) == rule
@@ -179,9 +179,11 @@ test "only its holder or a moderator frees a story, even once the time is up" {
 test "only its holder adds to a story, in their own name, and nobody takes a turn away" {
   var longer = two_passages()
   take_turn(edit longer, "di", resolves: 1)
-  changed = each(longer, new_story(4))
-  expect broken_rule(each("cy", "di"), :moderator, 2h, db => db.stories.put("key", changed))
+  user_id = each("cy", "di")
+  expect broken_rule(user_id, :moderator, 2h, db => db.stories.put("key", longer))
     == "only its holder adds to a story"
+  expect broken_rule(user_id, :moderator, 2h, db => db.stories.put("key", new_story(4)))
+    == "a strike is a moderator's decision on another's reported passage"
 }
 
 test "a holder can't change an earlier turn as they add their own" {
@@ -214,7 +216,7 @@ test "a change that resolves a newer thread in the oldest one's place is refused
 }
 
 test "not even its author changes or removes a passage" {
-  rule = "a passage is never changed, and only goes with its story"
+  rule = "a passage is never changed, and only goes with its turn"
   expect broken_rule("ann", db => add_words(edit db, 1, "ann", "Twice.")) == rule
   expect broken_rule("ann", db => db.passages.remove(("key", 1))) == rule
 }
@@ -280,6 +282,13 @@ test "nobody applauds in another's name" {
   before = finished_state()
   expect broken_rule("bo", before: before, db => db.applause.put(key, Moment.epoch())) is none
   expect broken_rule("ann", before: before, db => db.applause.put(key, Moment.epoch()))
+    == "nobody applauds in another's name"
+}
+
+test "not even an admin removes another's applause from a passage that isn't struck" {
+  var before = finished_state()
+  before.applause.put(("key", 1, "bo"), Moment.epoch())
+  expect broken_rule("mo", :admin, before: before, db => db.applause.remove(("key", 1, "bo")))
     == "nobody applauds in another's name"
 }
 
@@ -368,4 +377,74 @@ test "whoever was shown a story's words never holds it" {
     db.stories.put("key", claimed_by("mo", 1h))
     db.claimed.put(("key", "mo"), [3])
   }) == rule
+}
+
+// ## Strikes
+
+fn strike(edit db: State, number: Int) {
+  _ = db.stories.update("key", story => story.strike(number))
+  if db.stories.get("key")?.turn(number) is none { db.passages.remove(("key", number)) }
+  db.cases.remove(("key", number))
+}
+
+test "only a moderator strikes, only another's reported passage, and its reports are closed" {
+  rule = "a strike is a moderator's decision on another's reported passage"
+  (number, author_id) = each((1, "ann"), (2, "bo"))
+  before = reported_by_cy(number)
+  expect broken_rule("mo", :moderator, before: before, db => strike(edit db, number)) is none
+  expect broken_rule("cy", before: before, db => strike(edit db, number)) == rule
+  expect broken_rule(author_id, :admin, before: before, db => strike(edit db, number)) == rule
+  expect broken_rule("mo", :admin, before: before, db => strike(edit db, 3 - number)) == rule
+  expect broken_rule("mo", :admin, before: before, db => {
+    strike(edit db, number)
+    add_report(edit db, number, "cy")
+  }) == rule
+}
+
+test "not even an admin undoes a strike" {
+  var before = sample_state()
+  strike(edit before, 1)
+  expect broken_rule("mo", :admin, before: before, db => db.stories.put("key", claimed_by("cy")))
+    == "only its holder adds to a story"
+}
+
+test "a take-back ends any hold, and never reopens a tale" {
+  rule = "a take-back ends any hold, and never reopens a tale"
+  expect broken_rule("mo", :admin, before: reported_by_cy(2), db => {
+    strike(edit db, 2)
+    _ = db.stories.update("key", story => { story = claimed_by("cy", story: story) })
+  }) == rule
+
+  expect broken_rule("mo", :admin, before: reported_by_cy(4, finished_state()), db => {
+    db.stories.put("key", with_mo_shut_out().1)
+    db.cases.remove(("key", 4))
+  }) == rule
+}
+
+test "only a take-back forgets claims, and only those beyond the next passage" {
+  (number, kept) = (each(1, 2), each(0, 1))
+  var before = reported_by_cy(number)
+  before.claimed.put(("key", "cy"), [2, 3])
+  broken = broken_rule("mo", :admin, before: before, db => {
+    strike(edit db, number)
+    _ = db.claimed.update(("key", "cy"), numbers => numbers.truncate(kept))
+  })
+
+  if number == 2 and kept == 1 {
+    expect broken is none
+  } else {
+    expect broken == "a writer's claims are their own, and only go with the story or a strike"
+  }
+}
+
+test "a struck passage neither keeps its applause nor gets more" {
+  rule = "a struck passage has no applause"
+  key = ("key", 1, "bo")
+  var before = reported_by_cy(1, finished_state())
+  for number in 1..=4 { add_words(edit before, number, "ann") }
+  before.applause.put(key, Moment.epoch())
+  expect broken_rule("mo", :admin, before: before, db => strike(edit db, 1)) == rule
+  strike(edit before, 1)
+  before.applause.remove(key)
+  expect broken_rule("bo", before: before, db => db.applause.put(key, Moment.epoch())) == rule
 }

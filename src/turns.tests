@@ -37,7 +37,7 @@ pub fn claim_and_hand_back(writer: TestClient, id: Str) {
   writer.send(Server.turns.hand_back(id, desk_of(writer, id).number))
 }
 
-fn desk_of(writer: TestClient, id: Str) -> Desk {
+pub fn desk_of(writer: TestClient, id: Str) -> Desk {
   writer.send(Server.turns.desk(id)) else panic("they don't hold it")
 }
 
