@@ -94,3 +94,4 @@
 - Nobody else is told that a moderator was shown words. So if that moderator is also shut out, they're listed and can be let back in, though they still can't claim.
 - A struck passage that keeps its place reads "Struck by a moderator" on the story's screen, the shelf, the tale and its download.
 - A claim on the passage that's next after a strike is a missed turn only once someone else has written it afresh. That goes for the struck passage's author too, and claiming it again gives no time.
+- If the thread that a writer has chosen to resolve is struck, their desk drops that choice. Unsent words that are offered to copy come from the writer's own device, and still name that thread.

@@ -230,3 +230,101 @@ test "a passage that's sent just as the one before it is struck is either kept o
     })
   })
 }
+
+// ## On the page
+
+test "a moderator strikes after confirming, and the holder is offered their unsent words"
+    with test_tabs {
+  play(() => {
+    cast = Cast()
+    id = cast.spam_at_end()
+    desk = cast.cy.open_tab("/stories/{id}")
+    desk.type("Your passage", "Hard-won words.")
+    desk.click("Buy pills")
+    send_report(cast.cy, id, 3)
+    tab = moderator("mo").open_tab("/moderate")
+    tab.click("Strike: passage 3 of The Key")
+    tab.click("Cancel")
+    expect standing(cast.cy, id) == (3, 1, some("cy"))
+
+    tab.click("Strike: passage 3 of The Key")
+    tab.click("Strike it")
+    expect tab.is_visible("No report is waiting.") and tab.texts(css(".written")) == ["2 of 6"]
+    kill()
+    start([])
+    wait(1m)
+    expect desk.is_visible("2 of 6 passages") and desk.is_visible("Hard-won words.")
+
+    // The draft on his own device quotes the thread that he chose. Nothing else names it.
+    expect not desk.screen().replace("Resolve a thread\nBuy pills\n[Discard]", "").contains("pills")
+
+    // When his turn comes again, his draft no longer resolves the thread that's gone.
+    add_passage(cast.ann, id, "Three.", resolves: 1)
+    wait(10s)
+    desk.click("Claim The Key")
+    expect desk.value("Your passage") == "Hard-won words." and not desk.screen().contains("pills")
+    desk.click("Pass it on")
+    expect standing(cast.cy, id) == (4, 0, none)
+  })
+}
+
+test "a question that was left open doesn't strike the next passage to be reported" with test_tabs {
+  play(() => {
+    (cast, mo) = (Cast(), moderator("mo"))
+    id = cast.spam_at_end()
+    send_report(cast.cy, id, 3)
+    tab = moderator("max").open_tab("/moderate")
+    tab.click("Strike: passage 3 of The Key")
+    mo.send(Server.judging.strike(first_case(mo)))
+    add_passage(cast.ann, id, "Three.")
+    cast.cy.send(Server.turns.claim_story(id))
+    send_report(cast.cy, id, 3)
+    has_caught_up = each(false, true)
+    if has_caught_up {
+      wait(10s)
+      expect not tab.is_visible("Strike it")
+    } else {
+      tab.click("Strike it")
+      expect tab.screen().contains("That report isn't open.")
+    }
+
+    expect on_desk(cast.cy, id) == ["Three.", "The key"]
+  })
+}
+
+test "a holder goes on writing when a thread is struck, even the one that they'd chosen"
+    with test_tabs {
+  play(() => {
+    cast = Cast()
+    id = cast.spam_in_middle()
+    tab = cast.cy.open_tab("/stories/{id}")
+    tab.type("Your passage", "Four.")
+    expect tab.is_checked("The key")
+    (number, left) = each((1, "Buy pills"), (2, "The key"))
+    report_and_strike(cast.cy, moderator("mo"), id, number)
+    wait(10s)
+    expect tab.texts(css(".thread strong")) == [left]
+    expect not tab.screen().contains("The ending is near")
+    if number == 2 { tab.click("Not this time") }
+    tab.click("Pass it on")
+    expect standing(cast.cy, id) == (4, 1, none)
+    expect tab.texts(css(".legs .prose"))[number - 1] == "Struck by a moderator"
+  })
+}
+
+test "a holder who was away when a thread stopped being compulsory can go on with their draft"
+    with test_tabs {
+  play(() => {
+    cast = Cast()
+    id = cast.spam_in_middle()
+    first = cast.cy.open_tab("/stories/{id}")
+    first.type("Your passage", "Four.")
+    wait(5s)
+    first.close()
+    report_and_strike(cast.cy, moderator("mo"), id, 1)
+    tab = cast.cy.open_tab("/stories/{id}")
+    tab.click("Continue here")
+    tab.click("Pass it on")
+    expect standing(cast.cy, id) == (4, 1, none)
+  })
+}

@@ -94,11 +94,23 @@ view ShownWords(case_key: CaseKey) {
 }
 
 view Decisions(case: ListedCase) {
+  fn strike() {
+    question = "Strike passage {case.key.number} of “{case.title}”?"
+    detail =
+      "Its words, and any thread that it opened, will never be shown again. This can't be undone."
+    if await dialog.confirm(question, detail, accept: "Strike it", is_destructive: true) {
+      await Server.judging.strike(case.key)
+    }
+  }
+
   <button
     class="ghost small"
     aria-label="Dismiss: {subject_of(case)}"
     on.click={await Server.judging.dismiss(case.key)}
   >
     "Dismiss"
+  </button>
+  <button class="ghost small" aria-label="Strike: {subject_of(case)}" on.click={await strike()}>
+    "Strike"
   </button>
 }

@@ -7,6 +7,16 @@ import ./story_parts { thread_color }
 
 pub view ResolveChoice(id: Str, desk: Desk, edit draft: Draft<Submission>) {
   live is_compulsory = desk.room.must_resolve_oldest()
+  live choices = desk.threads.map(thread => "{thread.opened_in}")
+  live is_choice_gone =
+    not @draft.resolves.text().is_empty() and not @choices.has(@draft.resolves.text())
+
+  // A strike can take away the thread that a draft has chosen, and the control for changing that.
+  task drop_struck_choice {
+    run while @is_choice_gone
+
+    @draft.resolves.set(if @is_compulsory { desk.threads.first()?.opened_in } else { none })
+  }
 
   <fieldset>
     <legend class="eyebrow">"Resolve a thread"</legend>
