@@ -3,16 +3,17 @@ import server/backend { fake_user }
 import server/scenarios { anonymous, checkpoint, wait }
 import server/two_worlds
 import ./account { joined, mailed_code, signed_in }
-import ./judging { first_case }
+import ./judging { CaseKey, first_case, moderator }
 import ./main { play }
 import ./people { id_of, invited }
 import ./turns { add_passage, ready_to_write, started }
 import ./moderation { seen_by, shut_out }
 import ./turns
-import ./reports
+import ./reports { Cast, send_report }
 import ./reset
 import ./story { new_story, take_turn }
 import ./tales
+import ./stories
 
 // This fails if a user can see or change what's another's, or use what's only for staff. It finds
 // each export by itself.
@@ -186,6 +187,79 @@ test "only its authors can tell what a finished tale says" with scenarios {
     for outsider in [cy, admin] {
       expect outsider.send(deleting) fails e and e.kind is :forbidden
     }
+  })
+}
+
+test "neither a passage's author, though an admin, nor another writer can tell that it's reported"
+    with scenarios {
+  set_time_limit(5m)
+  two_worlds.run(play, worlds => {
+    (id, ann, cy, admin) = (started(3), joined("ann"), joined("cy"), signed_in("admin"))
+    add_passage(ann, id, "One.")
+    add_passage(admin, id, "Cheap pills!")
+    finishing = ready_to_write(cy, id, "Three.")
+    _ = worlds.secretly(
+      owner: cy,
+      outsiders: [copy ann, copy admin],
+      () => cy.post_call(Server.reports.report(id, 2, :spam)),
+    )
+    for outsider in [copy ann, copy admin] {
+      _ = outsider.send(Server.stories.lobby())
+      _ = outsider.send(Server.stories.progress(id))
+    }
+
+    guess = CaseKey { story_id: id, number: 2, case_id: "a guess" }
+    expect admin.send(Server.judging.show_words(guess)) fails _
+    expect admin.send(Server.judging.dismiss(guess)) fails _
+    expect admin.send(Server.judging.strike(guess)) fails _
+    cy.send(finishing)
+    send_report(ann, id, 2)
+  })
+}
+
+test "a moderator can't tell what a passage says unless they themselves were shown that one"
+    with scenarios {
+  set_time_limit(5m)
+  two_worlds.run(play, except: ["POST /_calls/judging/show_words"], worlds => {
+    (id, Cast { ann, bo, cy, .. }, mo, admin) =
+      (started(6), Cast(), moderator("mo"), signed_in("admin"))
+    _ = worlds.secretly_either(
+      owner: ann,
+      outsiders: [copy mo],
+      () => ann.post_call(ready_to_write(ann, id, "The butler did it.", opens: "A key")),
+      () => ann.post_call(ready_to_write(ann, id, "It was the cook.", opens: "A ladle")),
+    )
+    add_passage(bo, id, "Two.")
+    cy.send(Server.turns.claim_story(id))
+    for number in [1, 2] { send_report(cy, id, number) }
+    cases = mo.send(Server.judging.list())
+    admin.send(Server.judging.show_words(cases[0].key))
+    mo.send(Server.judging.show_words(cases[1].key))
+  })
+}
+
+test "neither a tale's authors nor a moderator who was shown it can tell what a struck passage said"
+    with scenarios {
+  set_time_limit(5m)
+  two_worlds.run(play, worlds => {
+    (id, ann, eve, admin) = (started(2), joined("ann"), joined("eve"), signed_in("admin"))
+    signing_in = Server.account.sign_in("eve@example.com", "a-password")
+    eve_later = scenarios.as_user("eve-later").with_login(anonymous().post_call(signing_in))
+    _ = worlds.secretly_either(
+      owner: eve,
+      outsiders: [copy ann, copy admin, eve_later],
+      () => eve.post_call(ready_to_write(eve, id, "Cheap pills!", opens: "Buy pills")),
+      () => eve.post_call(ready_to_write(eve, id, "Fine watches!", opens: "Buy watches")),
+    )
+
+    // None of the outsiders looks while they may.
+    _ = eve.send(Server.stories.progress(id))
+    ann.send(Server.turns.claim_story(id))
+    ann.send(Server.turns.write(id, 2, turns.Submission { text: "Two.", resolves: 1 }))
+    send_report(ann, id, 1)
+    admin.send(Server.judging.show_words(first_case(admin)))
+    admin.send(Server.judging.strike(first_case(admin)))
+    _ = admin.send(Server.judging.words(id, 1))
   })
 }
 

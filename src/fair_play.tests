@@ -3,7 +3,9 @@
 import calls { CallError }
 import server/backend { fake_user }
 import server/saved_state { fake_tx }
+import ./judging { CaseKey }
 import ./moderation
+import ./reports
 import ./state { State }
 import ./story { new_story }
 import ./turns { Submission }
@@ -156,4 +158,104 @@ test "each letting-in shows a writer just one more passage that they don't follo
     game.make(:claim_it(if story.turns.last()?.author_id == "bo" { :cy } else { :bo }))
     game.make(:write)
   }
+}
+
+// ## Games with strikes
+
+// What a writer does with a story that they've claimed. Mo strikes, and Di is a moderator too.
+type Deed = writes | hands_back | has_last_struck | has_last_shown_to_di
+
+// A plain account of a game, kept by the rules in NOTES.md. Everyone who is shut out is let back
+// in.
+type Ledger {
+  authors: List<Text> = [],
+  claims: List<(Text, Int)> = [],
+  lettings_in: List<Text> = [],
+  has_di_peeked: Bool = false,
+}
+
+fn Ledger.refusal(self, writer: Str) -> Text? {
+  if @authors.size == 12 { return "finished" }
+  if writer == "di" and @has_di_peeked { return "has_peeked" }
+  if @authors.last() == writer { return "wrote_last" }
+  missed = @claims.count(((claimant, number)) => {
+    claimant == writer and 2 <= number <= @authors.size and @authors[number - 1] != writer
+  })
+
+  if missed >= 2 + @lettings_in.count(it => it == writer) { "seen_too_much" } else { none }
+}
+
+// Reports the passage, unless this writer already has, and returns its case.
+fn Game.case_for(edit self, writer: Str, number: Int) -> CaseKey {
+  if not @db.reported.has(("key", number, writer)) {
+    var tx = fake_tx(writer, @now)
+    reports.report(fake_user(writer), edit @db, edit tx, "key", number, :spam)
+  }
+
+  case_id = @db.cases.get(("key", number))?.id else panic("nothing is dismissed")
+  CaseKey { story_id: "key", number, case_id }
+}
+
+// Compares each claim's refusal and deadline with the ledger's.
+fn play_by_ledger(rounds: [(Writer, Deed)]) -> Ledger {
+  var game = played([]), ledger = Ledger {}
+  for (player, deed) in rounds {
+    writer = Text(player.name)
+    number = ledger.authors.size + 1
+    refusal = game.try_claim(writer)
+    expect refusal == ledger.refusal(writer)
+    if refusal == "seen_too_much" {
+      expect game.try_letting_in(writer)
+      ledger.lettings_in.push(writer)
+    }
+
+    if refusal is not none { continue }
+    is_first = not ledger.claims.has((writer, number))
+    expect game.db.stories.get("key")?.hold?.until
+      == if is_first { game.now + 1h } else { game.now }
+    if is_first { ledger.claims.push((writer, number)) }
+    match deed {
+      :writes => {
+        game.make(:write)
+        ledger.authors.push(writer)
+      }
+      :has_last_struck if number > 1 => {
+        key = game.case_for(writer, number - 1)
+        judging.strike_as(edit game.db, "mo", key)
+        _ = ledger.authors.pop()
+        ledger.claims.retain(it => it.1 < number)
+      }
+      :has_last_shown_to_di if number > 1 and ledger.authors.last() != "di" => {
+        key = game.case_for(writer, number - 1)
+        game.make(:hand_back)
+        judging.show_to(edit game.db, "di", key, game.now)
+        ledger.has_di_peeked = true
+      }
+      else => game.make(:hand_back)
+    }
+  }
+
+  ledger
+}
+
+test "however passages are struck and shown, each claim goes as a plain ledger says" (
+  rounds: List<(Writer, Deed, Writer)>,
+) {
+  // The extra passages keep the strikes from emptying the story.
+  _ = play_by_ledger(rounds.flat_map(((writer, deed, next)) => [
+    (writer, deed),
+    (next, Deed.writes),
+  ]))
+}
+
+test "a letting-in is still good for a third missed turn when a strike has forgotten the second" {
+  ledger = play_by_ledger([
+    (:bo, :writes), (:ann, :hands_back), (:cy, :writes), (:bo, :writes),
+    (:ann, :hands_back), (:cy, :writes),
+    (:ann, :writes),  // She's shut out, and let back in.
+    (:bo, :has_last_struck), (:cy, :has_last_struck),
+    (:ann, :hands_back), (:bo, :writes), (:ann, :hands_back), (:cy, :writes),
+    (:ann, :writes),  // Only now is she shut out again.
+  ])
+  expect ledger.lettings_in == ["ann", "ann"] and ledger.authors == ["bo", "cy", "bo", "cy"]
 }

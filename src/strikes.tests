@@ -1,12 +1,13 @@
 // What a strike does to a story, its writers and its readers.
 import tasks
 import test_tabs { css }
-import server/scenarios { TestClient, kill, start, wait }
-import ./account { joined }
+import server/scenarios { TestClient, anonymous, checkpoint, kill, start, wait }
+import ./account { joined, mailed_code, signed_in }
 import ./judging { CaseKey, first_case, moderator }
 import ./main { play }
 import ./moderation { seen_by }
 import ./reports { Cast, send_report }
+import ./reset
 import ./stories
 import ./tales
 import ./turns { Submission, add_passage, desk_of, started }
@@ -326,5 +327,39 @@ test "a holder who was away when a thread stopped being compulsory can go on wit
     tab.click("Continue here")
     tab.click("Pass it on")
     expect standing(cast.cy, id) == (4, 1, none)
+  })
+}
+
+// ## Data from before there were reports
+// The last release without them wrote these files. Ann and Bo have finished a tale. Bo also holds
+// passage 4 of another story, to which he was let back in after missing passages 2 and 3.
+const old_header: [u8] = embed "../test/data_before_reports/state.0"
+const old_journal: [u8] = embed "../test/data_before_reports/state.1"
+
+// In a test, no password matches a hash that a real server made.
+fn with_new_password(name: Str) -> TestClient {
+  since = checkpoint()
+  anonymous().send(Server.reset.send_link("{name}@example.com"))
+  anonymous().send(Server.reset.set_password(mailed_code(name, since), "a-password"))
+  signed_in(name)
+}
+
+test "an old tale, hold and letting-in are as they were, and old passages can be struck" {
+  play(files: [("data/state.0", old_header), ("data/state.1", old_journal)], () => {
+    (admin, bo) = (with_new_password("admin"), with_new_password("bo"))
+    [held, finished] = admin.send(Server.moderation.list()) else panic("there are two stories")
+    (id, reading) = (held.status.id, Server.tales.read(finished.status.id))
+    tale = bo.send(reading)
+    expect tale.passages.filter_map(it => it.text) == ["Cheap pills!", "Two."]
+    expect tale.passages[0].applause.count == 1 and tale.threads.map(it => it.text) == ["Buy pills"]
+    expect standing(bo, id) == (3, 0, some("bo")) and on_desk(bo, id) == ["Three."]
+    expect held.shut_out.is_empty() and desk_of(bo, id).is_last_chance
+
+    report_and_strike(bo, admin, finished.status.id, 1)
+    first = bo.send(reading).passages[0]
+    expect first.text is none and first.applause.count == 0
+    report_and_strike(bo, admin, id, 3)
+    bo.send(Server.turns.claim_story(id))
+    expect on_desk(bo, id) == ["Two.", "The key"]
   })
 }
