@@ -116,7 +116,8 @@ pub fn passage_text(db: State, user: User, id: Str, number: Int) -> Text? {
       none
     }
 
-  saved = try story_unless_struck(db, id, number)
+  saved = try db.stories.get(id)
+  if saved.is_struck(number) { return none }
   is_handed_on = saved.is_held_by(user.id) and number == saved.turns.size
   if not (is_handed_on or may_read_as_author(user, saved, number)) { return none }
   stored = try db.passages.get((id, number))
@@ -132,7 +133,8 @@ pub fn thread_text(db: State, user: User, id: Str, number: Int) -> Text? {
       none
     }
 
-  saved = try story_unless_struck(db, id, number)
+  saved = try db.stories.get(id)
+  if saved.is_struck(number) { return none }
   is_handed_on = saved.is_held_by(user.id) and saved.open_threads.has(number)
   if not (is_handed_on or may_read_as_author(user, saved, number)) { return none }
   stored = try db.passages.get((id, number))
@@ -144,7 +146,8 @@ pub fn reported_words(db: State, staff: Staff, id: Str, number: Int) -> Passage?
   claim result
     == if may_read_reported(db, staff.id, id, number) { saved_words(db, id, number) } else { none }
 
-  _ = try story_unless_struck(db, id, number)
+  saved = try db.stories.get(id)
+  if saved.is_struck(number) { return none }
   case = try db.cases.get((id, number))
   if not case.shown_to.has(staff.id) { return none }
   stored = try db.passages.get((id, number))
@@ -156,12 +159,6 @@ pub fn has_thread(stored: Private<Passage>) -> Bool {
   claim result == (words_in(stored)?.thread is not none)
 
   stored.read(private_rows.read_as(stored.owner))?.thread is not none
-}
-
-fn story_unless_struck(db: State, id: Str, number: Int) -> Story? {
-  saved = try db.stories.get(id)
-  turn = try saved.turn(number)
-  if turn.is_struck { none } else { saved }
 }
 
 fn may_read_as_author(user: User, saved: Story, number: Int) -> Bool {

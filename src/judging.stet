@@ -70,7 +70,7 @@ export mutation show_words(_: Staff, edit db: State, edit tx: Tx, key: CaseKey) 
   spec is_holder = (old db.stories).row(key.story_id)?.hold?.writer_id == old tx.user_id
   claim succeeds == (is_open_to(old db, old tx.user_id, key) and not is_holder)
   claim if succeeds {
-    may_read_reported(db, old tx.user_id, key.story_id, key.number)
+    db.cases.row((key.story_id, key.number)) is some(case) and case.shown_to.has(old tx.user_id)
   } else {
     identical(db, old db)
   }
@@ -132,6 +132,15 @@ export mutation strike(_: Staff, edit db: State, edit tx: Tx, key: CaseKey) {
     identical(db, old db)
   }
 
+  // State.rules lets no other claim be forgotten.
+  claim if (old db.stories).row(key.story_id) is some(was)
+      and db.stories.row(key.story_id) is some(now)
+      and now.turns.size < was.turns.size {
+    every writer_id: Text {
+      every number in db.passages_claimed(key.story_id, writer_id) { number <= now.turns.size + 1 }
+    }
+  }
+
   claim db.stories.differs_only_at(old db.stories, key.story_id)
   claim db.cases.differs_only_at(old db.cases, (key.story_id, key.number))
   claim identical(db.forgiven, old db.forgiven)
@@ -146,20 +155,63 @@ pub fn strike_as(edit db: State, moderator_id: Str, key: CaseKey) {
   var story = db.stories.get(id) else panic("a case goes with its story")
   written = story.turns.size
   story.strike(number)
-
-  for taken_back in story.next_number()..=written {
-    db.passages.remove((id, taken_back))
-    _ = db.reported.remove_range(:under((id, taken_back)))
+  if story.turns.size < written {
+    remove_passages(edit db, id, story.next_number(), written)
+    forget_claims_after(edit db, id, story.next_number())
   }
 
-  if story.turns.size < written { forget_claims_after(edit db, id, story.next_number()) }
   _ = db.applause.remove_range(:under((id, number)))
   db.cases.remove((id, number))
   db.stories.put(id, story)
 }
 
+// Their reporters are forgotten too, and so may report whatever is written in their place.
+fn remove_passages(edit db: State, id: Str, first: Int, last: Int) {
+  claim identical(db, State { ..old db, passages: db.passages, reported: db.reported })
+  claim every key: (Text, Int) {
+    if key.0 == id and first <= key.1 <= last {
+      db.passages.row(key) is none
+    } else {
+      identical(db.passages.row(key), (old db.passages).row(key))
+    }
+  }
+
+  claim every key: (Text, Int, Text) {
+    db.reported.row(key)
+      == if key.0 == id and first <= key.1 <= last { none } else { (old db.reported).row(key) }
+  }
+
+  for number in first..=last {
+    invariant every key: (Text, Int) {
+      if key.0 == id and first <= key.1 < number {
+        db.passages.row(key) is none
+      } else {
+        identical(db.passages.row(key), (old db.passages).row(key))
+      }
+    }
+
+    invariant every key: (Text, Int, Text) {
+      db.reported.row(key)
+        == if key.0 == id and first <= key.1 < number { none } else { (old db.reported).row(key) }
+    }
+
+    db.passages.remove((id, number))
+    _ = db.reported.remove_range(:under((id, number)))
+  }
+}
+
 fn forget_claims_after(edit db: State, id: Str, next: Int) {
-  for key in db.claimed.keys_in(:under(id)) {
+  claim identical(db, State { ..old db, claimed: db.claimed })
+  claim every writer_id: Text {
+    every number in db.passages_claimed(id, writer_id) { number <= next }
+  }
+
+  keys = db.claimed.keys_in(:under(id))
+  for done, key in keys {
+    invariant every i in 0..done {
+      every number in (db.claimed.row(keys[i]) else []) { number <= next }
+    }
+
     _ = db.claimed.update(key, numbers => numbers.retain(number => number <= next))
   }
 }

@@ -27,6 +27,21 @@ fn Rewrite.apply(self, edit db: State) {
   db.passages.put((@id, @number), Private(stored.owner, @words))
 }
 
+fn Rewrite.apply_unseen(self, edit db: State, user: User) {
+  proved require @is_hidden_from(db, user.id)
+  claim identical(db, State { ..old db, passages: db.passages })
+
+  // These are a writer's only ways to the words, and neither notices the rewrite.
+  claim every id: Text {
+    every number: Int {
+      identical(passage_text(db, user, id, number), passage_text(old db, user, id, number))
+        and identical(thread_text(db, user, id, number), thread_text(old db, user, id, number))
+    }
+  }
+
+  @apply(edit db)
+}
+
 type Outcome<T, E> = replied(T) | refused(E)
 
 fn outcome<T: Owned, E>(ask: fn() -> T fails E) -> Outcome<T, E> {
@@ -42,16 +57,8 @@ inline fn has_same_outcome<T: Owned, E>(
 ) -> ProofOnly<Bool> fails nothing {
   proved require rewrite.is_hidden_from(db, user.id)
 
-  // These are a query's only ways to the words, and neither notices the rewrite.
-  claim every id: Text {
-    every number: Int {
-      identical(passage_text(db, user, id, number), passage_text(old db, user, id, number))
-        and identical(thread_text(db, user, id, number), thread_text(old db, user, id, number))
-    }
-  }
-
   before = outcome(() => ask(db))
-  rewrite.apply(edit db)
+  rewrite.apply_unseen(edit db, user)
   after = outcome(() => ask(db))
   proof_only(identical(before, after))
 }

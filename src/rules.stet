@@ -91,8 +91,18 @@ pub fn adds_own_report(was: Case?, now: Case, user_id: Str) -> Bool {
 // ## Strikes
 
 // To take back a turn that wasn't struck is to strike it.
-pub fn strikes(was: Story, now: Story, number: Int) -> Bool {
-  was.turn(number)?.is_struck == false and now.turn(number)?.is_struck != false
+pub fn newly_struck(was: Story, now: Story) -> List<Int> {
+  claim every number: Int {
+    result.has(number)
+      == (was.turn(number)?.is_struck == false and now.turn(number)?.is_struck != false)
+  }
+
+  var numbers = List<Int>()
+  for index, turn in was.turns {
+    if not turn.is_struck and now.turns.get(index)?.is_struck != false { numbers.push(index + 1) }
+  }
+
+  numbers
 }
 
 pub fn takes_back_cleanly(was: Story, now: Story) -> Bool {

@@ -12,7 +12,7 @@ pub spec fn may_read_tale(db: State, writer_id: Str, id: Str) -> Bool {
 
 pub spec fn may_read_passage(db: State, writer_id: Str, id: Str, number: Int) -> Bool {
   db.stories.row(id) is some(told)
-    and stands(told, number)
+    and not is_struck(told, number)
     and (wrote(told, writer_id, number)
       or may_read_tale(db, writer_id, id)
       or (told.hold?.writer_id == writer_id and number == told.turns.size))
@@ -20,7 +20,7 @@ pub spec fn may_read_passage(db: State, writer_id: Str, id: Str, number: Int) ->
 
 pub spec fn may_read_thread(db: State, writer_id: Str, id: Str, number: Int) -> Bool {
   db.stories.row(id) is some(told)
-    and stands(told, number)
+    and not is_struck(told, number)
     and (wrote(told, writer_id, number)
       or may_read_tale(db, writer_id, id)
       or (told.hold?.writer_id == writer_id and told.open_threads.has(number)))
@@ -28,13 +28,13 @@ pub spec fn may_read_thread(db: State, writer_id: Str, id: Str, number: Int) -> 
 
 pub spec fn may_read_reported(db: State, moderator_id: Str, id: Str, number: Int) -> Bool {
   db.stories.row(id) is some(told)
-    and stands(told, number)
+    and not is_struck(told, number)
     and db.cases.row((id, number)) is some(case)
     and case.shown_to.has(moderator_id)
 }
 
-spec fn stands(told: Story, number: Int) -> Bool {
-  1 <= number <= told.turns.size and not told.turns[number - 1].is_struck
+spec fn is_struck(told: Story, number: Int) -> Bool {
+  1 <= number <= told.turns.size and told.turns[number - 1].is_struck
 }
 
 spec fn wrote(told: Story, writer_id: Str, number: Int) -> Bool {

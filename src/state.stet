@@ -277,13 +277,12 @@ pub State is saved_state.Stored {
 
     strikes_are_reported = stories.all_changes(before.stories, (id, old_story, new_story) => {
       (some(was), some(now)) = (old_story, new_story) else return true
-      every number in 1..=was.turns.size {
-        not rules.strikes(was, now, number)
-          or (is_moderator
-            and was.author_of(number) != user_id
-            and before.cases.has((id, number))
-            and not cases.has((id, number)))
-      }
+      rules.newly_struck(was, now).all(number => {
+        is_moderator
+          and was.author_of(number) != user_id
+          and before.cases.has((id, number))
+          and not cases.has((id, number))
+      })
     })
 
     kept_strikes = tx.keeps_rule(
@@ -314,7 +313,7 @@ pub State is saved_state.Stored {
     proved require kept_opened
 
     applause_is_own = applause.all_changes(before.applause, (key, _, now) => {
-      key.2 == user_id or (now is none and stories.get(key.0)?.is_struck(key.1) == true)
+      key.2 == user_id or (now is none and stories.get(key.0)?.turn(key.1)?.is_struck != false)
     })
 
     kept_applause = tx.keeps_rule("nobody applauds in another's name", applause_is_own)
@@ -434,6 +433,16 @@ pub State is saved_state.Stored {
       applause_is_unstruck and struck_lose_applause,
     )
 
+    // The proof below covers a passage that's struck or deleted after its report.
+    cases_stand = after.cases.all_changes(before.cases, (key, _, case) => {
+      case is none or stories.get(key.0)?.turn(key.1)?.is_struck == false
+    })
+
+    checks.guard_rule("a case is about a passage that isn't struck", cases_stand)
+    proved require if before.has_no_stray_case() and cases_stand and checks.have_passed() {
+      after.has_no_stray_case()
+    }
+
     // `before` is empty when the server starts. A proof can't get from the count above to each
     // turn's passage, so the stored rows are then also tested one by one.
     starts_valid = before.stories.size() > 0 or after.has_matching_rows()
@@ -454,7 +463,14 @@ pub spec fn State.is_valid(self) -> Bool {
   }
 }
 
-pub proof fn new_state_is_valid() { claim State {}.is_valid() }
+// Otherwise a report could pass to whatever is written in its passage's place.
+spec fn State.has_no_stray_case(self) -> Bool {
+  every key: (Text, Int) {
+    if @cases.row(key) is not none { @stories.row(key.0)?.turn(key.1)?.is_struck == false }
+  }
+}
+
+pub proof fn new_state_is_valid() { claim State {}.is_valid() and State {}.has_no_stray_case() }
 
 // A turn and its passage are saved together. They have the same author, and the passage names a
 // thread just if the turn opens one.

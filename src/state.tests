@@ -448,3 +448,10 @@ test "a struck passage neither keeps its applause nor gets more" {
   before.applause.remove(key)
   expect broken_rule("bo", before: before, db => db.applause.put(key, Moment.epoch())) == rule
 }
+
+test "nobody is shown a case that has outlasted its passage" {
+  var before = reported_by_cy(2)
+  before.stories.put("key", new_story(4))
+  expect broken_rule("mo", :admin, before: before, db => show_words(edit db, "mo"))
+    == "a case is about a passage that isn't struck"
+}

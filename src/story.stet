@@ -280,6 +280,10 @@ pub fn Story.strike(edit self, number: Int) {
   if @turns.size == @length { return }
 
   while @turns.last()?.is_struck == true {
+    invariant every thread in @open_threads {
+      1 <= thread <= @turns.size and @turns[thread - 1].opens and not @turns[thread - 1].is_struck
+    }
+
     if @turns.pop()?.resolves is some(thread) and not @turns[thread - 1].is_struck {
       position = @open_threads.find_where(other => other > thread) else @open_threads.size
       @open_threads.insert(position, thread)

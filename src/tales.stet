@@ -55,7 +55,9 @@ export query read(user: User, db: State, id: Text) -> Tale {
   claim succeeds == may_read_tale(db, user.id, id)
   claim if succeeds {
     result.passages.size == db.stories.row(id)?.length and every i, passage in result.passages {
-      passage.number == i + 1 and passage.text == saved_words(db, id, i + 1)?.text
+      is_struck = db.stories.row(id)?.turns.get(i)?.is_struck == true
+      passage.number == i + 1
+        and passage.text == if is_struck { none } else { saved_words(db, id, i + 1)?.text }
     }
   }
 
