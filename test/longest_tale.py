@@ -1,5 +1,8 @@
 #!/usr/bin/env python3
-"""Writes the longest tale that's allowed on the built server, kills it, and reads the tale back."""
+"""Writes the longest tale that's allowed on the built server, kills it, and reads the tale back.
+
+Then strikes all of that tale, and has one strike take back the longest unfinished story.
+"""
 import contextlib, json, os, re, subprocess, tempfile, time, urllib.request
 from pathlib import Path
 
@@ -56,25 +59,53 @@ def passage(number):
     return f"{number:02}" + "🧵" * 1998
 
 
-def write_tale(admin, ann):
+def write_story(admin, ann, passages):
+    """Each passage is reported by the next writer."""
     story = admin.call("moderation/start", title="🧵" * 80, length=LENGTH)
-    for number in range(1, LENGTH + 1):
-        writer = ann if number % 2 else admin
+    ann.call("turns/claim_story", id=story)
+    for number in range(1, passages + 1):
+        writer, other = (ann, admin) if number % 2 else (admin, ann)
         thread = {"opens": "🧵" * 80} if number <= HALF else {"resolves": number - HALF}
-        writer.call("turns/claim_story", id=story)
         writer.call("turns/write", id=story, number=number,
                     submission={"text": passage(number), **thread})
+        if number < LENGTH:
+            other.call("turns/claim_story", id=story)
+        other.call("reports/report", id=story, number=number, reason="spam")
     return story
+
+
+def strike_all(admin, ann, story, passages):
+    for number in range(1, passages + 1):
+        judge = admin if number % 2 else ann
+        key = judge.call("judging/list")[0]["key"]
+        judge.call("judging/show_words", key=key)
+        assert judge.call("judging/words", id=story, number=number)["text"] == passage(number)
+        judge.call("judging/strike", key=key)
+
+
+def make_moderator(admin, ann):
+    ann_id = next(each["id"] for each in admin.call("people/list") if each["name"] == "Ann")
+    admin.call("people/set_role", id=ann_id, role="moderator")
+    ann.call("account/sign_in", email="ann@example.com", password=PASSWORD)
 
 
 with tempfile.TemporaryDirectory() as folder:
     with server(folder):
         admin, ann = Writer(), join(folder)
         admin.call("account/sign_in", email="admin@example.com", password=PASSWORD)
-        story = write_tale(admin, ann)
+        story = write_story(admin, ann, LENGTH)
     with server(folder):
         tale = ann.call("tales/read", id=story)
+        make_moderator(admin, ann)
+        strike_all(admin, ann, story, LENGTH)
+        struck = ann.call("tales/read", id=story)
+        unfinished = write_story(admin, ann, LENGTH - 1)
+        admin.call("turns/hand_back", id=unfinished, number=LENGTH)
+        strike_all(admin, ann, unfinished, LENGTH - 1)
+        blank = ann.call("stories/progress", id=unfinished)["summary"]
 
 assert [each["text"] for each in tale["passages"]] == [passage(n) for n in range(1, LENGTH + 1)]
 ends = [(thread["opened_in"], thread["resolved_in"]) for thread in tale["threads"]]
 assert ends == [(n, n + HALF) for n in range(1, HALF + 1)]
+assert [each.get("text") for each in struck["passages"]] == [None] * LENGTH and not struck["threads"]
+assert (blank["written"], blank["open_threads"], blank.get("holder")) == (0, 0, None)
