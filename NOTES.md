@@ -95,3 +95,4 @@
 - A struck passage that keeps its place reads "Struck by a moderator" on the story's screen, the shelf, the tale and its download.
 - A claim on the passage that's next after a strike is a missed turn only once someone else has written it afresh. That goes for the struck passage's author too, and claiming it again gives no time.
 - If the thread that a writer has chosen to resolve is struck, their desk drops that choice. Unsent words that are offered to copy come from the writer's own device, and still name that thread.
+- A desk that was left open from before a strike works again if its writer claims a passage of the same number, and then follows on from, or reports, whatever was written afresh.
