@@ -1,14 +1,14 @@
 # Notes
 
 ## Open questions about the spec
-- Should a letting-in shrink when a strike takes back a turn that it forgave? The ticket says that lettings-in stand, so for now it doesn't. A writer who was let in once is shut out by their third missed turn, counting only those that still stand.
-- Should a moderator decide their own report? The ticket's case 7 lets them. So one moderator can claim, report and strike over and over, and read a story backward as they undo it, without being kept out of it.
+- Should a search look in words that its writer may not read? The ticket says that it finds stories by their passages and threads, but even a bare count would let anyone test guesses at hidden words. Secrets, below, outranks the ticket, so for now it doesn't. A writer can't find a line that they only saw on a past turn until the tale is on their shelf.
+- Should a moderator's search look in what they've been shown of an open report? They read that only through the report, and the story's screen keeps it folded away, so for now it doesn't.
 
 ## Rules that must always hold
 ### Who may do what
 - A visitor can join or sign in, and sees no story.
 - A writer is an account, and anyone may join. So someone with a second address, even ann+2@…, counts as two writers in every rule.
-- A writer can claim a story, write its next passage or hand it back, report a passage, and read the finished tales that they helped to write.
+- A writer can search the stories, claim one, write its next passage or hand it back, report a passage, and read the finished tales that they helped to write.
 - A moderator is a writer who can also start a story, free one from its holder, let a writer back into one, delete an unfinished one, judge reports, and invite or disable writers. Except through an open report, they read no more than any other writer.
 - An admin is a moderator who can also give out roles.
 
@@ -27,7 +27,7 @@
 ### Missed turns
 - A writer misses a turn if they claim a passage, other than the first, and someone else writes it. Two missed turns in a story shut them out of it.
 - Nobody who is shut out of a story claims it unless a moderator other than themselves has let them back in. That goes for an admin too.
-- Each letting-in is good for just one more missed turn, for that writer in that story. They're then shut out again, and can be let back in again.
+- Each letting-in is good for just one more missed turn, for that writer in that story. They're then shut out again, and can be let back in again. It doesn't shrink when a strike takes back a turn that it forgave, so it may then be good for more.
 - A letting-in is refused, and changes nothing, if the writer isn't shut out just then, or the story is finished or deleted.
 
 ### Threads
@@ -55,7 +55,7 @@
 - A holder can report the last passage, or one that opened an open thread. A finished tale's authors can report any of its passages.
 - Nobody reports their own passage, a struck one, or the same one twice, even after a dismissal. A passage that's written afresh is a different one.
 - A report doesn't hold up the game, and only its reporter and moderators know of it.
-- Moderators neither see nor decide reports on their own passages.
+- Moderators neither see nor decide reports on their own passages. They may decide a report that they made.
 - A moderator who asks for a reported passage's words gets just those and its thread's name, until its reports are closed. That's refused while they hold the story.
 - A moderator who has been shown a passage's words never claims that story again, and no letting-in changes that.
 - Dismissing or striking closes all of a passage's open reports. A decision on closed reports is refused and changes nothing, even if there are newer ones.
@@ -68,6 +68,11 @@
 - An unfinished story never ends in a struck passage. Any at its end are taken back, and no longer make their writers its authors. The threads that they resolved are open again, in their old order, unless they're gone, and any hold ends.
 - Claims on passages beyond the one that's then next are forgotten. Other claims and lettings-in stand.
 - Any other struck passage keeps its place and its author. A thread that it resolved stays resolved, and any hold goes on.
+
+### Searching
+- Searching changes nothing: no hold, deadline, missed turn or unsent word, and a new tale stays new.
+- Every story listed really has the text that was typed.
+- A search looks in every title, and in just the passages and threads' names that its writer may read at that moment. No other words affect what's listed, shown or counted.
 
 ## Other rules
 - Everyone who is signed in sees each story's title, who wrote each passage and when, who holds it, and how many threads are open.
@@ -96,3 +101,10 @@
 - A claim on the passage that's next after a strike is a missed turn only once someone else has written it afresh. That goes for the struck passage's author too, and claiming it again gives no time.
 - If the thread that a writer has chosen to resolve is struck, their desk drops that choice. Unsent words that are offered to copy come from the writer's own device, and still name that thread.
 - A desk that was left open from before a strike works again if its writer claims a passage of the same number, and then follows on from, or reports, whatever was written afresh.
+- The search box on the Stories screen finds stories, finished or not, as the writer types. A box that has only white space shows the lobby. Otherwise more than 80 characters, counted as typed, are refused beside the box, which keeps them.
+- The text matches as one phrase within a title, a passage or a thread's name, even inside a word. White space at its ends is ignored, any other run of it counts as one space, and no other character is special.
+- Capitals don't matter in a search, letter for letter, so "ss" doesn't find "ß". Accents do, whether they were typed as part of their letter or after it.
+- Each story is listed once, with its title and the number of its earliest passage whose words or thread's name match. It shows up to 150 characters of the words, including the match and a "…" at each cut, or the thread's name if only that matches. If only the title matches, it shows no passage.
+- A search lists 20 stories at most, the one written in or started most recently first, and says how many matched in all, or "No story matches." A passage that was taken back no longer counts as writing in it.
+- Choosing a result opens the tale if it's on the writer's shelf, and otherwise the story's screen. The search is in the page's address, so Back returns to it.
+- For its first minute, a story is said to have been passed on "just now".
