@@ -59,6 +59,31 @@ test "an open lobby gains a new story, and one whose holder runs out of time" {
   })
 }
 
+test "a story was passed on just now for a minute, and after that some minutes ago" {
+  play(() => {
+    (id, ann, bo) = (started(6), joined("ann"), joined("Bo"))
+    tab = joined("cy").open_tab(each("/", "/stories/{id}"))
+    add_passage(bo, id, "One.")
+    expect becomes_true(10s, () => tab.is_visible("Bo passed it on just now."))
+
+    var said = List<Text>()
+    for _ in 0..130 {
+      line = tab.texts(css(".standing")).join("")
+      if said.last() != line { said.push(line) }
+      wait(500ms)
+    }
+
+    expect said == ["Bo passed it on just now.", "Bo passed it on 1 minute ago."]
+    wait(4m)
+    expect tab.is_visible("Bo passed it on 5 minutes ago.")
+
+    add_passage(ann, id, "Two.")
+    expect becomes_true(10s, () => tab.is_visible("ann passed it on just now."))
+    wait(65s)
+    expect tab.is_visible("ann passed it on 1 minute ago.")
+  })
+}
+
 test "of two writers who both see a story as waiting, the slower is told why they missed it" {
   play(() => {
     _ = started(4)

@@ -1,5 +1,6 @@
 // The pieces that show where a story stands, wherever it's listed.
 import icons { Icon }
+import locale
 import router
 import widgets/relative_time { RelativeTime }
 import ../../src/stories { Summary }
@@ -42,11 +43,32 @@ pub view Standing(story: Summary) {
       (some(:wrote_last), none, _) => "You wrote the last passage, so it's someone else's turn."
       (_, some(holder), _) => "{holder.name} has run out of time, so it can be taken over."
       (_, none, some(author)) => {
-        "{author} passed it on " <RelativeTime at={story.last_written_at} is_past={true}/> "."
+        "{author} passed it on " <HowLongAgo at={story.last_written_at}/> "."
       }
       (_, none, none) => "A blank page, waiting for its first line."
     }
   </p>
+}
+
+// RelativeTime says "now" for the first minute, which doesn't fit in a sentence about the past.
+view HowLongAgo(at: Moment) {
+  var now = Clock.now()
+  live is_recent = @now < at + 1m
+
+  task tick {
+    run while @is_recent
+
+    loop {
+      @now = Clock.now()
+      await sleep(1s)
+    }
+  }
+
+  if @is_recent {
+    <time datetime="{at}" title={locale.date_time(at)}>"just now"</time>
+  } else {
+    <RelativeTime at={at} is_past={true}/>
+  }
 }
 
 // Draws nothing unless the server would let the user claim the story.
