@@ -13,6 +13,8 @@ fn is_visible(c: Char) -> Bool {
 // One character is enough, since emoji and Persian need invisible ones among the rest.
 pub fn shows(text: Str) -> Bool { text.chars.any(is_visible) }
 
+pub fn is_all_space(text: Str) -> Bool { text.chars.all(c => c.is_space()) }
+
 pub fn has_no_controls(text: Str) -> Bool { not text.chars.any(is_control) }
 
 pub fn has_only_layout_controls(text: Str) -> Bool {

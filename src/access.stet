@@ -22,6 +22,11 @@ pub fn all_stories(db: State, _staff: Staff) -> List<(Text, Story)> {
   db.stories.all().reversed().to_list()
 }
 
+// The one that was written in or started most recently comes first. Later ids win a tie.
+pub fn newest_stories(db: State, _user: User) -> List<(Text, Story)> {
+  db.stories.all().to_list().sorted_by(((_, saved)) => saved.last_written_at()).reversed()
+}
+
 pub fn story(db: State, id: Str) -> Story {
   db.stories.get(id)
     else fail calls.not_found("There's no such story. A moderator may have deleted it.")
@@ -73,6 +78,10 @@ pub fn own_tale(db: State, user: User, id: Str) -> Story {
 
   if not saved.has_author(user.id) { fail calls.forbidden("Only its authors can read that tale.") }
   saved
+}
+
+pub fn is_on_shelf(user: User, saved: Story) -> Bool {
+  saved.is_finished() and saved.has_author(user.id)
 }
 
 pub fn may_applaud(user: User, tale: Story, number: Int) -> Bool {
@@ -159,6 +168,11 @@ pub fn has_thread(stored: Private<Passage>) -> Bool {
   claim result == (words_in(stored)?.thread is not none)
 
   stored.read(private_rows.read_as(stored.owner))?.thread is not none
+}
+
+// If not, there's no use in asking for each of the story's passages and threads.
+pub fn may_read_some_of(user: User, saved: Story) -> Bool {
+  saved.has_author(user.id) or saved.is_held_by(user.id)
 }
 
 fn may_read_as_author(user: User, saved: Story, number: Int) -> Bool {

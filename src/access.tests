@@ -11,6 +11,7 @@ import ./moderation { seen_by, shut_out }
 import ./turns
 import ./reports { Cast, send_report }
 import ./reset
+import ./search
 import ./story { new_story, take_turn }
 import ./tales
 import ./stories
@@ -324,6 +325,7 @@ fn set_up_users(name: Str) -> Customer {
   add_passage(user, id, "There was a {name}.", opens: "The {name}'s nest")
   add_passage(clerk, id, "The {name} flew away.")
   user.send(Server.turns.claim_story(id))
+  _ = user.send(Server.search.find("There was a"))
   Customer {
     people: [user],
     staff: [copy admin, copy clerk],  // They may see every user's data.

@@ -1,7 +1,8 @@
 // What people may type. These are stricter than the saved types, which also have to fit the text
 // that's already there. A form shows the message of the first condition that's false.
 import calls
-import ../share/legible { has_no_controls, has_only_layout_controls, shows }
+import ../share/legible { has_no_controls, has_only_layout_controls, is_all_space, shows }
+import ../share/limits { max_search_size }
 import ./state { PassageText, ThreadText, UserName }
 import ./story { Title }
 
@@ -34,3 +35,8 @@ pub type NewPassage = PassageText
   where shows(it), "A passage needs at least one character that shows.",
     has_only_layout_controls(it),
     "A passage can't have control characters, other than tabs and line breaks."
+
+// This is never saved, so it may have any character.
+pub type SearchText = Text
+  where not is_all_space(it) and it.char_count() <= max_search_size,
+    "Search for 1 to 80 characters."

@@ -8,6 +8,7 @@ import ./moderation
 import ./people
 import ./reports
 import ./reset
+import ./search
 import ./state { database }
 import ./stories
 import ./tales
@@ -28,6 +29,7 @@ pub fn add(edit router: backend.Router) {
   people.add_routes(edit router)
   reports.add_routes(edit router)
   reset.add_routes(edit router)
+  search.add_routes(edit router)
   stories.add_routes(edit router)
   tales.add_routes(edit router)
   turns.add_routes(edit router)
