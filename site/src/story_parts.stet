@@ -59,8 +59,8 @@ view HowLongAgo(at: Moment) {
     run while @is_recent
 
     loop {
-      @now = Clock.now()
       await sleep(1s)
+      @now = Clock.now()
     }
   }
 
