@@ -1,12 +1,16 @@
-// The first scenes call the server directly, as anyone could.
-import server/scenarios { TestClient, anonymous, wait }
+// The first scenes call the server directly, as anyone could. The rest use the page.
+import test_tabs { BrowserTab, css, open_tab }
+import server/scenarios { TestClient, anonymous, becomes_true, wait }
 import ./account { joined, signed_in }
 import ./judging { first_case }
 import ./main { play }
+import ./moderation { seen_by }
 import ./reports { Cast, send_report }
 import ./turns { add_passage, started }
+import ./tales
+import ./stories
 
-with scenarios
+with scenarios, test_tabs
 
 // Returns a line for each story that's listed.
 fn found_by(writer: TestClient, text: Str) -> List<Text> {
@@ -102,5 +106,199 @@ test "the server refuses a visitor, a blank search and one of over 80 characters
       reply = ann.post("/_calls/search/find", "\{\"text\":\"{text}\"}")
       expect reply.status() == 400 and reply.contains("Search for 1 to 80 characters.")
     }
+  })
+}
+
+// ## The page
+
+// Returns the count, and then each result's title, passage number and words.
+fn results_in(tab: BrowserTab) -> List<Text> { tab.texts(css("#results p, #results h2")) }
+
+fn look_for(tab: BrowserTab, text: Str) -> List<Text> {
+  tab.type("Find a story", text)
+  results_in(tab)
+}
+
+const none_found: List<Text> = ["No story matches."]
+const one_found = "1 story matches."
+
+// The next four are the ticket's cases 1 to 4, which share a site.
+fn find_new_tale(ann: TestClient, bo: TestClient) {
+  id = started(3, "The Lighthouse Keeper")
+  add_passage(ann, id, "Mara found the lamp room locked.", opens: "The missing key")
+  add_passage(bo, id, "A boat\nscraped the rocks.")
+  add_passage(ann, id, "The lamp was lit at last.", resolves: 1)
+  tab = bo.open_tab("/")
+  expect look_for(tab, "LAMP")
+    == [one_found, "The Lighthouse Keeper", "Passage 1", "Mara found the lamp room locked."]
+  expect tab.is_visible("1 new") and bo.send(Server.tales.shelf())[0].is_new
+  tab.click("The Lighthouse Keeper")
+  expect tab.address() == "/tales/{id}" and not bo.send(Server.tales.shelf())[0].is_new
+}
+
+fn find_each_part(bo: TestClient) {
+  (tab, title) = (bo.open_tab("/"), "The Lighthouse Keeper")
+  expect look_for(tab, "  boat   scraped ")
+    == [one_found, title, "Passage 2", "A boat scraped the rocks."]
+  expect look_for(tab, "scraped boat") == none_found
+  expect look_for(tab, "missing key")
+    == [one_found, title, "Passage 1 opened the thread", "The missing key"]
+  expect look_for(tab, "keeper") == [one_found, title]
+  expect look_for(tab, "ke") == [one_found, title, "Passage 1", "Mara found the lamp room locked."]
+}
+
+const wedding_found: List<Text> = [
+  one_found,
+  "A Wedding in Winter",
+  "Passage 1",
+  "Élodie was 100% sure.",
+]
+
+fn find_and_write(cy: TestClient) -> Text {
+  (id, tab) = (started(4, "A Wedding in Winter"), cy.open_tab("/"))
+  expect look_for(tab, "wedding") == [one_found, "A Wedding in Winter"]
+  tab.click("A Wedding in Winter")
+  expect tab.address() == "/stories/{id}"
+  tab.click("Claim A Wedding in Winter")
+  tab.type("Your passage", "Élodie was 100% sure.")
+  tab.click("Pass it on")
+  tab.click("Stories")
+  expect tab.value("Find a story") == ""
+  for text in ["élodie", "100%"] { expect look_for(tab, text) == wedding_found }
+  for text in ["elodie", "1.0", "100*"] { expect look_for(tab, text) == none_found }
+  id
+}
+
+fn find_own_desk(bo: TestClient, id: Str) {
+  tab = bo.open_tab("/")
+  tab.click("Claim A Wedding in Winter")
+  tab.type("Your passage", "She was wrong")
+  holder = bo.send(Server.stories.progress(id)).summary.holder
+  tab.click("Stories")
+  wait(10m)
+  expect look_for(tab, "sure") == wedding_found
+  tab.click("A Wedding in Winter")
+  expect tab.address() == "/stories/{id}" and tab.value("Your passage") == "She was wrong"
+  expect tab.is_visible("It's yours for 50 more minutes.")
+  expect holder?.name == "bo" and bo.send(Server.stories.progress(id)).summary.holder == holder
+}
+
+test "writers find a tale, a blank story and their own desk, and searching changes none of them" {
+  set_time_limit(2m)
+  play(() => {
+    (ann, bo, cy) = (joined("ann"), joined("bo"), joined("cy"))
+    find_new_tale(ann, bo)
+    find_each_part(bo)
+    find_own_desk(bo, find_and_write(cy))
+  })
+}
+
+fn rounds(from: Int, down_to: Int) -> List<Text> {
+  List.filled_by(from - down_to + 1, i => "Round {from - i}")
+}
+
+test "the latest 20 are listed and all are counted, and the list follows a deletion" {
+  play(() => {
+    (ann, admin) = (joined("ann"), signed_in("admin"))
+    var ids = List<Text>()
+    for number in 1..=25 {
+      ids.push(admin.send(Server.moderation.start("Round {number}", 4)))
+      wait(1m)
+    }
+
+    add_passage(ann, ids[1], "Go.")
+    tab = ann.open_tab("/")
+    expect look_for(tab, "round")
+      == ["25 stories match. Here are the latest 20.", "Round 2"] + rounds(25, 7)
+    admin.send(Server.moderation.delete(seen_by(admin)))
+    expect becomes_true(10s, () => not tab.is_visible("Round 25"))
+    expect results_in(tab)
+      == ["24 stories match. Here are the latest 20.", "Round 2"] + rounds(24, 6)
+  })
+}
+
+test "a match at the end of the longest passage is among the 150 characters that are shown" {
+  play(() => {
+    (id, ann) = (started(4), joined("ann"))
+    add_passage(ann, id, "{"and ".repeat(497)}the very end")
+    shown = look_for(ann.open_tab("/"), "the very end")
+    expect shown == [one_found, "The Key", "Passage 1", "…{"and ".repeat(34)}the very end"]
+    expect shown[3].char_count() <= 150
+  })
+}
+
+test "a blank box shows the lobby, and more than 80 characters are refused beside it" {
+  play(() => {
+    (title, refusal) = ("k".repeat(80), "Search for up to 80 characters.")
+    (_, tab) = (started(4, title), joined("ann").open_tab("/"))
+    lobby = tab.screen()
+    expect look_for(tab, title) == [one_found, title] and not tab.is_visible(refusal)
+    expect not tab.is_visible("Waiting for a writer")
+    expect look_for(tab, "{title}k") == [] and tab.has_text(css("[role=search]"), refusal)
+    expect tab.value("Find a story") == "{title}k"
+    expect tab.attribute("Find a story", "aria-invalid") == "true"
+    for blank in ["   ", "\u{3000}", " ".repeat(81), ""] {
+      expect look_for(tab, blank) == [] and tab.is_visible("Claim {title}")
+      expect not tab.is_visible(refusal)
+    }
+
+    expect tab.screen() == lobby
+    visitor = open_tab("/?search=k")
+    expect visitor.is_visible("Sign in") and not visitor.is_visible(title)
+  })
+}
+
+test "someone else's finished tale opens on the story's screen, and Back returns to the search" {
+  play(() => {
+    cast = Cast()
+    (id, tab) = (cast.spam_in_tale(), cast.cy.open_tab("/"))
+    expect look_for(tab, "tale") == [one_found, "The Tale"]
+    tab.click("The Tale")
+    expect tab.address() == "/stories/{id}"
+    expect tab.is_visible("This tale is finished. Only its authors can read it.")
+    tab.back()
+    expect tab.value("Find a story") == "tale" and results_in(tab) == [one_found, "The Tale"]
+    tab.click("Stories")
+    expect tab.value("Find a story") == "" and tab.is_visible("Waiting for a writer")
+  })
+}
+
+test "a search comes back from the address just as it was typed" {
+  play(() => {
+    title = "Q&A #1: 5+5 = 100%?"
+    (_, tab) = (started(4, title), joined("ann").open_tab("/"))
+    expect look_for(tab, " {title} ") == [one_found, title]
+    wait(1s)
+    tab.reload()
+    expect tab.value("Find a story") == " {title} " and results_in(tab) == [one_found, title]
+  })
+}
+
+test "while a search is unanswered, no story is listed for text that it doesn't have" {
+  play(() => {
+    (_, tab) = (started(4), joined("ann").open_tab("/"))
+    expect look_for(tab, "key") == [one_found, "The Key"]
+    if each(true, false) {
+      tab.set_network(:late_request(5s), only: "keys")
+    } else {
+      tab.set_network(:offline)
+    }
+
+    expect look_for(tab, "keys") == ["Searching…"]
+    wait(1m)
+    expect results_in(tab).size == 1 and results_in(tab) != ["Searching…"]
+    tab.set_network(:ok)
+    expect becomes_true(1m, () => results_in(tab) == none_found)
+  })
+}
+
+test "words that are struck leave the results that are on a screen" {
+  play(() => {
+    (cast, admin) = (Cast(), signed_in("admin"))
+    (id, tab) = (cast.spam_at_end(), cast.eve.open_tab("/"))
+    expect look_for(tab, "cheap") == [one_found, "The Key", "Passage 3", "Cheap pills!"]
+    send_report(cast.cy, id, 3)
+    admin.send(Server.judging.strike(first_case(admin)))
+    expect becomes_true(10s, () => results_in(tab) == none_found)
   })
 }

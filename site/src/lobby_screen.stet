@@ -6,9 +6,10 @@ import ../../src/tales { Cover }
 import ./shell { Shell }
 import ./start_story { StartStory }
 import ./story_parts { ClaimButton, Facts, Standing, Stitches }
+import ./story_search { StorySearch }
 import ./welcome { HowToPlay }
 
-view LobbyScreen() at "/" in Shell {
+view LobbyScreen(edit search: Text = "") at "/" in Shell {
   live unfinished = await Server.stories.lobby()
   live is_moderator = await Server.account.is_moderator()
   live shelf = await Server.tales.shelf()
@@ -28,27 +29,29 @@ view LobbyScreen() at "/" in Shell {
     </hgroup>
     if @is_moderator { <StartStory/> }
   </header>
-  if @held is some(story) { <YourTurn story={story}/> }
-  if @shelf.first_where(cover => cover.is_new) is some(cover) { <JustFinished cover={cover}/> }
-  <UnsentWords unfinished={@unfinished} held_id={@held?.id}/>
+  <StorySearch text={edit @search}>
+    if @held is some(story) { <YourTurn story={story}/> }
+    if @shelf.first_where(cover => cover.is_new) is some(cover) { <JustFinished cover={cover}/> }
+    <UnsentWords unfinished={@unfinished} held_id={@held?.id}/>
 
-  <section id="waiting">
-    <h2>"Waiting for a writer"</h2>
-    if @waiting.is_empty() {
-      <p class="empty">
-        "No story needs you just now. One will appear here as soon as it's started or passed on."
-      </p>
-    } else {
-      if @held is not none {
-        <p class="muted">"You can claim another once you've passed yours on."</p>
+    <section id="waiting">
+      <h2>"Waiting for a writer"</h2>
+      if @waiting.is_empty() {
+        <p class="empty">
+          "No story needs you just now. One will appear here as soon as it's started or passed on."
+        </p>
+      } else {
+        if @held is not none {
+          <p class="muted">"You can claim another once you've passed yours on."</p>
+        }
+        <StoryCards listed={@waiting}/>
       }
-      <StoryCards listed={@waiting}/>
+    </section>
+    if not @elsewhere.is_empty() {
+      <section id="elsewhere"><h2>"In other hands"</h2><StoryCards listed={@elsewhere}/></section>
     }
-  </section>
-  if not @elsewhere.is_empty() {
-    <section id="elsewhere"><h2>"In other hands"</h2><StoryCards listed={@elsewhere}/></section>
-  }
-  if @shelf.is_empty() { <HowToPlay/> }
+    if @shelf.is_empty() { <HowToPlay/> }
+  </StorySearch>
 }
 
 view YourTurn(story: Summary) {
