@@ -264,6 +264,32 @@ test "neither a tale's authors nor a moderator who was shown it can tell what a 
   })
 }
 
+test "a search for a right guess at hidden words is answered like one for a wrong guess"
+    with scenarios {
+  set_time_limit(5m)
+  two_worlds.run(play, worlds => {
+    (id, ann, bo, cy) = (started(6), joined("ann"), joined("bo"), joined("cy"))
+    _ = worlds.secretly_either(
+      owner: ann,
+      outsiders: [copy bo, copy cy],
+      () => ann.post_call(ready_to_write(ann, id, "The butler had the key.", opens: "A glove")),
+      () => ann.post_call(ready_to_write(ann, id, "It was the cook.", opens: "A ladle")),
+    )
+
+    // Bo doesn't look at the desk while it's his.
+    bo.send(Server.turns.claim_story(id))
+    bo.send(Server.turns.write(id, 2, turns.Submission { text: "Ask the cook.", resolves: 1 }))
+    cy.send(Server.turns.claim_story(id))
+
+    // The title has "key" and Bo's passage has "cook", so a leak could also change what's shown.
+    for outsider in [copy bo, copy cy] {
+      for guess in ["butler", "glove", "key", "cook"] {
+        _ = outsider.send(Server.search.find(guess))
+      }
+    }
+  })
+}
+
 test "no author gets a struck passage's words or thread, or may applaud or report it" {
   var db = State {}, told = new_story(2)
   take_turn(edit told, "eve", opens: true)

@@ -1,7 +1,7 @@
 #!/usr/bin/env python3
 """Writes the longest tale that's allowed on the built server, kills it, and reads the tale back.
 
-Then strikes all of that tale, and has one strike take back the longest unfinished story.
+Then searches it, strikes all of it, and has one strike take back the longest unfinished story.
 """
 import contextlib, json, os, re, subprocess, tempfile, time, urllib.request
 from pathlib import Path
@@ -96,9 +96,11 @@ with tempfile.TemporaryDirectory() as folder:
         story = write_story(admin, ann, LENGTH)
     with server(folder):
         tale = ann.call("tales/read", id=story)
+        found = ann.call("search/find", text=passage(LENGTH)[:80])
         make_moderator(admin, ann)
         strike_all(admin, ann, story, LENGTH)
         struck = ann.call("tales/read", id=story)
+        not_found = ann.call("search/find", text=passage(LENGTH)[:80])
         unfinished = write_story(admin, ann, LENGTH - 1)
         admin.call("turns/hand_back", id=unfinished, number=LENGTH)
         strike_all(admin, ann, unfinished, LENGTH - 1)
@@ -108,4 +110,6 @@ assert [each["text"] for each in tale["passages"]] == [passage(n) for n in range
 ends = [(thread["opened_in"], thread["resolved_in"]) for thread in tale["threads"]]
 assert ends == [(n, n + HALF) for n in range(1, HALF + 1)]
 assert [each.get("text") for each in struck["passages"]] == [None] * LENGTH and not struck["threads"]
+excerpt = {"number": LENGTH, "shown": {"words": passage(LENGTH)[:148] + "…"}}
+assert [each["passage"] for each in found["listed"]] == [excerpt] and not_found["total"] == 0
 assert (blank["written"], blank["open_threads"], blank.get("holder")) == (0, 0, None)
