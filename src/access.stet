@@ -24,6 +24,13 @@ pub fn all_stories(db: State, _staff: Staff) -> List<(Text, Story)> {
 
 // The one that was written in or started most recently comes first. Later ids win a tie.
 pub fn newest_stories(db: State, _user: User) -> List<(Text, Story)> {
+  claim every listed in result { identical(db.stories.row(listed.0), some(listed.1)) }
+  claim every id: Text {
+    if db.stories.row(id) is not none {
+      any listed in result { listed.0 == id }
+    }
+  }
+
   db.stories.all().to_list().sorted_by(((_, saved)) => saved.last_written_at()).reversed()
 }
 

@@ -6,9 +6,13 @@ import server/private_rows { Private }
 import ./access { passage_text, thread_text }
 import ./judging
 import ./moderation
+import ./new_text { SearchText }
+import ./phrase { Phrase }
+import ./search
 import ./secrets { may_read_passage, may_read_reported, may_read_thread, saved_words }
 import ./state { Passage, State }
 import ./stories
+import ./story { Story }
 import ./tales
 import ./turns
 
@@ -113,6 +117,30 @@ pub fn tale_keeps_secrets(edit db: State, user: User, id: Text, rewrite: Rewrite
   claim result
 
   has_same_outcome(edit db, user, rewrite, state => tales.read(user, state, id))
+}
+
+pub fn search_keeps_secrets(
+  edit db: State,
+  user: User,
+  text: SearchText,
+  rewrite: Rewrite,
+) -> ProofOnly<Bool> fails nothing {
+  proved require rewrite.is_hidden_from(db, user.id)
+  claim result
+
+  before = outcome(() => search.find(user, db, text))
+  rewrite.apply_unseen(edit db, user)
+  prove every id: Text {
+    every story: Story {
+      identical(
+        search.match_story(db, user, id, story, Phrase(text)),
+        search.match_story(old db, user, id, story, Phrase(text)),
+      )
+    }
+  }
+
+  after = outcome(() => search.find(user, db, text))
+  proof_only(identical(before, after))
 }
 
 // The moderators' table depends on no words at all.
