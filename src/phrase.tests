@@ -69,3 +69,31 @@ test "an excerpt starts with a match that's too long for it" {
 test "any text is found in a longer one" (before: Text, words: Text, after: Text) {
   expect finds("a{words}", "{before} a{words} x{after}")
 }
+
+// With so few characters, a text often has the phrase. The model compares their `sound`s.
+table Letter | typed: Str | sound: Str {
+  e          | "e"        | "e"
+  capital_e  | "E"        | "e"
+  acute      | "É"        | "1"
+  two_part   | "e\u{301}" | "1"
+  k          | "k"        | "k"
+  kelvin     | "\u{212A}" | "k"
+  k_tilde    | "k\u{303}" | "2"
+  space      | " "        | " "
+  line_break | "\n"       | " "
+}
+
+fn sounds_of(letters: [Letter]) -> Text {
+  letters.map(letter => letter.sound).join("").words().list().join(" ")
+}
+
+test "a phrase is found just where a plain model finds it" (
+  text: List<Letter>,
+  first: Letter,
+  rest: List<Letter>,
+) {
+  sought = [first] + rest.first_items(2).list()
+  if sounds_of(sought).is_empty() { return }  // SearchText refuses this.
+  (typed, written) = (sought.map(it => it.typed).join(""), text.map(it => it.typed).join(""))
+  expect finds(typed, written) == sounds_of(text).contains(sounds_of(sought))
+}

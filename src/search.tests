@@ -1,11 +1,13 @@
 // The first scenes call the server directly, as anyone could. The rest use the page.
 import test_tabs { BrowserTab, css, open_tab }
+import server/backend { fake_user }
 import server/scenarios { TestClient, anonymous, becomes_true, wait }
 import ./account { joined, signed_in }
 import ./judging { first_case }
 import ./main { play }
 import ./moderation { seen_by }
 import ./reports { Cast, send_report }
+import ./story { new_story }
 import ./turns { add_passage, started }
 import ./tales
 import ./stories
@@ -95,6 +97,29 @@ test "writing in a story brings it to the top, but claiming it doesn't" {
     bo.send(Server.turns.claim_story(second))
     expect found_by(bo, "round") == ["Round 1", "Round 3", "Round 2"]
   })
+}
+
+test "a passage that's taken back no longer brings its story to the top" {
+  play(() => {
+    (cast, admin) = (Cast(), signed_in("admin"))
+    (id, _) = (started(4, "Round 1"), started(4, "Round 2"))
+    add_passage(cast.eve, id, "Cheap pills!")
+    expect found_by(cast.ann, "round") == ["Round 1", "Round 2"]
+    cast.cy.send(Server.turns.claim_story(id))
+    send_report(cast.cy, id, 1)
+    admin.send(Server.judging.strike(first_case(admin)))
+    expect found_by(cast.ann, "round") == ["Round 2", "Round 1"]
+  })
+}
+
+test "of stories that were started at the same moment, the last is listed first" {
+  var db = State {}
+  count = each(0, 1, 20, 21)
+  for number in 1..=count { db.stories.put(number.zero_pad(2), new_story(4)) }
+  results = find(fake_user("ann"), db, "key")
+  expect results.total == count
+  expect results.listed.map(story => story.id)
+    == List.filled_by(min(count, 20), i => (count - i).zero_pad(2))
 }
 
 test "the server refuses a visitor, a blank search and one of over 80 characters" {
