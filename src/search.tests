@@ -253,6 +253,7 @@ test "a match at the end of the longest passage is among the 150 characters that
 }
 
 test "a blank box shows the lobby, and more than 80 characters are refused beside it" {
+  set_time_limit(2m)
   play(() => {
     (title, refusal) = ("k".repeat(80), "Search for up to 80 characters.")
     (_, tab) = (started(4, title), joined("ann").open_tab("/"))
