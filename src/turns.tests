@@ -273,6 +273,59 @@ test "a writer follows on from the last passage, and chooses a thread" with test
   })
 }
 
+fn passages_in(reader: TestClient, id: Str) -> Int {
+  reader.send(Server.stories.progress(id)).summary.written
+}
+
+const enter_keys: List<Text> = ["enter", "shift+enter", "ctrl+enter", "alt+enter", "meta+enter"]
+
+test "Enter in a thread's field sends nothing, whatever is held with it" with test_tabs {
+  play(() => {
+    (id, bo) = (started(6), joined("bo"))
+    add_passage(joined("ann"), id, "One.", opens: "The key")
+    tab = at_desk(bo, id)
+    tab.type("Your passage", "She opened the door and")
+    tab.type("Open a thread", "Who knock")
+    for key in enter_keys {
+      tab.press_in("Open a thread", key)
+      expect passages_in(bo, id) == 1
+    }
+
+    tab.click("The key")
+    for key in enter_keys {
+      tab.press_in("The key", key)
+      expect passages_in(bo, id) == 1
+    }
+
+    expect tab.value("Your passage") == "She opened the door and"
+    expect tab.value("Open a thread") == "Who knock" and tab.is_checked("The key")
+    tab.press_in("Pass it on", "enter")
+    expect passages_in(bo, id) == 2
+  })
+}
+
+test "Shift+Enter on the compulsory thread doesn't finish the tale" with test_tabs {
+  play(() => {
+    (id, bo) = (started(2), joined("bo"))
+    add_passage(joined("ann"), id, "One.", opens: "The key")
+    tab = at_desk(bo, id)
+    tab.type("Your ending", "She opened the door and")
+    tab.press_in("The key", "shift+enter")
+    expect passages_in(bo, id) == 1
+    tab.press_in("Finish the tale", "space")
+    expect passages_in(bo, id) == 2
+  })
+}
+
+test "Enter and Shift+Enter in the passage start a new line" with test_tabs {
+  play(() => {
+    tab = at_desk(joined("ann"), started(4))
+    tab.type("Your passage", "One.")
+    for key in ["enter", "x", "shift+enter", "y"] { tab.press(key) }
+    expect tab.value("Your passage") == "One.\nx\ny"
+  })
+}
+
 test "near the end, the desk refuses a new thread, and then insists on the oldest" with test_tabs {
   play(() => {
     (id, ann, bo) = (started(5), joined("ann"), joined("bo"))
