@@ -317,6 +317,50 @@ test "Shift+Enter on the compulsory thread doesn't finish the tale" with test_ta
   })
 }
 
+// This reaches each control by Tab, so it also tries any that's added later.
+test "no key on any of the desk's other controls sends the passage" with test_tabs {
+  set_time_limit(2m)
+  play(() => {
+    (id, bo) = (started(each(2, 6)), joined("bo"))
+    add_passage(joined("ann"), id, "One.", opens: "The key")
+    tab = at_desk(bo, id)
+    tab.type(css("textarea"), "She opened the door and")
+    tab.focus("Report the last passage")
+    while not tab.is_focused(css(".desk .primary")) {
+      for key in enter_keys + ["ctrl+shift+enter", "space", "shift+space"] {
+        tab.press(key)
+        tab.press("escape")  // The key may have opened a menu.
+        expect passages_in(bo, id) == 1
+      }
+
+      tab.press("tab")
+    }
+
+    // A browser may submit a form by itself, as at a phone's Go key.
+    tab.fire_event(css(".desk"), "submit")
+    expect passages_in(bo, id) == 1
+    tab.press("enter")
+    expect passages_in(bo, id) == 2
+  })
+}
+
+test "Enter in a thread's field doesn't ask for the passage, or cost the draft" with test_tabs {
+  play(() => {
+    tab = at_desk(joined("ann"), started(4))
+    tab.type("Open a thread", "Who knocked?")
+    tab.press("enter")
+    expect tab.is_focused("Open a thread") and tab.count(css(".field-error")) == 0
+    expect tab.browser_messages().is_empty()
+    tab.type("Your passage", "One.")
+    tab.press_in("Open a thread", "enter")
+    tab.reload()
+    expect tab.value("Your passage") == "One." and tab.value("Open a thread") == "Who knocked?"
+    tab.type("Your passage", "")
+    tab.click("Pass it on")
+    expect tab.texts(css(".field-error")) == ["Write a passage of up to 2,000 characters."]
+  })
+}
+
 test "Enter and Shift+Enter in the passage start a new line" with test_tabs {
   play(() => {
     tab = at_desk(joined("ann"), started(4))
