@@ -23,6 +23,7 @@
 - Nobody loses a story unless a moderator frees it, deletes it or strikes its last passage, or another writer takes it over once their time is up.
 - A writer's first claim on a passage gives them one turn's time, and a later one gives them none, unless the first was forgotten at a strike. Not even the holder can move a deadline.
 - Nobody writes twice in a row in one story.
+- A desk sends a passage only by its "Pass it on" or "Finish the tale" button, at a click, or at a key while that button has the focus.
 
 ### Missed turns
 - A writer misses a turn if they claim a passage, other than the first, and someone else writes it. Two missed turns in a story shut them out of it.

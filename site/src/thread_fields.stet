@@ -1,5 +1,4 @@
-// The part of the writing desk where threads are resolved and opened. Enter does nothing in these
-// fields, since a passage that's sent by accident can't be taken back.
+// The part of the writing desk where threads are resolved and opened.
 import editing { Draft }
 import ../../src/turns { Desk, Submission }
 import ./report_menu { ReportMenu }
@@ -34,7 +33,6 @@ pub view ResolveChoice(id: Str, desk: Desk, edit draft: Draft<Submission>) {
             checked={edit @draft.resolves}
             disabled={@is_compulsory and index > 0}
             aria-label={thread.text}
-            on.keydown.enter.prevent={}
           />
           <span>
             <strong>{thread.text}</strong><small>"Open since passage {thread.opened_in}"</small>
@@ -74,7 +72,6 @@ pub view NewThreadField(desk: Desk, edit draft: Draft<Submission>) {
           aria-label="Open a thread"
           placeholder="Such as “Who sent the letter?”"
           autocomplete="off"
-          on.keydown.enter.prevent={}
         />
         <small>
           if desk.room.may_open(also_resolves: false) {

@@ -21,16 +21,9 @@ pub view WritingDesk(story: Summary, desk: Desk) {
     if desk.room.must_resolve_oldest() { new.resolves.set(desk.threads.first()?.opened_in) }
   })
 
-  <form
-    class="desk"
-    edits={edit @draft}
-    key={desk.number}
-    on.submit={
-      await Server.turns.write(story.id, desk.number, form)
-      toasts.show("Your passage is in.", kind: :success)
-      if @is_ending { router.push("/tales/{story.id}") }
-    }
-  >
+  // A passage can't be taken back, so only its button sends it. Enter in a field submits the form,
+  // which therefore does nothing, and would press the button too if that were a submit button.
+  <form class="desk" edits={edit @draft} key={desk.number} on.submit={} novalidate>
     <LastPassage id={story.id} desk={desk} author={story.last_author else ""}/>
 
     // On a phone too, the writer has to see the threads before they begin.
@@ -46,7 +39,15 @@ pub view WritingDesk(story: Summary, desk: Desk) {
       />
       <NewThreadField desk={desk} draft={edit @draft}/>
       <div class="row">
-        <button class="primary">
+        <button
+          type="button"
+          class="primary"
+          on.click={
+            await Server.turns.write(story.id, desk.number, form)
+            toasts.show("Your passage is in.", kind: :success)
+            if @is_ending { router.push("/tales/{story.id}") }
+          }
+        >
           <Icon name={icons.send}/>
           if @is_ending { "Finish the tale" } else { "Pass it on" }
         </button>
