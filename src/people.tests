@@ -1,9 +1,9 @@
 import test_tabs { css, open_tab }
-import server/scenarios { TestClient, anonymous, checkpoint }
-import ./account { mailed_code, signed_in }
+import server/scenarios { TestClient, anonymous, checkpoint, kill, move_clock, start }
+import ./account { joined, mailed_code, signed_in }
 import ./main { play }
 import ./people
-import ./reset
+import ./reset { with_new_password }
 import ./roles { Role }
 
 // Returns someone whom the admin has invited, and their account's id.
@@ -71,5 +71,82 @@ test "an admin can disable another, even the first, but not themselves" with sce
     ann.send(Server.people.set_disabled(id_of(ann, "admin"), true))
     expect first.send(Server.people.list()) fails e and e.kind is :signed_out
     expect ann.send(Server.people.set_disabled(ann_id, true)) fails e and e.kind is :forbidden
+  })
+}
+
+// ## Invitations whose senders lose their standing
+
+// Returns the code in the link.
+fn send_invitation(staff: TestClient, name: Str, role: Role = :writer) -> Text {
+  since = checkpoint()
+  staff.send(Server.people.invite(name, "{name}@example.com", role))
+  mailed_code(name, since)
+}
+
+// Returns false if the link is refused.
+fn accept(code: Str) -> Bool {
+  reply = anonymous().post_call(Server.reset.set_password(code, "a-password"))
+  expect reply.status() == 200 or reply.contains("bad-link")
+  reply.status() == 200
+}
+
+fn listed(staff: TestClient, name: Str) -> Person? {
+  staff.send(Server.people.list()).first_where(it => it.email == "{name}@example.com")
+}
+
+test "disabling someone withdraws just their own unaccepted invitations, for good"
+    with scenarios, test_tabs {
+  play(() => {
+    ((mo, mo_id), admin) = (invited("mo", :admin), signed_in("admin"))
+    a = send_invitation(mo, "a", :admin)
+    expect accept(send_invitation(mo, "b"))
+    c = send_invitation(admin, "c")
+    kill()
+    start([])
+    office = admin.open_tab("/people")
+    expect office.is_visible("a@example.com")
+    office.click("Change mo@example.com")
+    office.click("Disable")
+    expect not office.is_visible("a@example.com") and not accept(a)
+    admin.send(Server.people.set_disabled(mo_id, false))
+    expect not accept(a)
+
+    _ = joined("a")
+    expect listed(admin, "a")?.role == Role.writer
+    expect signed_in("b").send(Server.account.my_name()) == "b"
+    expect accept(c)
+  })
+}
+
+test "lowering a role withdraws the invitations that they sent last, and raising it withdraws none"
+    with scenarios {
+  play(() => {
+    ((mo, mo_id), admin) = (invited("mo", :admin), signed_in("admin"))
+    a = send_invitation(mo, "a", :admin)
+    _ = send_invitation(mo, "d", :admin)
+    d = send_invitation(admin, "d", :moderator)
+    admin.send(Server.people.set_role(mo_id, :moderator))
+    expect not accept(a)
+    expect accept(d) and listed(admin, "d")?.role == Role.moderator
+
+    e = send_invitation(signed_in("mo"), "e")
+    admin.send(Server.people.set_role(mo_id, :admin))
+    expect accept(e) and not accept(a)
+  })
+}
+
+// The last release that didn't save senders wrote these files, 52 days before a scene starts. Mo,
+// an admin, has invited a@example.com as an admin.
+const old_header: [u8] = embed "../test/data_before_senders/state.0"
+const old_journal: [u8] = embed "../test/data_before_senders/state.1"
+const old_code = "eefb6148569832dfe87fb0db83ad234n"
+
+test "an invitation whose sender isn't known stands, unless it has been sent again" with scenarios {
+  play(files: [("data/state.0", old_header), ("data/state.1", old_journal)], () => {
+    move_clock(-24h * 51)
+    (admin, is_sent_again) = (with_new_password("admin"), each(false, true))
+    code = if is_sent_again { send_invitation(with_new_password("mo"), "a") } else { old_code }
+    admin.send(Server.people.set_disabled(id_of(admin, "mo"), true))
+    expect accept(code) != is_sent_again
   })
 }

@@ -1,13 +1,13 @@
 // What a strike does to a story, its writers and its readers.
 import tasks
 import test_tabs { css }
-import server/scenarios { TestClient, anonymous, checkpoint, kill, start, wait }
-import ./account { joined, mailed_code, signed_in }
+import server/scenarios { TestClient, kill, start, wait }
+import ./account { joined }
 import ./judging { CaseKey, first_case, moderator }
 import ./main { play }
 import ./moderation { seen_by }
 import ./reports { Cast, send_report }
-import ./reset
+import ./reset { with_new_password }
 import ./stories
 import ./tales
 import ./turns { Submission, add_passage, desk_of, started }
@@ -335,14 +335,6 @@ test "a holder who was away when a thread stopped being compulsory can go on wit
 // passage 4 of another story, to which he was let back in after missing passages 2 and 3.
 const old_header: [u8] = embed "../test/data_before_reports/state.0"
 const old_journal: [u8] = embed "../test/data_before_reports/state.1"
-
-// In a test, no password matches a hash that a real server made.
-fn with_new_password(name: Str) -> TestClient {
-  since = checkpoint()
-  anonymous().send(Server.reset.send_link("{name}@example.com"))
-  anonymous().send(Server.reset.set_password(mailed_code(name, since), "a-password"))
-  signed_in(name)
-}
 
 test "an old tale, hold and letting-in are as they were, and old passages can be struck" {
   play(files: [("data/state.0", old_header), ("data/state.1", old_journal)], () => {
