@@ -1,3 +1,4 @@
+import tasks
 import test_tabs { css, open_tab }
 import server/scenarios { TestClient, anonymous, checkpoint, kill, move_clock, start }
 import ./account { joined, mailed_code, signed_in }
@@ -148,5 +149,123 @@ test "an invitation whose sender isn't known stands, unless it has been sent aga
     code = if is_sent_again { send_invitation(with_new_password("mo"), "a") } else { old_code }
     admin.send(Server.people.set_disabled(id_of(admin, "mo"), true))
     expect accept(code) != is_sent_again
+  })
+}
+
+type Sender = mo | max
+type Guest = a | b | c
+type Event = disabled(Sender) | given(Sender, Role) | accepts(Guest) | withdrawn(Guest)
+
+// Who is staff and whose link should work, going by NOTES.md alone.
+data Office {
+  roles: Map<Sender, Role> = Map.of(Sender.all, sender => (sender, Role.admin)),
+  pending: Map<Guest, (Sender, Text)> = Map(),
+  members: List<Guest> = [],
+  ended_codes: List<Text> = [],
+}
+
+fn Office.end(edit self, guest: Guest) {
+  if @pending.swap_remove(guest) is some((_, code)) { @ended_codes.push(code) }
+}
+
+fn Office.end_all_from(edit self, sender: Sender) {
+  for guest in Guest.all {
+    if @pending.get(guest)?.0 == sender { @end(guest) }
+  }
+}
+
+// This leaves out the invitations that a sender isn't allowed to make.
+fn Office.invite(edit self, admin: TestClient, sender: Sender, guest: Guest, role: Role) {
+  outranks = listed(admin, guest.name)?.role is none | some(:writer)
+  is_admin = @roles.get(sender) == Role.admin
+  is_allowed = is_admin or (@roles.get(sender) == Role.moderator and outranks)
+  if not is_allowed or @members.has(guest) { return }
+  code = send_invitation(signed_in(sender.name), guest.name, if is_admin { role } else { :writer })
+  @end(guest)
+  @pending[guest] = (sender, code)
+}
+
+fn Office.undergo(edit self, admin: TestClient, event: Event) {
+  match event {
+    :disabled(sender) => {
+      for is_disabled in [true, false] {
+        admin.send(Server.people.set_disabled(id_of(admin, sender.name), is_disabled))
+      }
+
+      @end_all_from(sender)
+    }
+    :given(sender, role) => {
+      admin.send(Server.people.set_role(id_of(admin, sender.name), role))
+      if @roles.get(sender) is some(was) and role.rank() < was.rank() { @end_all_from(sender) }
+      @roles[sender] = role
+    }
+    :accepts(guest) => if @pending.swap_remove(guest) is some((_, code)) {
+      expect accept(code)
+      @members.push(guest)
+    }
+    :withdrawn(guest) => if @pending.has(guest) {
+      admin.send(Server.people.withdraw(id_of(admin, guest.name)))
+      @end(guest)
+    }
+  }
+}
+
+type Rounds = List<(Sender, Guest, Role, Event)> where it.size <= 8
+
+test "whatever happens to the staff, a link works just if its sender has kept their standing" (
+  rounds: Rounds,
+) with scenarios {
+  set_time_limit(5m)
+  play(() => {
+    for sender in Sender.all { _ = invited(sender.name, :admin) }
+    admin = signed_in("admin")
+    var office = Office {}
+    for (sender, guest, role, event) in rounds {
+      office.invite(admin, sender, guest, role)
+      office.undergo(admin, event)
+      for other in Guest.all {
+        is_listed = office.pending.has(other) or office.members.has(other)
+        expect (listed(admin, other.name) is not none) == is_listed
+      }
+    }
+
+    for code in office.ended_codes { expect not accept(code) }
+    for _, (_, code) in office.pending { expect accept(code) }
+  })
+}
+
+test "an invitation that's sent just as its sender loses their standing doesn't last"
+    with scenarios {
+  play(() => {
+    ((mo, mo_id), admin) = (invited("mo", :admin), signed_in("admin"))
+    removal =
+      each(Server.people.set_disabled(mo_id, true), Server.people.set_role(mo_id, :moderator))
+    simulate(only: [], () => {
+      replies = tasks.map_index(2, i => if i == 0 {
+        mo.post_call(Server.people.invite("a", "a@example.com", :admin))
+      } else {
+        admin.post_call(removal)
+      })
+
+      expect replies[1].status() == 200 and listed(admin, "a") is none
+    })
+  })
+}
+
+test "a link that's used just as its sender is disabled either makes a member or is refused"
+    with scenarios {
+  play(() => {
+    ((mo, mo_id), admin) = (invited("mo", :admin), signed_in("admin"))
+    code = send_invitation(mo, "a")
+    simulate(only: [], () => {
+      worked = tasks.map_index(2, i => if i == 0 {
+        accept(code)
+      } else {
+        admin.post_call(Server.people.set_disabled(mo_id, true)).status() == 200
+      })
+
+      expect worked[1]
+      expect listed(admin, "a")?.is_invited == if worked[0] { some(false) } else { none }
+    })
   })
 }
