@@ -12,6 +12,11 @@
 - A moderator is a writer who can also start a story, free one from its holder, let a writer back into one, delete an unfinished one, judge reports, and invite or disable writers. Except through an open report, they read no more than any other writer.
 - An admin is a moderator who can also give out roles.
 
+### Invitations
+- An invitation can't be accepted if its sender has since been disabled or had their role lowered. It's withdrawn then, and enabling or promoting them doesn't bring it back.
+- An address that was invited more than once counts as invited by whoever did so last.
+- Accepted invitations and other people's stand. So do those that were saved without their sender.
+
 ### Stories
 - Only a moderator starts a story, and its title and number of passages never change.
 - A story never has more passages than that number.
@@ -84,6 +89,7 @@
 - The Moderate screen shows who is shut out of each unfinished story, even if they're disabled, and asks before letting one back in. It gives the address beside the pen name of each holder and each shut-out writer.
 - Until the oldest thread is compulsory, a writer may resolve any open thread, or none. A passage can't resolve the thread that it opens.
 - Disabling a writer doesn't free the story that they hold.
+- Disabling or demoting someone removes up to 10,000 of their invitations. Any more are refused too, but stay listed and hold their addresses until they're withdrawn, or their sender is disabled again.
 - A writer holds one story at a time, so that nobody can hoard them.
 - A passage has up to 2,000 characters, and a thread's name up to 80.
 - Invisible characters that aren't control characters are kept among visible ones.

@@ -65,6 +65,7 @@ Invitation is backend.Change {
     member = password_reset.invite(edit tx, @email, members.as_staff(staff), database)
     members.set_role(edit tx, member.id, @role.rank(), members.as_staff(staff), database)
     db.names.put(member.id, @name)
+    db.inviters.put(member.id, db.as_inviter(staff.id))
   }
 }
 
@@ -72,23 +73,38 @@ Invitation is backend.Change {
 export mutation withdraw(staff: Staff, edit db: State, edit tx: Tx, id: Text) {
   members.withdraw_invitation(edit tx, id, members.as_staff(staff), database)
   db.names.remove(id)
+  db.inviters.remove(id)
 }
 
-export mutation set_role(staff: Staff, edit _db: State, edit tx: Tx, id: Text, role: Role) {
+// One change has only so much memory, so without this a flood of invitations would keep their
+// sender from being disabled. State.rules refuses the links of any that are left.
+const max_removed_at_once = 10_000
+
+// Or someone who is disabled or demoted could get their role back, at a second address.
+fn withdraw_all_from(staff: Staff, edit db: State, edit tx: Tx, inviter_id: Str) {
+  db.demotions.put(inviter_id, db.as_inviter(inviter_id).demotions + 1)
+  ids = db.inviters.all_with_key(it => it.inviter, inviter_id).limit(max_removed_at_once).keys()
+  for id in ids { withdraw(staff, edit db, edit tx, id) }
+}
+
+export mutation set_role(staff: Staff, edit db: State, edit tx: Tx, id: Text, role: Role) {
   roles.check_at_least(staff.role, :admin)
+  is_lowered = tx.members.get(id) is some(member) and role.rank() < member.role
   members.set_role(edit tx, id, role.rank(), members.as_staff(staff), database)
+  if is_lowered { withdraw_all_from(staff, edit db, edit tx, id) }
 }
 
 // For someone who has left. They're signed out and can't sign in, and their rows stay.
 export mutation set_disabled(
   staff: Staff,
-  edit _db: State,
+  edit db: State,
   edit tx: Tx,
   id: Text,
   is_disabled: Bool,
 ) {
   if is_disabled {
     members.disable(edit tx, id, members.as_staff(staff), database)
+    withdraw_all_from(staff, edit db, edit tx, id)
   } else {
     members.enable(edit tx, id, members.as_staff(staff), database)
   }

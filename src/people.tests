@@ -115,6 +115,7 @@ test "disabling someone withdraws just their own unaccepted invitations, for goo
     _ = joined("a")
     expect listed(admin, "a")?.role == Role.writer
     expect signed_in("b").send(Server.account.my_name()) == "b"
+    _ = with_new_password("b")
     expect accept(c)
   })
 }

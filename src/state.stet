@@ -70,6 +70,15 @@ pub StoryIndexes is store.Indexes<Text, Story> {
   }
 }
 
+// Who last sent an invitation, and their count in `State.demotions` at the time.
+pub data Inviter { id: Text, demotions: Int }
+
+pub data InviterIndexes { inviter: store.Index<Text> }
+
+pub InviterIndexes is store.Indexes<Text, Inviter> {
+  fn add_keys(edit self, _member_id: Text, inviter: Inviter) { @inviter.add(inviter.id) }
+}
+
 pub type State {
   // By user id. Show these to others, and not email addresses.
   pub names: store.Table<Text, UserName> = store.Table(),
@@ -98,6 +107,12 @@ pub type State {
 
   // When a moderator was last shown a reported passage, by story and user.
   pub peeked: store.Table<(Text, Text), Moment> = store.Table(),
+
+  // By the invited user's id, until they accept. An earlier release's invitations have no row.
+  pub inviters: store.Table<Text, Inviter, store.InMemory, InviterIndexes> = store.Table(),
+
+  // How many times someone has been disabled or had their role lowered, by user id.
+  pub demotions: store.Table<Text, Int> = store.Table(),
 }
 
 pub State is store.Tables
@@ -112,6 +127,10 @@ pub fn State.history(self, id: Str, writer_id: Str) -> History {
     forgiven: @forgiven.get((id, writer_id)) else 0,
     has_peeked: @peeked.has((id, writer_id)),
   }
+}
+
+pub fn State.as_inviter(self, id: Str) -> Inviter {
+  Inviter { id, demotions: @demotions.get(id) else 0 }
 }
 
 pub const database = saved_state.Database<State>.new()
@@ -146,12 +165,38 @@ pub State is saved_state.Stored {
       cases,
       reported,
       peeked,
+      inviters,
+      demotions,
     } = after
 
     (user_id, is_moderator, time) = (copy tx.user_id, tx.role >= Role.moderator.rank(), tx.now)
 
     only_own_name = names.all_changes(before.names, (member_id, _, _) => member_id == tx.user_id)
     tx.guard_rule("only a moderator can set someone else's name", only_own_name or is_moderator)
+
+    invites_as_self = inviters.all_changes(
+      before.inviters,
+      (_, _, now) => now is none or now == after.as_inviter(user_id),
+    )
+    tx.guard_rule("nobody invites in another's name", invites_as_self)
+
+    demotions_add_up = demotions.all_changes(
+      before.demotions,
+      (_, was, now) => is_moderator and (now else 0) > (was else 0),
+    )
+    tx.guard_rule("only a moderator demotes, and that's never forgotten", demotions_add_up)
+
+    // An invitation's row goes when it's accepted, or else with its member when it's withdrawn.
+    inviters_stand = inviters.all_changes(before.inviters, (member_id, was, now) => {
+      (some(inviter), none) = (was, now) else return true
+      tx.members.get(member_id) is none or inviter == after.as_inviter(inviter.id)
+    })
+
+    tx.guard_rule(
+      "no invitation is accepted once its sender has been disabled or demoted",
+      inviters_stand,
+      message: "That invitation has been withdrawn.",
+    )
 
     // Text that was saved earlier may show nothing, so these aren't invariants.
     names_show = names.all_new_values(before.names, name => name, name => legible.is_line(name))
