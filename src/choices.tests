@@ -1,0 +1,104 @@
+// What becomes of the thread that a draft has chosen, when a strike changes the desk under it.
+import test_tabs { BrowserTab, css }
+import server/scenarios { TestClient, wait }
+import ./account { signed_in }
+import ./main { play }
+import ./reports { Cast }
+import ./strikes { report_and_strike }
+import ./turns { add_passage, desk_of, started }
+
+with scenarios, test_tabs
+
+// Where a writer's tab is while their story changes.
+type Whereabouts = open | closed | offline
+
+// Cy types a passage, and chooses a thread unless its name is empty.
+fn Cast.begin_draft(self, id: Str, thread: Str) -> BrowserTab {
+  tab = @cy.open_tab("/stories/{id}")
+  tab.type(css("textarea"), "He rowed out.")
+  if thread != "" { tab.click(thread) }
+  wait(5s)
+  tab
+}
+
+// Returns the tab in which Cy goes on after `change`.
+fn Cast.come_back(
+  self,
+  id: Str,
+  tab: BrowserTab,
+  whereabouts: Whereabouts,
+  change: fn(),
+) -> BrowserTab {
+  if whereabouts is :closed { tab.close() }
+  if whereabouts is :offline { tab.set_network(:offline) }
+  change()
+  if whereabouts is :closed { return @cy.open_tab("/stories/{id}") }
+  tab.set_network(:ok)
+  wait(1m)
+  tab
+}
+
+// The third passage is struck and written afresh, and Cy claims the fourth on another device.
+fn Cast.rewrite_third(self, id: Str, opens: Str, resolves: Int? = none) {
+  report_and_strike(@cy, signed_in("admin"), id, 3)
+  wait(10s)
+  add_passage(@ann, id, "Three.", opens, resolves)
+  @cy.send(Server.turns.claim_story(id))
+}
+
+fn chosen_in(tab: BrowserTab) -> List<Text> {
+  tab.texts(css(".thread strong")).filter(name => tab.is_checked(name))
+}
+
+// Passes the draft on, and returns the threads that the next writer gets.
+fn Cast.pass_on(self, id: Str, tab: BrowserTab) -> List<Text> {
+  tab.click("Pass it on")
+  @bo.send(Server.turns.claim_story(id))
+  desk = desk_of(@bo, id)
+  expect desk.last_passage == "He rowed out."
+  desk.threads.map(thread => thread.text)
+}
+
+test "the choice of a struck thread doesn't pass to the one that's opened in its place" {
+  set_time_limit(2m)
+  play(() => {
+    (cast, fresh) = (Cast(), each("The boat", "Buy pills"))
+    id = cast.spam_at_end()
+    first = cast.begin_draft(id, "Buy pills")
+    whereabouts = each(Whereabouts.open, :closed, :offline)
+    tab = cast.come_back(id, first, whereabouts, () => cast.rewrite_third(id, opens: fresh))
+    expect tab.value("Your passage") == "He rowed out." and chosen_in(tab) == []
+    expect cast.pass_on(id, tab) == ["The key", fresh]
+  })
+}
+
+test "the choice of a thread that wasn't struck is kept" {
+  set_time_limit(2m)
+  play(() => {
+    (cast, id) = (Cast(), started(6))
+    add_passage(cast.ann, id, "One.", opens: "The key")
+    add_passage(cast.bo, id, "Two.")
+    add_passage(cast.eve, id, "Cheap pills!", opens: "Buy pills")
+    cast.cy.send(Server.turns.claim_story(id))
+    first = cast.begin_draft(id, "The key")
+    whereabouts = each(Whereabouts.open, :closed, :offline)
+    tab = cast.come_back(id, first, whereabouts, () => cast.rewrite_third(id, opens: "The boat"))
+    expect chosen_in(tab) == ["The key"]
+    expect cast.pass_on(id, tab) == ["The boat"]
+  })
+}
+
+test "a passage that was on its way during the strike doesn't resolve the fresh thread" {
+  play(() => {
+    cast = Cast()
+    id = cast.spam_at_end()
+    tab = cast.begin_draft(id, "Buy pills")
+    tab.set_network(:offline)
+    tab.click("Pass it on")
+    cast.rewrite_third(id, opens: "The boat")
+    tab.set_network(:ok)
+    wait(1m)
+    expect tab.is_visible("That thread isn't open.") and chosen_in(tab) == []
+    expect cast.pass_on(id, tab) == ["The key", "The boat"]
+  })
+}
