@@ -3,9 +3,10 @@ import test_tabs { BrowserTab, css }
 import server/scenarios { TestClient, wait }
 import ./account { signed_in }
 import ./main { play }
+import ./new_text { NewThread }
 import ./reports { Cast }
 import ./strikes { report_and_strike }
-import ./turns { add_passage, desk_of, started }
+import ./turns { Desk, Submission, add_passage, desk_of, started }
 
 with scenarios, test_tabs
 
@@ -100,5 +101,62 @@ test "a passage that was on its way during the strike doesn't resolve the fresh 
     wait(1m)
     expect tab.is_visible("That thread isn't open.") and chosen_in(tab) == []
     expect cast.pass_on(id, tab) == ["The key", "The boat"]
+  })
+}
+
+// Opens and resolves as asked, as far as the threads allow.
+fn write_next(writer: TestClient, id: Str, name: Str, resolves_oldest: Bool = false) {
+  writer.send(Server.turns.claim_story(id))
+  Desk { number, threads, room, .. } = desk_of(writer, id)
+  does_resolve = resolves_oldest or room.must_resolve_oldest()
+  resolves = if does_resolve { threads.first()?.opened_in } else { none }
+  opens = if room.may_open(also_resolves: resolves is not none) { NewThread.of(name) } else { none }
+  writer.send(Server.turns.write(id, number, Submission { text: "More.", opens, resolves }))
+}
+
+test "after any strike, a desk shows and resolves just the compulsory thread or its writer's pick" {
+  set_time_limit(10m)
+  play(() => {
+    length = each(5, 6)
+    (cast, id) = (Cast(), started(length))
+    write_next(cast.ann, id, "The key")
+    write_next(cast.bo, id, each("", "The dog"))
+    write_next(cast.eve, id, "Buy pills", resolves_oldest: each(false, true))
+    cast.cy.send(Server.turns.claim_story(id))
+    was = desk_of(cast.cy, id)
+    free_choices = if was.room.must_resolve_oldest() { 0 } else { was.threads.size }
+    pick = was.threads[..free_choices].get(each(0..=free_choices))?.text
+    struck = was.threads[each(0..was.threads.size)].opened_in
+
+    first = cast.begin_draft(id, pick else "")
+    tab = cast.come_back(id, first, each(Whereabouts.open, :closed), () => {
+      report_and_strike(cast.cy, signed_in("admin"), id, struck)
+      if struck == 3 {
+        write_next(cast.ann, id, "The boat", resolves_oldest: each(false, true))
+        cast.cy.send(Server.turns.claim_story(id))
+      }
+    })
+
+    names = desk_of(cast.cy, id).threads.map(thread => thread.text)
+    right = if names.size == length - 3 { names.first() } else { pick }
+    if tab.is_visible("Continue here") { tab.click("Continue here") }
+    expect chosen_in(tab) == names.filter(name => name == right)
+    expect cast.pass_on(id, tab) == names.filter(name => name != right)
+  })
+}
+
+test "a thread is chosen for a writer just while it's compulsory" {
+  set_time_limit(2m)
+  play(() => {
+    cast = Cast()
+    id = cast.spam_in_middle()
+    first = cast.begin_draft(id, "")
+    expect chosen_in(first) == ["The key"]
+    tab = cast.come_back(id, first, each(Whereabouts.open, :closed, :offline), () => {
+      report_and_strike(cast.cy, signed_in("admin"), id, 2)
+    })
+
+    expect tab.value("Your passage") == "He rowed out." and chosen_in(tab) == []
+    expect cast.pass_on(id, tab) == ["The key"]
   })
 }
