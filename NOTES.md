@@ -41,6 +41,7 @@
 - A thread is resolved only once, by a later passage, and is never open again unless that passage is taken back.
 - A new thread is refused if too few passages would remain to resolve them all.
 - The ending is near when there are as many open threads as passages left. The next passage then has to resolve the oldest.
+- A desk never shows a thread as chosen that its writer didn't choose, unless it's compulsory.
 - No tale ends with a thread open, and the threads never leave a writer without a passage that's allowed.
 
 ### Text
@@ -106,7 +107,9 @@
 - Nobody else is told that a moderator was shown words. So if that moderator is also shut out, they're listed and can be let back in, though they still can't claim.
 - A struck passage that keeps its place reads "Struck by a moderator" on the story's screen, the shelf, the tale and its download.
 - A claim on the passage that's next after a strike is a missed turn only once someone else has written it afresh. That goes for the struck passage's author too, and claiming it again gives no time.
-- If the thread that a writer has chosen to resolve is struck, their desk drops that choice. Unsent words that are offered to copy come from the writer's own device, and still name that thread.
+- A compulsory thread is chosen for the writer just while it's compulsory. Otherwise their own choice stands, if that thread is still open.
+- If the thread that a writer has chosen to resolve is struck, their desk drops that choice, even if another thread takes its number or its name. A passage that was sent with it is refused, and they keep their turn. Unsent words that are offered to copy come from the writer's own device, and still name that thread.
+- A draft from a release that knew threads only by number keeps its words, but not its choice of thread.
 - A desk that was left open from before a strike works again if its writer claims a passage of the same number, and then follows on from, or reports, whatever was written afresh.
 - The search box on the Stories screen finds stories, finished or not, as the writer types. A box that has only white space shows the lobby. Otherwise more than 80 characters, counted as typed, are refused beside the box, which keeps them.
 - The text matches as one phrase within a title, a passage or a thread's name, even inside a word. White space at its ends is ignored, any other run of it counts as one space, and no other character is special.

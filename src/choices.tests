@@ -139,7 +139,6 @@ test "after any strike, a desk shows and resolves just the compulsory thread or 
 
     names = desk_of(cast.cy, id).threads.map(thread => thread.text)
     right = if names.size == length - 3 { names.first() } else { pick }
-    if tab.is_visible("Continue here") { tab.click("Continue here") }
     expect chosen_in(tab) == names.filter(name => name == right)
     expect cast.pass_on(id, tab) == names.filter(name => name != right)
   })

@@ -113,6 +113,13 @@ pub fn Story.author_ids(self) -> List<Text> {
   ids
 }
 
+// A strike can hand a thread's number on to a different thread, but not this.
+pub fn Story.thread_id(self, opened_in: Int) -> Text {
+  require 1 <= opened_in <= @turns.size
+
+  "{opened_in}-{@turns[opened_in - 1].written_at.ms()}"
+}
+
 pub fn Story.room(self) -> Room {
   Room { open_threads: @open_threads.size, passages_left: @length - @turns.size }
 }

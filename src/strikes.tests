@@ -306,7 +306,7 @@ test "a holder goes on writing when a thread is struck, even the one that they'd
     wait(10s)
     expect tab.texts(css(".thread strong")) == [left]
     expect not tab.screen().contains("The ending is near")
-    if number == 2 { tab.click("Not this time") }
+    expect not tab.is_checked(left)
     tab.click("Pass it on")
     expect standing(cast.cy, id) == (4, 1, none)
     expect tab.texts(css(".legs .prose"))[number - 1] == "Struck by a moderator"
@@ -324,7 +324,7 @@ test "a holder who was away when a thread stopped being compulsory can go on wit
     first.close()
     report_and_strike(cast.cy, moderator("mo"), id, 1)
     tab = cast.cy.open_tab("/stories/{id}")
-    tab.click("Continue here")
+    expect tab.value("Your passage") == "Four."
     tab.click("Pass it on")
     expect standing(cast.cy, id) == (4, 1, none)
   })

@@ -6,12 +6,13 @@ import ../share/threads { Room }
 import ./access
 import ./account { name_of }
 import ./new_text { NewPassage, NewThread }
+import ./refusal { Refusal }
 import ./reports { mark_for, ReportMark }
 import ./secrets { saved_words }
 import ./state { Passage, State }
 import ./story { is_fair, Turn }
 
-pub data OpenThread { key opened_in: Int, text: Text, mark: ReportMark }
+pub data OpenThread { key id: Text, opened_in: Int, text: Text, mark: ReportMark }
 
 // All that a story's holder gets to write from. The first writer has no `last_passage`.
 // `is_last_chance` says that missing this turn would shut them out.
@@ -24,7 +25,15 @@ pub data Desk {
   is_last_chance: Bool,
 }
 
-pub data Submission { text: NewPassage, opens: NewThread? = none, resolves: Int? = none }
+// If `resolves_id` is given, `resolves` has to be that very thread. The server ignores `picked_id`,
+// where a draft keeps its writer's own pick, which may have been struck or overruled since.
+pub data Submission {
+  text: NewPassage,
+  opens: NewThread? = none,
+  resolves: Int? = none,
+  resolves_id: Text? = none,
+  picked_id: Text? = none,
+}
 
 // Returns none unless the user holds the story.
 export query desk(user: User, db: State, id: Text) -> Desk? {
@@ -41,6 +50,7 @@ export query desk(user: User, db: State, id: Text) -> Desk? {
       and shown.threads.map(thread => thread.opened_in) == told.open_threads
       and every thread in shown.threads {
         thread.text == saved_words(db, id, thread.opened_in)?.thread
+          and thread.id == told.thread_id(thread.opened_in)
       }
   }
 
@@ -50,6 +60,7 @@ export query desk(user: User, db: State, id: Text) -> Desk? {
     last_passage: access.passage_text(db, user, id, story.turns.size),
     last_mark: mark_for(db, user, id, story, story.turns.size),
     threads: story.open_threads.map(opened_in => OpenThread {
+      id: story.thread_id(opened_in),
       opened_in,
       text: access.thread_text(db, user, id, opened_in)
         else panic("a holder sees each open thread"),
@@ -107,7 +118,13 @@ export mutation write(
   claim succeeds
     == (has_turn(old db, user.id, id, number)
       and (old db.stories).row(id) is some(was)
-      and is_fair(was, asked))
+      and is_fair(was, asked)
+      and (if submission.resolves_id is some(meant) {
+        any thread in was.open_threads {
+          submission.resolves == thread and was.thread_id(thread) == meant
+        }
+      }))
+
   claim if succeeds {
     db.stories.row(id)?.turns.last() == asked
       and saved_words(db, id, number)?.text == submission.text.trim()
@@ -118,8 +135,13 @@ export mutation write(
   claim identical(db, State { ..old db, stories: db.stories, passages: db.passages })
   claim db.stories.differs_only_at(old db.stories, id)
 
-  Submission { text, opens, resolves } = submission
+  Submission { text, opens, resolves, resolves_id, .. } = submission
   var story = access.held_story(db, user, id, number)
+  if resolves_id is some(meant)
+      and not story.open_threads.any(open => resolves == open and story.thread_id(open) == meant) {
+    fail Refusal.thread_not_open.for_page()
+  }
+
   turn = Turn { author_id: user.id, written_at: tx.now, opens: opens is not none, resolves }
   story.add(turn) catch reason { fail reason.for_page() }
   db.stories.put(id, story)

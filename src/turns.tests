@@ -127,13 +127,15 @@ test "the holder gets the last passage and the open threads, and nobody else get
     add_passage(bo, id, "Two.", opens: "The dog")
     add_passage(ann, id, "Three.", opens: "The boat", resolves: 2)
     cy.send(Server.turns.claim_story(id))
+    ids = desk_of(cy, id).threads.map(thread => thread.id)
+    expect ids[0] != ids[1]
     expect desk_of(cy, id) == Desk {
       number: 4,
       last_passage: "Three.",
       last_mark: :reportable,
       threads: [
-        OpenThread { opened_in: 1, text: "The key", mark: :reportable },
-        OpenThread { opened_in: 3, text: "The boat", mark: :reportable },
+        OpenThread { id: ids[0], opened_in: 1, text: "The key", mark: :reportable },
+        OpenThread { id: ids[1], opened_in: 3, text: "The boat", mark: :reportable },
       ],
       room: Room { open_threads: 2, passages_left: 5 },
       is_last_chance: false,
@@ -432,7 +434,7 @@ test "words that show nothing or have a control character are refused, and the t
     bo.send(Server.turns.claim_story(id))
     expect desk_of(bo, id).last_passage == "Mara climbed.\nShe waited."
     expect desk_of(bo, id).threads
-      == [OpenThread { opened_in: 1, text: "The key", mark: :reportable }]
+      is [OpenThread { opened_in: 1, text: "The key", mark: :reportable, .. }]
   })
 }
 
@@ -509,6 +511,7 @@ test "the lobby has no reminder of words that were sent, or never typed" with te
       tab.type("Your ending", "Two.")
       tab.click("Finish the tale")
     } else {
+      if each(false, true) { tab.click("Finish the tale") }
       ann.send(Server.turns.hand_back(id, 2))
     }
 

@@ -1,21 +1,17 @@
 // The part of the writing desk where threads are resolved and opened.
 import editing { Draft }
-import ../../src/turns { Desk, Submission }
+import ../../src/turns { Desk, OpenThread, Submission }
 import ./report_menu { ReportMenu }
 import ./story_parts { thread_color }
 
+// The thread that the desk shows as chosen, and that the passage will resolve.
+pub fn chosen_thread(desk: Desk, draft: Draft<Submission>) -> OpenThread? {
+  if desk.room.must_resolve_oldest() { return desk.threads.first() }
+  desk.threads.first_where(thread => thread.id == draft.picked_id.text())
+}
+
 pub view ResolveChoice(id: Str, desk: Desk, edit draft: Draft<Submission>) {
   live is_compulsory = desk.room.must_resolve_oldest()
-  live choices = desk.threads.map(thread => "{thread.opened_in}")
-  live is_choice_gone =
-    not @draft.resolves.text().is_empty() and not @choices.has(@draft.resolves.text())
-
-  // A strike can take away the thread that a draft has chosen, and the control for changing that.
-  task drop_struck_choice {
-    run while @is_choice_gone
-
-    @draft.resolves.set(if @is_compulsory { desk.threads.first()?.opened_in } else { none })
-  }
 
   <fieldset>
     <legend class="eyebrow">"Resolve a thread"</legend>
@@ -27,13 +23,17 @@ pub view ResolveChoice(id: Str, desk: Desk, edit draft: Draft<Submission>) {
     for index, thread in desk.threads {
       <div class="thread-row">
         <label class="choice thread {thread_color(thread.opened_in)}">
-          <input
-            type="radio"
-            value={thread.opened_in}
-            checked={edit @draft.resolves}
-            disabled={@is_compulsory and index > 0}
-            aria-label={thread.text}
-          />
+          // A compulsory thread stays out of the draft, since a strike can make it optional again.
+          if @is_compulsory {
+            <input type="radio" checked={index == 0} disabled={index > 0} aria-label={thread.text}/>
+          } else {
+            <input
+              type="radio"
+              value={thread.id}
+              checked={edit @draft.picked_id}
+              aria-label={thread.text}
+            />
+          }
           <span>
             <strong>{thread.text}</strong><small>"Open since passage {thread.opened_in}"</small>
           </span>
@@ -49,11 +49,11 @@ pub view ResolveChoice(id: Str, desk: Desk, edit draft: Draft<Submission>) {
     if desk.threads.is_empty() {
       <p class="muted">"No thread is open."</p>
     } else if not @is_compulsory {
-      if @draft.resolves.text().is_empty() {
+      if chosen_thread(desk, @draft) is none {
         <p class="muted">"If your passage settles one, choose it."</p>
       } else {
         <p>
-          <button type="button" class="link" on.click={@draft.resolves.set(none)}>
+          <button type="button" class="link" on.click={@draft.picked_id.set(none)}>
             "Not this time"
           </button>
         </p>

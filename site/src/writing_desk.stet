@@ -10,16 +10,23 @@ import ../../src/stories { Summary }
 import ../../src/turns { Desk, Submission }
 import ./countdown { Countdown }
 import ./report_menu { ReportMenu }
-import ./thread_fields { NewThreadField, ResolveChoice }
+import ./thread_fields { NewThreadField, ResolveChoice, chosen_thread }
 
 const last_chance =
   "Missing this turn would shut you out of this story, until a moderator lets you back in."
 
 pub view WritingDesk(story: Summary, desk: Desk) {
   live is_ending = desk.number == story.length
-  var draft = Draft<Submission>.blank().preset((edit new) => {
-    if desk.room.must_resolve_oldest() { new.resolves.set(desk.threads.first()?.opened_in) }
-  })
+  var draft = Draft<Submission>.blank()
+
+  // A draft may be from before a strike, so what's sent is taken from what the desk shows now.
+  fn fit_draft_to_desk() {
+    // A blank passage isn't sent, and an edit would have it listed among the unsent words.
+    if @draft.text.text().is_empty() { return }
+    thread = chosen_thread(desk, @draft)
+    @draft.resolves.set(thread?.opened_in)
+    @draft.resolves_id.set(thread?.id)
+  }
 
   // A passage can't be taken back, so only its button sends it. Enter in a field submits the form,
   // which therefore does nothing, and would press the button too if that were a submit button.
@@ -43,6 +50,7 @@ pub view WritingDesk(story: Summary, desk: Desk) {
           type="button"
           class="primary"
           on.click={
+            fit_draft_to_desk()
             await Server.turns.write(story.id, desk.number, form)
             toasts.show("Your passage is in.", kind: :success)
             if @is_ending { router.push("/tales/{story.id}") }
