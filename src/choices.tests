@@ -159,3 +159,21 @@ test "a thread is chosen for a writer just while it's compulsory" {
     expect cast.pass_on(id, tab) == ["The key"]
   })
 }
+
+test "a new thread that there's no longer room for doesn't hold up the passage" {
+  set_time_limit(2m)
+  play(() => {
+    (cast, id) = (Cast(), started(5))
+    add_passage(cast.ann, id, "One.", opens: "The key")
+    add_passage(cast.bo, id, "Two.")
+    add_passage(cast.eve, id, "Cheap pills!")
+    cast.cy.send(Server.turns.claim_story(id))
+    first = cast.begin_draft(id, "The key")
+    first.type("Open a thread", each("The dog", "a\tb"))
+    wait(5s)
+    whereabouts = each(Whereabouts.open, :closed, :offline)
+    tab = cast.come_back(id, first, whereabouts, () => cast.rewrite_third(id, opens: "The boat"))
+    expect tab.is_visible("It's too late to open a new thread.")
+    expect cast.pass_on(id, tab) == ["The boat"]
+  })
+}
