@@ -95,7 +95,7 @@
 - A passage has up to 2,000 characters, and a thread's name up to 80.
 - Invisible characters that aren't control characters are kept among visible ones.
 - Refused text is explained beside its field, and the writer keeps their turn and what they typed.
-- At the desk, a thread field that has only spaces opens no thread.
+- At the desk, a thread field that has only spaces opens no thread. Nor does one that the desk no longer shows, after a strike has left no room for it.
 - What a writer has typed is kept on their device. If they lose the story, its screen offers their words to copy, and the lobby links there until they discard them.
 - A finished tale is marked as new for each author until they open it.
 - An author can applaud each passage once, and can take that back.

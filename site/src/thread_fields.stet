@@ -62,9 +62,13 @@ pub view ResolveChoice(id: Str, desk: Desk, edit draft: Draft<Submission>) {
   </fieldset>
 }
 
+pub fn offers_new_thread(desk: Desk) -> Bool {
+  desk.room.may_open(also_resolves: not desk.threads.is_empty())
+}
+
 pub view NewThreadField(desk: Desk, edit draft: Draft<Submission>) {
   <div>
-    if desk.room.may_open(also_resolves: not desk.threads.is_empty()) {
+    if offers_new_thread(desk) {
       <label>
         <span class="eyebrow">"Open a thread"</span>
         <input

@@ -10,7 +10,7 @@ import ../../src/stories { Summary }
 import ../../src/turns { Desk, Submission }
 import ./countdown { Countdown }
 import ./report_menu { ReportMenu }
-import ./thread_fields { NewThreadField, ResolveChoice, chosen_thread }
+import ./thread_fields { NewThreadField, ResolveChoice, chosen_thread, offers_new_thread }
 
 const last_chance =
   "Missing this turn would shut you out of this story, until a moderator lets you back in."
@@ -26,6 +26,7 @@ pub view WritingDesk(story: Summary, desk: Desk) {
     thread = chosen_thread(desk, @draft)
     @draft.resolves.set(thread?.opened_in)
     @draft.resolves_id.set(thread?.id)
+    if not offers_new_thread(desk) { @draft.opens.set(none) }
   }
 
   // A passage can't be taken back, so only its button sends it. Enter in a field submits the form,
