@@ -252,6 +252,30 @@ test "a match at the end of the longest passage is among the 150 characters that
   })
 }
 
+test "straight and curly quotes find each other, and are shown as they were written" {
+  set_time_limit(2m)
+  play(() => {
+    (ann, bo) = (joined("ann"), joined("bo"))
+    (curly, straight) = ("“Don’t look,” she said.", `I can't say "never".`)
+    add_passage(ann, started(4, "One"), curly)
+    add_passage(ann, started(4, "Two"), straight)
+    tab = ann.open_tab("/")
+    for text in ["don't", "don‘t", `"don't look,"`] {
+      expect look_for(tab, text) == [one_found, "One", "Passage 1", curly]
+      expect found_by(bo, text) == []
+    }
+
+    for text in ["can’t", "“never”"] {
+      expect look_for(tab, text) == [one_found, "Two", "Passage 1", straight]
+      expect found_by(bo, text) == []
+    }
+
+    for text in ["dont", "'never'"] {
+      expect look_for(tab, text) == none_found and found_by(bo, text) == []
+    }
+  })
+}
+
 test "a blank box shows the lobby, and more than 80 characters are refused beside it" {
   set_time_limit(2m)
   play(() => {
