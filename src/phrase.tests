@@ -31,6 +31,21 @@ test "an accent matters even if no one character has both it and its letter" {
   expect finds("ọkọ", "ọkọ\u{300} ọkọ")
 }
 
+// The last group has marks that only look like quotes, and a letter.
+test "three single quotes are one character and three double quotes another, and no more are" {
+  groups: List<Text> = ["'‘’", `"“”`, "`´ʼ′‚‛‹›＇\u{2033}„\u{201f}«»\u{ff02}x"]
+  for group, typed_marks in groups {
+    for other_group, written_marks in groups {
+      for typed in typed_marks.chars {
+        for written in written_marks.chars {
+          is_same = typed == written or (group == other_group and group < 2)
+          expect finds("a{typed}b{typed}", "a{written}b{written}") == is_same
+        }
+      }
+    }
+  }
+}
+
 test "no other character is special" {
   expect finds("100%", "100% sure") and finds(`(a\b*)`, `f(a\b*)`)
   for typed in ["1.0", "100*", "1_0", "1%0", "1?0", `"100"`, "[01]", "10\u{FEFF}0", "100\u{FEFF}"] {
@@ -47,9 +62,9 @@ test "an excerpt has all of a short text, and marks where a long one is cut" {
   expect key.excerpt_from("{x}KEY{x}key") == "…{x[..72]}KEY{x[..73]}…"
 }
 
-// The Kelvin sign and Ⱥ change their size in bytes when they're folded.
+// The Kelvin sign, Ⱥ and ’ change their size in bytes when they're folded.
 test "an excerpt has the whole match, wherever that is and whatever comes before it" {
-  filler = each("x", "🧵", "\u{212A}", "Ⱥ", "İ", "e\u{301}", "x \n ")
+  filler = each("x", "🧵", "\u{212A}", "Ⱥ", "’", "İ", "e\u{301}", "x \n ")
   words = each("Q", "Q".repeat(80))
   for before in [0, 1, 33, 34, 35, 73, 74, 75, 148, 149, 150, 1_800] {
     for after in [0, 1, 33, 34, 35, 73, 74, 75, 148, 149, 150] {
@@ -81,6 +96,8 @@ table Letter | typed: Str | sound: Str {
   k_tilde    | "k\u{303}" | "2"
   space      | " "        | " "
   line_break | "\n"       | " "
+  apostrophe | "'"        | "3"
+  curly      | "’"        | "3"
 }
 
 fn sounds_of(letters: [Letter]) -> Text {
