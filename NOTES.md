@@ -78,7 +78,7 @@
 
 ### Searching
 - Searching changes nothing: no hold, deadline, missed turn or unsent word, and a new tale stays new.
-- Every story listed really has the text that was typed.
+- Every story listed really has the text that was typed, going by the rules for matching below.
 - A search looks in every title, and in just the passages and threads' names that its writer may read at that moment. No other words affect what's listed, shown or counted.
 
 ## Other rules
@@ -112,7 +112,8 @@
 - A draft from a release that knew threads only by number keeps its words, but not its choice of thread.
 - A desk that was left open from before a strike works again if its writer claims a passage of the same number, and then follows on from, or reports, whatever was written afresh.
 - The search box on the Stories screen finds stories, finished or not, as the writer types. A box that has only white space shows the lobby. Otherwise more than 80 characters, counted as typed, are refused beside the box, which keeps them.
-- The text matches as one phrase within a title, a passage or a thread's name, even inside a word. White space at its ends is ignored, any other run of it counts as one space, and no other character is special.
+- The text matches as one phrase within a title, a passage or a thread's name, even inside a word. White space at its ends is ignored, and any other run of it counts as one space.
+- In a search, ' ‘ and ’ count as one character, and " “ and ” as another. Results show them as they were written. No other character is special.
 - Capitals don't matter in a search, letter for letter, so "ss" doesn't find "ß". Accents do, whether they were typed as part of their letter or after it.
 - Each story is listed once, with its title and the number of its earliest passage whose words or thread's name match. It shows up to 150 characters of the words, including the match and a "…" at each cut, or the thread's name if only that matches. If only the title matches, it shows no passage.
 - A search lists 20 stories at most, the one written in or started most recently first, and says how many matched in all, or "No story matches." A passage that was taken back no longer counts as writing in it.

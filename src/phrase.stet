@@ -6,10 +6,10 @@ const max_excerpt_size = 150
 
 pub type Phrase { folded: Text }
 
-pub fn Phrase.new(typed: Str) -> Phrase { Phrase { folded: unicode.fold_simple(tidy(typed)) } }
+pub fn Phrase.new(typed: Str) -> Phrase { Phrase { folded: fold(tidy(typed)) } }
 
 pub fn Phrase.is_in(self, text: Str) -> Bool {
-  claim if result { unicode.fold_simple(tidy(text)).contains(@folded) }
+  claim if result { fold(tidy(text)).contains(@folded) }
   claim never panics
   claim terminates
 
@@ -27,10 +27,10 @@ pub fn Phrase.excerpt_from(self, text: Str) -> Text? {
 
 // The position is in characters, since folding keeps their number but not their size in bytes.
 fn Phrase.position_in(self, tidied: Str) -> Int? {
-  spec within = unicode.fold_simple(tidied)
+  spec within = fold(tidied)
   claim (result is not none) == any at in 0..within.size { @is_at(within, at) }
 
-  folded = unicode.fold_simple(tidied)
+  folded = fold(tidied)
   first = try folded.bytes.find_bytes(@folded)
   for at in first..folded.size {
     if @is_at(folded, at) { return folded[..at].char_count() }
@@ -54,6 +54,12 @@ fn Phrase.is_at(self, folded: Str, at: Size) -> Bool {
 fn tidy(text: Str) -> Text {
   words = unicode.split_where(text, c => c.is_space()).filter(word => not word.is_empty())
   unicode.nfc(words.join(" "))
+}
+
+// Makes capitals and curly quotes not matter, a character for a character.
+fn fold(text: Str) -> Text {
+  singles = unicode.fold_simple(text).replace("‘", "'").replace("’", "'")
+  singles.replace("“", `"`).replace("”", `"`)
 }
 
 // Cuts `text` down to an excerpt, with the `size` characters at `position` near its middle.
