@@ -1,4 +1,4 @@
-import test_tabs { css }
+import test_tabs { BoundingBox, BrowserTab, css }
 import server/scenarios { TestClient, becomes_true, kill, start, wait }
 import ./account { joined, signed_in }
 import ./main { play }
@@ -152,5 +152,51 @@ test "a new pen name shows on the tales that its owner has already written" {
     tab.type("Pen name", "A. Nonymous")
     tab.click("Change name")
     expect bo.open_tab("/tales/{id}").is_visible("By bo and A. Nonymous")
+  })
+}
+
+// ## On paper
+
+// A thread runs over each `span` passages in turn.
+fn write_woven_tale(ann: TestClient, bo: TestClient, length: Int, span: Int) -> Text {
+  id = started(length)
+  for number in 1..=length {
+    opens = if (number - 1) % span == 0 and number + span - 1 <= length { "A thread" } else { "" }
+    resolves = if number % span == 0 { some(number - span + 1) } else { none }
+    add_passage(if number % 2 == 0 { ann } else { bo }, id, "More.", opens, resolves)
+  }
+
+  id
+}
+
+// In pixels, A4 with margins of an inch, and Letter with Chromium's own.
+const page_widths = [602, 739]
+
+fn expect_whole_on_paper(tab: BrowserTab, length: Int, thread_count: Int) {
+  tab.set_printing(true)
+  for width in page_widths {
+    tab.resize(width, 900)
+    expect not tab.overflows_horizontally(css(".loom, html"))
+    frame = tab.bounding_box(css(".loom"))
+    (passages, threads) =
+      (tab.bounding_boxes(css(".loom circle")), tab.bounding_boxes(css(".loom path")))
+    expect passages.size == length and threads.size == thread_count
+    for part in passages + threads { expect is_inside(part, frame) }
+  }
+}
+
+fn is_inside(part: BoundingBox, frame: BoundingBox) -> Bool {
+  frame.x <= part.x
+    and part.x + part.width <= frame.x + frame.width
+    and frame.y <= part.y
+    and part.y + part.height <= frame.y + frame.height
+}
+
+test "a long tale's picture is whole on paper" {
+  set_time_limit(2m)
+  play(() => {
+    (ann, (length, span)) = (joined("ann"), each((40, 4), (40, 40), (22, 4)))
+    tab = ann.open_tab("/tales/{write_woven_tale(ann, joined("bo"), length, span)}")
+    expect_whole_on_paper(tab, length, length / span)
   })
 }
