@@ -181,9 +181,21 @@ fn expect_whole_on_paper(tab: BrowserTab, length: Int, thread_count: Int) {
     (passages, threads) =
       (tab.bounding_boxes(css(".loom circle")), tab.bounding_boxes(css(".loom path")))
     expect passages.size == length and threads.size == thread_count
-    for part in passages + threads { expect is_inside(part, frame) }
+    numbers = tab.bounding_boxes(css(".loom text"))
+    for part in passages + threads + numbers { expect is_inside(part, frame) }
+
+    // Each number is in line with its passage, apart from the next, and about 9 points high or
+    // more.
+    labels = tab.texts(css(".loom text")).filter_map(text => text.to_int())
+    expect labels.first() == 1 and labels.last() == length
+    for index, box in numbers {
+      expect (middle_of(box) - middle_of(passages[labels[index] - 1])).abs() < 1.0
+      expect box.height >= 12.0 and numbers.count(other => other.overlaps(box)) == 1
+    }
   }
 }
+
+fn middle_of(box: BoundingBox) -> F64 { box.x + box.width / 2.0 }
 
 fn is_inside(part: BoundingBox, frame: BoundingBox) -> Bool {
   frame.x <= part.x
@@ -198,5 +210,27 @@ test "a long tale's picture is whole on paper" {
     (ann, (length, span)) = (joined("ann"), each((40, 4), (40, 40), (22, 4)))
     tab = ann.open_tab("/tales/{write_woven_tale(ann, joined("bo"), length, span)}")
     expect_whole_on_paper(tab, length, length / span)
+  })
+}
+
+test "a tale of any length has a whole picture on paper, with numbers that can be read" {
+  set_time_limit(10m)
+  play(() => {
+    (ann, length) = (joined("ann"), each(2..=40))
+    tab = ann.open_tab("/tales/{write_woven_tale(ann, joined("bo"), length, length)}")
+    expect_whole_on_paper(tab, length, 1)
+  })
+}
+
+test "on a screen, a long tale's picture scrolls, and has each number in its circle" {
+  play(() => {
+    ann = joined("ann")
+    tab = ann.open_tab("/tales/{write_woven_tale(ann, joined("bo"), 40, 4)}")
+    expect tab.overflows_horizontally(css(".loom"))
+    expect tab.texts(css(".loom text")) == List.filled_by(40, index => "{index + 1}")
+    circles = tab.bounding_boxes(css(".loom circle"))
+    for index, box in tab.bounding_boxes(css(".loom text")) {
+      expect is_inside(box, circles[index])
+    }
   })
 }
