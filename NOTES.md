@@ -98,6 +98,7 @@
 - At the desk, a thread field that has only spaces opens no thread. Nor does one that the desk no longer shows, after a strike has left no room for it.
 - What a writer has typed is kept on their device. If they lose the story, its screen offers their words to copy, and the lobby links there until they discard them.
 - A finished tale is marked as new for each author until they open it.
+- On upright A4 or Letter, the picture of a tale's threads has every passage and thread. With more than 12 passages, it numbers the first, the last, and every fifth that isn't next to the last.
 - An author can applaud each passage once, and can take that back.
 - A writer can change their pen name, which changes it on their earlier passages too. Two writers may have the same one.
 - A report's reason is Spam, Abuse or Nonsense. Its reporter then sees the passage and its thread marked as reported, and isn't told of a dismissal.

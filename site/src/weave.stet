@@ -7,6 +7,9 @@ import ./story_parts { thread_color }
 const spacing = 60
 const radius = 14
 
+// On paper, a longer tale's circles are too small to hold numbers, so a few go underneath.
+const max_roomy_length = 12
+
 pub view Weave(length: Int, threads: List<Thread>) {
   <figure>
     <figcaption class="eyebrow">"How the threads ran"</figcaption>
@@ -32,8 +35,8 @@ pub view Loops(length: Int, threads: List<Thread>) {
   <div class="loom">
     <svg
       viewBox="0 {-@top} {length * spacing} {@top + radius + 2}"
-      style.max-width="{length * 5}rem"
-      style.min-width="{length * 2}rem"
+      class.crowded={length > max_roomy_length}
+      style.--length="{length}"
       aria-hidden="true"
     >
       <line x1={center_of(1)} x2={center_of(length)}/>
@@ -42,13 +45,18 @@ pub view Loops(length: Int, threads: List<Thread>) {
       }
       for number in 1..=length {
         <circle cx={center_of(number)} r={radius}/>
-        <text x={center_of(number)}>"{number}"</text>
+        <text x={center_of(number)} class.landmark={is_landmark(number, length)}>"{number}"</text>
       }
     </svg>
   </div>
 }
 
 fn center_of(number: Int) -> Int { number * spacing - spacing / 2 }
+
+// The two ends, and every fifth passage that isn't next to one.
+fn is_landmark(number: Int, length: Int) -> Bool {
+  number == 1 or number == length or (number % 5 == 0 and number + 1 < length)
+}
 
 // A longer thread rises higher, so that it clears those inside it.
 fn height_of(thread: Thread) -> Int { 26 + 14 * (thread.resolved_in - thread.opened_in) }
