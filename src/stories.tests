@@ -103,7 +103,9 @@ test "a writer is warned about missing turns, and after two is told why they can
     for missed, author in [bo, ann] {
       cy.send(Server.turns.claim_story(id))
       desk = cy.open_tab("/stories/{id}")
+      rule = "If you leave two of your turns in this story to other writers, you can't claim it again until a moderator lets you back in."
       expect desk.screen().contains("you can't claim it again") == (missed == 0)
+      expect desk.is_visible(rule) == (missed == 0)
       warning = "Missing this turn would shut you out of this story"
       expect desk.has_text(css(".desk"), warning) == (missed == 1)
       desk.click("Hand it back")
