@@ -64,7 +64,7 @@ pub view WritingDesk(story: Summary, desk: Desk) {
       </div>
       if desk.last_passage is not none and not desk.is_last_chance {
         <small class="muted">
-          "If you leave two of your turns in this story to other writers, you can't claim it again."
+          "If you leave two of your turns in this story to other writers, you can't claim it again until a moderator lets you back in."
         </small>
       }
       <drafts.Autosave name="passage {desk.number}"/>
