@@ -1,8 +1,7 @@
 # Notes
 
 ## Open questions about the spec
-- Should a search look in words that its writer may not read? The ticket says that it finds stories by their passages and threads, but even a bare count would let anyone test guesses at hidden words. Secrets, below, outranks the ticket, so for now it doesn't. A writer can't find a line that they only saw on a past turn until the tale is on their shelf.
-- Should a moderator's search look in what they've been shown of an open report? They read that only through the report, and the story's screen keeps it folded away, so for now it doesn't.
+There are none.
 
 ## Rules that must always hold
 ### Who may do what
@@ -79,7 +78,7 @@
 ### Searching
 - Searching changes nothing: no hold, deadline, missed turn or unsent word, and a new tale stays new.
 - Every story listed really has the text that was typed, going by the rules for matching below.
-- A search looks in every title, and in just the passages and threads' names that its writer may read at that moment. No other words affect what's listed, shown or counted.
+- A search looks in every title, and in just the passages and threads' names that its writer may read at that moment, and not in what a report showed to a moderator. No other words affect what's listed, shown or counted.
 
 ## Other rules
 - Everyone who is signed in sees each story's title, who wrote each passage and when, who holds it, and how many threads are open.
