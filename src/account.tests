@@ -113,3 +113,21 @@ test "a pen name has to show and be one line, wherever it's given" with scenario
     }
   })
 }
+
+test "a pen name has 1 to 100 characters, and can't be all spaces" with scenarios, test_tabs {
+  play(() => {
+    ann = joined("Ann")
+    tab = ann.open_tab("/account")
+    for name in ["a".repeat(101), " ".repeat(3)] {
+      tab.type("Pen name", name)
+      tab.click("Change name")
+      expect tab.texts(css(".field-error")) == ["Enter a name of up to 100 characters."]
+      expect ann.send(Server.account.my_name()) == "Ann"
+    }
+
+    tab.type("Pen name", "a".repeat(100))
+    tab.click("Change name")
+    expect tab.is_visible("Your pen name has been changed.")
+    expect ann.send(Server.account.my_name()) == "a".repeat(100)
+  })
+}

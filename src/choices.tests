@@ -60,6 +60,22 @@ fn Cast.pass_on(self, id: Str, tab: BrowserTab) -> List<Text> {
   desk.threads.map(thread => thread.text)
 }
 
+test "a draft comes back in a new tab with its choice and its new thread, and asks nothing" {
+  play(() => {
+    (cast, id) = (Cast(), started(6))
+    add_passage(cast.ann, id, "One.", opens: "The key")
+    add_passage(cast.bo, id, "Two.", opens: "The dog")
+    cast.cy.send(Server.turns.claim_story(id))
+    first = cast.begin_draft(id, "The dog")
+    first.type("Open a thread", "The boat")
+    wait(5s)
+    tab = cast.come_back(id, first, :closed, () => {})
+    expect tab.value("Your passage") == "He rowed out." and tab.value("Open a thread") == "The boat"
+    expect chosen_in(tab) == ["The dog"] and not tab.is_visible("Continue here")
+    expect cast.pass_on(id, tab) == ["The key", "The boat"]
+  })
+}
+
 test "the choice of a struck thread doesn't pass to the one that's opened in its place" {
   set_time_limit(2m)
   play(() => {

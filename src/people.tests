@@ -95,6 +95,20 @@ fn listed(staff: TestClient, name: Str) -> Person? {
   staff.send(Server.people.list()).first_where(it => it.email == "{name}@example.com")
 }
 
+test "a withdrawn invitation's link is refused, and its address can join as a writer"
+    with scenarios, test_tabs {
+  play(() => {
+    admin = signed_in("admin")
+    code = send_invitation(admin, "di", :moderator)
+    office = admin.open_tab("/people")
+    office.click("Change di@example.com")
+    office.click("Withdraw invitation")
+    expect not office.is_visible("di@example.com") and not accept(code)
+    _ = joined("di")
+    expect listed(admin, "di")?.role == Role.writer
+  })
+}
+
 test "disabling someone withdraws just their own unaccepted invitations, for good"
     with scenarios, test_tabs {
   play(() => {

@@ -1,8 +1,10 @@
 // What the lobby and a story's own screen show.
 import test_tabs { css, open_tab }
 import server/scenarios { becomes_true, wait }
-import ./account { join_by_form, joined }
+import ./account { join_by_form, joined, signed_in }
 import ./main { play }
+import ./moderation { seen_by }
+import ./people { id_of }
 import ./turns { add_passage, started }
 
 with scenarios, test_tabs
@@ -40,6 +42,26 @@ test "the lobby sorts stories by what the writer can do, longest wait first" {
     expect tab.address() == "/stories/{passed_on}"
     tab.click("Stories")
     expect tab.is_visible("Your turn · passage 3 of 6") and not tab.is_visible("Claim Blank")
+  })
+}
+
+test "a holder is offered no second story, and keeps theirs until it's freed, even if disabled" {
+  play(() => {
+    (ann, bo, admin) = (joined("ann"), joined("bo"), signed_in("admin"))
+    (_, one) = (started(4, "Two"), started(4, "One"))
+    bo.send(Server.turns.claim_story(one))
+    tab = bo.open_tab("/")
+    expect tab.texts(css("#waiting h3")) == ["Two"] and tab.count(css("#waiting button")) == 0
+    expect tab.has_text(css("#waiting"), "You can claim another once you've passed yours on.")
+    tab.click("Two")
+    expect tab.texts(css(".banner a")) == ["You hold another story"]
+
+    admin.send(Server.people.set_disabled(id_of(admin, "bo"), true))
+    expect ann.open_tab("/").texts(css("#elsewhere h3, #elsewhere .standing"))
+      == ["One", "bo is writing passage 1."]
+    expect ann.send(Server.turns.claim_story(one)) fails e and e.code == "held"
+    admin.send(Server.moderation.free(seen_by(admin)))
+    ann.send(Server.turns.claim_story(one))
   })
 }
 

@@ -79,6 +79,21 @@ test "the shelf has only a writer's own finished tales, the last to be finished 
   })
 }
 
+test "a cover has the first passage with single spaces, cut to 150 characters" {
+  play(() => {
+    (first, opening) = each(
+      (Text("It  was\n\na dark night."), Text("It was a dark night.")),
+      ("a".repeat(150), "a".repeat(150)),
+      ("a".repeat(151), "{"a".repeat(149)}…"),
+    )
+    (id, ann) = (started(2), joined("ann"))
+    add_passage(ann, id, first)
+    add_passage(joined("bo"), id, "Two.")
+    expect ann.send(Server.tales.shelf())[0].opening == opening
+    expect ann.open_tab("/tales").texts(css(".opening")) == [opening]
+  })
+}
+
 test "nobody reads a tale early, and not even the moderator reads one that isn't theirs" {
   play(() => {
     (ann, admin, unfinished) = (joined("ann"), signed_in("admin"), started(2))
@@ -219,6 +234,22 @@ test "a tale of any length has a whole picture on paper, with numbers that can b
     (ann, length) = (joined("ann"), each(2..=40))
     tab = ann.open_tab("/tales/{write_woven_tale(ann, joined("bo"), length, length)}")
     expect_whole_on_paper(tab, length, 1)
+  })
+}
+
+test "on paper, a tale of over 12 passages numbers just its ends and every fifth passage" {
+  set_time_limit(2m)
+  play(() => {
+    (length, numbers) = each(
+      (12, "1 2 3 4 5 6 7 8 9 10 11 12"),
+      (13, "1 5 10 13"),
+      (16, "1 5 10 16"),
+      (17, "1 5 10 15 17"),
+    )
+    ann = joined("ann")
+    tab = ann.open_tab("/tales/{write_woven_tale(ann, joined("bo"), length, length)}")
+    tab.set_printing(true)
+    expect tab.texts(css(".loom text")).join(" ") == numbers
   })
 }
 

@@ -201,6 +201,25 @@ test "the server holds a writer to the threads, and a refusal leaves them the st
   })
 }
 
+test "a thread's id has to go with its number, and a draft's pick resolves nothing" {
+  play(() => {
+    (id, ann, cy) = (started(6), joined("ann"), joined("cy"))
+    add_passage(ann, id, "One.", opens: "The key")
+    add_passage(joined("bo"), id, "Two.", opens: "The dog")
+    cy.send(Server.turns.claim_story(id))
+    dog_id = desk_of(cy, id).threads[1].id
+    for resolves in [some(1), none] {
+      mismatched = Submission { text: "Three.", resolves, resolves_id: dog_id }
+      expect cy.send(Server.turns.write(id, 3, mismatched)) fails e
+        and e.message == "That thread isn't open."
+    }
+
+    cy.send(Server.turns.write(id, 3, Submission { text: "Three.", picked_id: dog_id }))
+    ann.send(Server.turns.claim_story(id))
+    expect desk_of(ann, id).threads.map(thread => thread.text) == ["The key", "The dog"]
+  })
+}
+
 test "if a late writer finishes just as another takes over, they don't both get that passage" {
   play(() => {
     (id, ann, bo) = (started(4), joined("ann"), joined("bo"))
@@ -402,6 +421,22 @@ test "a blank or overlong passage is explained, and what was typed stays" with t
     tab.click("Pass it on")
     expect tab.is_visible("Write a passage of up to 2,000 characters.")
     expect tab.value("Your passage") == typed
+  })
+}
+
+test "an overlong thread is explained, and one of only spaces opens none" with test_tabs {
+  play(() => {
+    (id, overlong) = (started(6), "x".repeat(81))
+    tab = at_desk(joined("ann"), id)
+    tab.type("Your passage", "One.")
+    tab.type("Open a thread", overlong)
+    tab.click("Pass it on")
+    expect tab.texts(css(".field-error")) == ["Name the thread in up to 80 characters."]
+    expect tab.value("Your passage") == "One." and tab.value("Open a thread") == overlong
+    tab.type("Open a thread", " ".repeat(3))
+    tab.click("Pass it on")
+    next = at_desk(joined("bo"), id)
+    expect next.is_visible("One.") and next.is_visible("No thread is open.")
   })
 }
 
