@@ -1,11 +1,24 @@
 // Joining, signing in, and a user's own account.
 import calls { Edit }
 import server/backend { Password, Session, User }
+import server/members
+import server/saved_state
 import ../share/joining { anyone_may_join }
 import ./account_mail
 import ./new_text { NewName }
 import ./roles { Role }
 import ./state { database, State }
+
+// Users sign in with an email address that they've shown is theirs. Their session is in a cookie.
+pub const store_options: saved_state.Options = saved_state.Options {
+  members: members.Options {
+    token_transport: :cookie,
+    names: :confirmed_emails,
+    // So that an admin who leaves can be removed by another. Any admin can then demote or disable
+    // the rest.
+    top_role: Role.admin.rank(),
+  },
+}
 
 pub type UserName = state.UserName
 

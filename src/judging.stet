@@ -206,14 +206,24 @@ fn forget_claims_after(edit db: State, id: Str, next: Int) {
     every number in db.passages_claimed(id, writer_id) { number <= next }
   }
 
+  claim every key: (Text, Text) {
+    was = (old db.claimed).row(key)
+    db.claimed.row(key) == if key.0 == id { claims_up_to(was, next) } else { was }
+  }
+
   keys = db.claimed.keys_in(:under(id))
   for done, key in keys {
-    invariant every i in 0..done {
-      every number in (db.claimed.row(keys[i]) else []) { number <= next }
+    invariant every other: (Text, Text) {
+      was = (old db.claimed).row(other)
+      db.claimed.row(other) == if keys[..done].has(other) { claims_up_to(was, next) } else { was }
     }
 
     _ = db.claimed.update(key, numbers => numbers.retain(number => number <= next))
   }
+}
+
+spec fn claims_up_to(claimed: List<Int>?, last: Int) -> List<Int>? {
+  (try claimed).filter(number => number <= last)
 }
 
 // The author is refused first, or the refusal would tell them whether there's a report.

@@ -3,7 +3,6 @@ import calls
 import server/backend { Tx, User }
 import ./access
 import ./refusal { Refusal }
-import ./rules
 import ./state { Case, Reason, Report, State }
 import ./story { Story }
 
@@ -25,7 +24,7 @@ export mutation report(
   reason: Reason,
 ) {
   spec is_reportable =
-    (old db.stories).row(id) is some(told) and rules.is_reportable(told, number, user.id)
+    (old db.stories).row(id) is some(told) and state.is_reportable(told, number, user.id)
   claim succeeds == (is_reportable and (old db.reported).row((id, number, user.id)) is none)
   claim if succeeds {
     db.cases.row((id, number))?.reports.last() == Report { reporter_id: user.id, reason }

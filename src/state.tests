@@ -223,7 +223,7 @@ test "near the end, the oldest thread is resolved" {
   var longer = two_passages(9)
   resolves: Int? = each(none, some(1), some(2))
   take_turn(edit longer, "cy", resolves: resolves)
-  expect rules.resolves_oldest_in_time(two_passages(), longer) == (resolves == 1)
+  expect resolves_oldest_in_time(two_passages(), longer) == (resolves == 1)
 }
 
 test "a change that resolves a newer thread in the oldest one's place is refused" {

@@ -5,7 +5,6 @@ import server/backend { Tx, User }
 import ./access
 import ./account { name_of }
 import ./reports { mark_for, ReportMark }
-import ./rules
 import ./secrets { may_read_tale, saved_words }
 import ./state { State }
 import ./story { Story, Turn }
@@ -140,7 +139,7 @@ export mutation set_applause(
   is_given: Bool,
 ) {
   spec is_fellow_author =
-    (old db.stories).row(id) is some(tale) and rules.is_fellow_author(tale, number, user.id)
+    (old db.stories).row(id) is some(tale) and state.is_fellow_author(tale, number, user.id)
   spec is_struck = (old db.stories).row(id)?.turn(number)?.is_struck == true
   claim succeeds == (is_fellow_author and not is_struck)
   claim if succeeds { db.applause.has((id, number, user.id)) == is_given }
