@@ -1,7 +1,9 @@
 // A story as the game sees it, and the moves that change one. Everyone who is signed in may know
 // all that's in these types, since the words themselves are saved elsewhere.
 //
-// Passages are numbered from 1, and a thread goes by the number of the passage that opened it.
+// Passages are numbered from 1. Within a story, a thread goes by the number of the passage that
+// opened it. But a strike can take that passage back, and hand its number on to another thread. So
+// a draft or a request, which may be from before the strike, knows a thread by its `thread_id`.
 import server/store
 import ../share/threads { Room }
 import ./refusal { Refusal }
@@ -113,7 +115,7 @@ pub fn Story.author_ids(self) -> List<Text> {
   ids
 }
 
-// A strike can hand a thread's number on to a different thread, but not this.
+// A thread that's opened in a struck one's place has the same number, but was written later.
 pub fn Story.thread_id(self, opened_in: Int) -> Text {
   require 1 <= opened_in <= @turns.size
 
@@ -192,9 +194,14 @@ pub fn Story.free(edit self) { @hold = none }
 
 // ## Writing
 
-// Returns why the threads don't allow this of the next passage, or none if they do.
-fn Story.thread_refusal(self, opens: Bool, resolves: Int?) -> Refusal? {
+// Returns why the threads don't allow this of the next passage, or none if they do. If
+// `resolves_id` is given, `resolves` has to be that very thread.
+fn Story.thread_refusal(self, opens: Bool, resolves: Int?, resolves_id: Text? = none) -> Refusal? {
   if resolves is some(thread) and not @open_threads.has(thread) { return :thread_not_open }
+  if resolves_id is not none and resolves_id != resolves.map(thread => @thread_id(thread)) {
+    return :thread_not_open
+  }
+
   if @room().must_resolve_oldest() and resolves != @open_threads.first() {
     return :must_resolve_oldest
   }
@@ -207,9 +214,12 @@ fn Story.thread_refusal(self, opens: Bool, resolves: Int?) -> Refusal? {
 }
 
 // Adds the holder's passage, which ends their hold.
-pub fn Story.add(edit self, turn: Turn) {
+pub fn Story.add(edit self, turn: Turn, resolves_id: Text? = none) {
   require not turn.is_struck
-  claim succeeds == (old @hold?.writer_id == turn.author_id and is_fair(old self, turn))
+  claim succeeds
+    == (old @hold?.writer_id == turn.author_id
+      and is_fair(old self, turn)
+      and resolves_as_meant(old self, turn, resolves_id))
   claim if succeeds {
     @turns == old @turns + [turn] and @hold is none
   } else {
@@ -226,7 +236,7 @@ pub fn Story.add(edit self, turn: Turn) {
   }
 
   if not @is_held_by(turn.author_id) { fail Refusal.not_holder }
-  if @thread_refusal(turn.opens, turn.resolves) is some(reason) { fail reason }
+  if @thread_refusal(turn.opens, turn.resolves, resolves_id) is some(reason) { fail reason }
 
   if turn.resolves is some(thread) and @open_threads.find(thread) is some(position) {
     _ = @open_threads.remove(position)
@@ -248,6 +258,14 @@ pub spec fn is_fair(story: Story, turn: Turn) -> Bool {
       turn.resolves is some(oldest) and every other in open { oldest <= other }
     })
     and (if turn.opens { still_open + 1 <= left - 1 })
+}
+
+pub spec fn resolves_as_meant(story: Story, turn: Turn, resolves_id: Text?) -> Bool {
+  if resolves_id is some(meant) {
+    any thread in story.open_threads {
+      turn.resolves == thread and story.thread_id(thread) == meant
+    }
+  }
 }
 
 // The threads never leave a writer stuck: resolving the oldest, if there is one, is always allowed.

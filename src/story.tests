@@ -68,6 +68,20 @@ test "a passage can't resolve its own thread, a resolved one, or one that never 
   ) fails Refusal.thread_not_open
 }
 
+test "a struck thread's id doesn't resolve the thread that has taken its number" {
+  var story = new_story(6)
+  take_turn(edit story, "eve", opens: true)
+  struck_id = story.thread_id(1)
+  story.strike(1)
+  story.give_to("ann", History {}, start)
+  story.add(Turn { author_id: "ann", written_at: start + 1ms, opens: true, resolves: none })
+  story.give_to("bo", History {}, start)
+  turn = Turn { author_id: "bo", written_at: start + 2ms, opens: false, resolves: 1 }
+  expect story.add(turn, struck_id) fails Refusal.thread_not_open
+  story.add(turn, story.thread_id(1))
+  expect story.open_threads.is_empty()
+}
+
 test "the last passage can't open a thread" {
   var story = new_story(2)
   take_turn(edit story, "ann")

@@ -6,11 +6,10 @@ import ../share/threads { Room }
 import ./access
 import ./account { name_of }
 import ./new_text { NewPassage, NewThread }
-import ./refusal { Refusal }
 import ./reports { mark_for, ReportMark }
 import ./secrets { saved_words }
 import ./state { Passage, State }
-import ./story { is_fair, Turn }
+import ./story { is_fair, resolves_as_meant, Turn }
 
 pub data OpenThread { key id: Text, opened_in: Int, text: Text, mark: ReportMark }
 
@@ -25,13 +24,19 @@ pub data Desk {
   is_last_chance: Bool,
 }
 
-// If `resolves_id` is given, `resolves` has to be that very thread. The server ignores `picked_id`,
-// where a draft keeps its writer's own pick, which may have been struck or overruled since.
+// A passage as it's sent. This is also the desk's draft, since a form has to send the very draft
+// that it keeps on the writer's device. So a renamed field would be lost from saved drafts.
 pub data Submission {
   text: NewPassage,
   opens: NewThread? = none,
+
+  // The thread to resolve, by its number. Its id is optional, and has the passage refused if the
+  // number now belongs to another thread. The desk fills in both just as it sends.
   resolves: Int? = none,
   resolves_id: Text? = none,
+
+  // This is only for the draft, and the server ignores it. It's the thread that the writer last
+  // picked, which may have been struck or overruled since (site/src/thread_fields.stet).
   picked_id: Text? = none,
 }
 
@@ -119,11 +124,7 @@ export mutation write(
     == (has_turn(old db, user.id, id, number)
       and (old db.stories).row(id) is some(was)
       and is_fair(was, asked)
-      and (if submission.resolves_id is some(meant) {
-        any thread in was.open_threads {
-          submission.resolves == thread and was.thread_id(thread) == meant
-        }
-      }))
+      and resolves_as_meant(was, asked, submission.resolves_id))
 
   claim if succeeds {
     db.stories.row(id)?.turns.last() == asked
@@ -137,13 +138,8 @@ export mutation write(
 
   Submission { text, opens, resolves, resolves_id, .. } = submission
   var story = access.held_story(db, user, id, number)
-  if resolves_id is some(meant)
-      and not story.open_threads.any(open => resolves == open and story.thread_id(open) == meant) {
-    fail Refusal.thread_not_open.for_page()
-  }
-
   turn = Turn { author_id: user.id, written_at: tx.now, opens: opens is not none, resolves }
-  story.add(turn) catch reason { fail reason.for_page() }
+  story.add(turn, resolves_id) catch reason { fail reason.for_page() }
   db.stories.put(id, story)
   proof legible.trimmed_prose_is_prose(text)
   db.passages.insert((id, number), Private(user.id, Passage { text: text.trim(), thread: opens }))

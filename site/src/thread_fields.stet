@@ -1,13 +1,31 @@
 // The part of the writing desk where threads are resolved and opened.
+//
+// A draft may be from before a strike, so it isn't sent as it stands. Its radio buttons only set
+// `picked_id`. `chosen_thread` works out from that what the desk shows now, and `fill_in_threads`
+// sends the same.
 import editing { Draft }
 import ../../src/turns { Desk, OpenThread, Submission }
 import ./report_menu { ReportMenu }
 import ./story_parts { thread_color }
 
-// The thread that the desk shows as chosen, and that the passage will resolve.
-pub fn chosen_thread(desk: Desk, draft: Draft<Submission>) -> OpenThread? {
+// The compulsory thread, or else the writer's pick if that's still open.
+fn chosen_thread(desk: Desk, draft: Draft<Submission>) -> OpenThread? {
   if desk.room.must_resolve_oldest() { return desk.threads.first() }
   desk.threads.first_where(thread => thread.id == draft.picked_id.text())
+}
+
+fn offers_new_thread(desk: Desk) -> Bool {
+  desk.room.may_open(also_resolves: not desk.threads.is_empty())
+}
+
+// Makes the draft say of threads just what the desk shows. Call this just before sending it.
+pub fn fill_in_threads(desk: Desk, edit draft: Draft<Submission>) {
+  // A blank passage isn't sent, and an edit would have it listed among the unsent words.
+  if draft.text.text().is_empty() { return }
+  thread = chosen_thread(desk, draft)
+  draft.resolves.set(thread?.opened_in)
+  draft.resolves_id.set(thread?.id)
+  if not offers_new_thread(desk) { draft.opens.set(none) }
 }
 
 pub view ResolveChoice(id: Str, desk: Desk, edit draft: Draft<Submission>) {
@@ -60,10 +78,6 @@ pub view ResolveChoice(id: Str, desk: Desk, edit draft: Draft<Submission>) {
       }
     }
   </fieldset>
-}
-
-pub fn offers_new_thread(desk: Desk) -> Bool {
-  desk.room.may_open(also_resolves: not desk.threads.is_empty())
 }
 
 pub view NewThreadField(desk: Desk, edit draft: Draft<Submission>) {

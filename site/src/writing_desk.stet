@@ -10,7 +10,7 @@ import ../../src/stories { Summary }
 import ../../src/turns { Desk, Submission }
 import ./countdown { Countdown }
 import ./report_menu { ReportMenu }
-import ./thread_fields { NewThreadField, ResolveChoice, chosen_thread, offers_new_thread }
+import ./thread_fields { NewThreadField, ResolveChoice, fill_in_threads }
 
 const last_chance =
   "Missing this turn would shut you out of this story, until a moderator lets you back in."
@@ -18,16 +18,6 @@ const last_chance =
 pub view WritingDesk(story: Summary, desk: Desk) {
   live is_ending = desk.number == story.length
   var draft = Draft<Submission>.blank()
-
-  // A draft may be from before a strike, so what's sent is taken from what the desk shows now.
-  fn fit_draft_to_desk() {
-    // A blank passage isn't sent, and an edit would have it listed among the unsent words.
-    if @draft.text.text().is_empty() { return }
-    thread = chosen_thread(desk, @draft)
-    @draft.resolves.set(thread?.opened_in)
-    @draft.resolves_id.set(thread?.id)
-    if not offers_new_thread(desk) { @draft.opens.set(none) }
-  }
 
   // A passage can't be taken back, so only its button sends it. Enter in a field submits the form,
   // which therefore does nothing, and would press the button too if that were a submit button.
@@ -51,7 +41,7 @@ pub view WritingDesk(story: Summary, desk: Desk) {
           type="button"
           class="primary"
           on.click={
-            fit_draft_to_desk()
+            fill_in_threads(desk, edit @draft)
             await Server.turns.write(story.id, desk.number, form)
             toasts.show("Your passage is in.", kind: :success)
             if @is_ending { router.push("/tales/{story.id}") }
