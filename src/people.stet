@@ -76,13 +76,26 @@ export mutation withdraw(staff: Staff, edit db: State, edit tx: Tx, id: Text) {
   db.inviters.remove(id)
 }
 
+// Call this in the change that accepts an invitation. Removing the row is how
+// rules/invitations.stet learns of it, and refuses one that was revoked. A row that stayed would
+// also have a later revocation try to withdraw a member. If there's no row, as at a password reset,
+// this does nothing.
+pub fn note_accepted(edit db: State, member_id: Str) { db.inviters.remove(member_id) }
+
+// Ends every unaccepted invitation from someone who is being disabled or demoted. Otherwise they
+// could get their role back, at a second address.
+fn revoke_invitations(staff: Staff, edit db: State, edit tx: Tx, inviter_id: Str) {
+  // This is what ends the links, since each was saved with its sender's old count.
+  db.revocations.put(inviter_id, db.as_inviter(inviter_id).revocations + 1)
+  remove_revoked(staff, edit db, edit tx, inviter_id)
+}
+
 // One change has only so much memory, so without this a flood of invitations would keep their
-// sender from being disabled. State.rules refuses the links of any that are left.
+// sender from being disabled.
 const max_removed_at_once = 10_000
 
-// Or someone who is disabled or demoted could get their role back, at a second address.
-fn withdraw_all_from(staff: Staff, edit db: State, edit tx: Tx, inviter_id: Str) {
-  db.demotions.put(inviter_id, db.as_inviter(inviter_id).demotions + 1)
+// This only takes them off the People screen, and frees their addresses.
+fn remove_revoked(staff: Staff, edit db: State, edit tx: Tx, inviter_id: Str) {
   ids = db.inviters.all_with_key(it => it.inviter, inviter_id).limit(max_removed_at_once).keys()
   for id in ids { withdraw(staff, edit db, edit tx, id) }
 }
@@ -91,7 +104,7 @@ export mutation set_role(staff: Staff, edit db: State, edit tx: Tx, id: Text, ro
   roles.check_at_least(staff.role, :admin)
   is_lowered = tx.members.get(id) is some(member) and role.rank() < member.role
   members.set_role(edit tx, id, role.rank(), members.as_staff(staff), database)
-  if is_lowered { withdraw_all_from(staff, edit db, edit tx, id) }
+  if is_lowered { revoke_invitations(staff, edit db, edit tx, id) }
 }
 
 // For someone who has left. They're signed out and can't sign in, and their rows stay.
@@ -104,7 +117,7 @@ export mutation set_disabled(
 ) {
   if is_disabled {
     members.disable(edit tx, id, members.as_staff(staff), database)
-    withdraw_all_from(staff, edit db, edit tx, id)
+    revoke_invitations(staff, edit db, edit tx, id)
   } else {
     members.enable(edit tx, id, members.as_staff(staff), database)
   }

@@ -167,6 +167,25 @@ test "an invitation whose sender isn't known stands, unless it has been sent aga
   })
 }
 
+// The last release that called revocations demotions wrote these files, on the same day. Mo, an
+// admin, was disabled and enabled, and then invited a@example.com as an admin.
+const counted_state_0: [u8] = embed "../test/data_before_revocations/state.0"
+const counted_state_1: [u8] = embed "../test/data_before_revocations/state.1"
+
+test "an invitation that was saved with its sender's count works until they're disabled again"
+    with scenarios {
+  play(files: [("data/state.0", counted_state_0), ("data/state.1", counted_state_1)], () => {
+    move_clock(-24h * 51)
+    (admin, is_disabled) = (with_new_password("admin"), each(false, true))
+    expect scenarios.stored_rows("demotions").size == 1
+    if is_disabled {
+      admin.send(Server.people.set_disabled(id_of(admin, "mo"), true))
+    }
+
+    expect accept("87e27dd3392e995a8fb4a9b208a0d39n") != is_disabled
+  })
+}
+
 type Sender = mo | max
 type Guest = a | b | c
 type Event = disabled(Sender) | given(Sender, Role) | accepts(Guest) | withdrawn(Guest)

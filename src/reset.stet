@@ -2,6 +2,7 @@
 import server/backend { Password, Session }
 import server/backend_password_reset
 import ./account_mail
+import ./people
 import ./state { database }
 
 // This succeeds whether or not the address has an account, so it can't be used to look for members.
@@ -10,9 +11,10 @@ export mutation send_link(edit session: Session, email: Text) by anyone {
   backend_password_reset.request(session, email, database)
 }
 
-// A link works once. This signs the member out everywhere, and doesn't sign them in.
+// A link works once. This signs the member out everywhere, and doesn't sign them in. It's also how
+// an invitation is accepted.
 export mutation set_password(edit session: Session, code: Text, password: Password) by anyone {
   backend_password_reset.finish(session, code, password, database, (draft, member) => {
-    draft.state.inviters.remove(member.id)
+    people.note_accepted(edit draft.state, member.id)
   })
 }

@@ -34,7 +34,7 @@ pub State is saved_state.Stored {
       reported: _,
       peeked: _,
       inviters: _,
-      demotions: _,
+      revocations: _,
     } = after
 
     is_moderator = tx.role >= Role.moderator.rank()

@@ -67,8 +67,11 @@ pub StoryIndexes is store.Indexes<Text, Story> {
   }
 }
 
-// Who last sent an invitation, and their count in `State.demotions` at the time.
-pub data Inviter { id: Text, demotions: Int }
+// Who last sent an invitation, and their count in `State.revocations` at the time. Its link works
+// only while that's still their count.
+pub data Inviter { id: Text, revocations: Int }
+
+pub Inviter is store.Row { revocations as "demotions" }
 
 pub data InviterIndexes { inviter: store.Index<Text> }
 
@@ -108,11 +111,12 @@ pub type State {
   // By the invited user's id, until they accept. An earlier release's invitations have no row.
   pub inviters: store.Table<Text, Inviter, store.InMemory, InviterIndexes> = store.Table(),
 
-  // How many times someone has been disabled or had their role lowered, by user id.
-  pub demotions: store.Table<Text, Int> = store.Table(),
+  // How many times someone's invitations have been revoked, by user id. That happens whenever
+  // they're disabled or have their role lowered.
+  pub revocations: store.Table<Text, Int> = store.Table(),
 }
 
-pub State is store.Tables
+pub State is store.Tables { revocations as "demotions" }
 
 pub fn State.passages_claimed(self, id: Str, writer_id: Str) -> List<Int> {
   @claimed.get((id, writer_id)) else []
@@ -127,7 +131,7 @@ pub fn State.history(self, id: Str, writer_id: Str) -> History {
 }
 
 pub fn State.as_inviter(self, id: Str) -> Inviter {
-  Inviter { id, demotions: @demotions.get(id) else 0 }
+  Inviter { id, revocations: @revocations.get(id) else 0 }
 }
 
 pub const database = saved_state.Database<State>.new()

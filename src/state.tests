@@ -54,21 +54,21 @@ test "only a moderator can set someone else's name" {
 }
 
 test "an invitation is saved under its sender, as they stand now" {
-  invite = Inviter { id: "mo", demotions: 0 }
+  invite = Inviter { id: "mo", revocations: 0 }
   expect broken_rule("mo", :admin, db => db.inviters.put("ann", invite)) is none
-  for other in [Inviter { ..invite, id: "max" }, Inviter { ..invite, demotions: 1 }] {
+  for other in [Inviter { ..invite, id: "max" }, Inviter { ..invite, revocations: 1 }] {
     expect broken_rule("mo", :admin, db => db.inviters.put("ann", other))
       == "nobody invites in another's name"
   }
 }
 
-test "only a moderator counts a demotion, and nobody takes one back" {
+test "only a moderator counts a revocation, and nobody takes one back" {
   var before = sample_state()
-  before.demotions.put("max", 1)
-  rule = "only a moderator demotes, and that's never forgotten"
-  expect broken_rule("mo", :moderator, before: before, db => db.demotions.put("max", 2)) is none
-  expect broken_rule("bo", before: before, db => db.demotions.put("max", 2)) == rule
-  expect broken_rule("mo", :admin, before: before, db => db.demotions.remove("max")) == rule
+  before.revocations.put("max", 1)
+  rule = "only a moderator revokes invitations, and that's never undone"
+  expect broken_rule("mo", :moderator, before: before, db => db.revocations.put("max", 2)) is none
+  expect broken_rule("bo", before: before, db => db.revocations.put("max", 2)) == rule
+  expect broken_rule("mo", :admin, before: before, db => db.revocations.remove("max")) == rule
 }
 
 test "not even an admin saves a name or a title that can't be read" {
