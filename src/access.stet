@@ -59,10 +59,25 @@ pub fn story_if_held(db: State, user: User, id: Str) -> Story? {
   if saved.is_held_by(user.id) { saved } else { none }
 }
 
-// Or a moderator could follow a story by claiming it and handing it back.
+// A holder's desk has the words of the last passage, and the names of the open threads.
+fn is_passage_on_desk(user: User, saved: Story, number: Int) -> Bool {
+  saved.is_held_by(user.id) and number == saved.turns.size
+}
+
+fn is_thread_on_desk(user: User, saved: Story, number: Int) -> Bool {
+  saved.is_held_by(user.id) and saved.open_threads.has(number)
+}
+
+// Nobody lets themselves back in. A moderator who could would be able to follow a whole story, by
+// claiming each passage and handing it back.
 pub fn may_let_back_in(moderator_id: Str, writer_id: Str) -> Bool { moderator_id != writer_id }
 
 // ## Finished tales
+
+// A writer's shelf has each finished tale of which they're an author.
+pub fn is_on_shelf(user: User, saved: Story) -> Bool {
+  saved.is_finished() and saved.has_author(user.id)
+}
 
 pub fn own_tales(db: State, user: User) -> List<(Text, Story)> {
   claim every tale in result { may_read_tale(db, user.id, tale.0) }
@@ -79,16 +94,9 @@ pub fn own_tale(db: State, user: User, id: Str) -> Story {
   claim succeeds == may_read_tale(db, user.id, id)
 
   saved = story(db, id)
-  if not saved.is_finished() {
-    fail calls.forbidden("No peeking! That tale isn't finished yet.")
-  }
-
-  if not saved.has_author(user.id) { fail calls.forbidden("Only its authors can read that tale.") }
-  saved
-}
-
-pub fn is_on_shelf(user: User, saved: Story) -> Bool {
-  saved.is_finished() and saved.has_author(user.id)
+  if is_on_shelf(user, saved) { return saved }
+  if saved.is_finished() { fail calls.forbidden("Only its authors can read that tale.") }
+  fail calls.forbidden("No peeking! That tale isn't finished yet.")
 }
 
 pub fn may_applaud(user: User, tale: Story, number: Int) -> Bool {
@@ -97,19 +105,20 @@ pub fn may_applaud(user: User, tale: Story, number: Int) -> Bool {
 
 // ## Reports
 
-// This leaves out whether they already have.
+// This leaves out whether they've already reported it.
 pub fn may_report(user: User, saved: Story, number: Int) -> Bool {
   turn = saved.turn(number) else return false
   if turn.author_id == user.id or turn.is_struck { return false }
-  if saved.is_finished() { return saved.has_author(user.id) }
-  saved.is_held_by(user.id) and (number == saved.turns.size or saved.open_threads.has(number))
+  is_on_shelf(user, saved)
+    or is_passage_on_desk(user, saved, number)
+    or is_thread_on_desk(user, saved, number)
 }
 
 pub fn may_judge(db: State, moderator_id: Str, id: Str, number: Int) -> Bool {
   db.stories.get(id)?.author_of(number) != moderator_id
 }
 
-// A holder would go on to write, knowing what they'd read.
+// A story's holder isn't shown reported words, since they'd go on to write with that knowledge.
 pub fn may_peek(db: State, moderator_id: Str, id: Str) -> Bool {
   db.stories.get(id)?.hold?.writer_id != moderator_id
 }
@@ -134,8 +143,10 @@ pub fn passage_text(db: State, user: User, id: Str, number: Int) -> Text? {
 
   saved = try db.stories.get(id)
   if saved.is_struck(number) { return none }
-  is_handed_on = saved.is_held_by(user.id) and number == saved.turns.size
-  if not (is_handed_on or may_read_as_author(user, saved, number)) { return none }
+  if not (is_passage_on_desk(user, saved, number) or may_read_as_author(user, saved, number)) {
+    return none
+  }
+
   stored = try db.passages.get((id, number))
   stored.read(private_rows.read_as(stored.owner))?.text
 }
@@ -151,8 +162,10 @@ pub fn thread_text(db: State, user: User, id: Str, number: Int) -> Text? {
 
   saved = try db.stories.get(id)
   if saved.is_struck(number) { return none }
-  is_handed_on = saved.is_held_by(user.id) and saved.open_threads.has(number)
-  if not (is_handed_on or may_read_as_author(user, saved, number)) { return none }
+  if not (is_thread_on_desk(user, saved, number) or may_read_as_author(user, saved, number)) {
+    return none
+  }
+
   stored = try db.passages.get((id, number))
   try stored.read(private_rows.read_as(stored.owner))?.thread
 }
@@ -177,11 +190,6 @@ pub fn has_thread(stored: Private<Passage>) -> Bool {
   stored.read(private_rows.read_as(stored.owner))?.thread is not none
 }
 
-// If not, there's no use in asking for each of the story's passages and threads.
-pub fn may_read_some_of(user: User, saved: Story) -> Bool {
-  saved.has_author(user.id) or saved.is_held_by(user.id)
-}
-
 fn may_read_as_author(user: User, saved: Story, number: Int) -> Bool {
-  if saved.is_finished() { saved.has_author(user.id) } else { saved.author_of(number) == user.id }
+  is_on_shelf(user, saved) or saved.author_of(number) == user.id
 }

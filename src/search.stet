@@ -64,7 +64,9 @@ fn readable_words(db: State, user: User, id: Str, story: Story) -> List<Readable
     }
   }
 
-  count = if access.may_read_some_of(user, story) { story.turns.size } else { 0 }
+  // This only saves time. The calls below would give any other writer nothing, as the claim shows.
+  is_involved = story.has_author(user.id) or story.is_held_by(user.id)
+  count = if is_involved { story.turns.size } else { 0 }
   List.filled_by(count, index => Readable {
     text: access.passage_text(db, user, id, index + 1),
     thread: access.thread_text(db, user, id, index + 1),
