@@ -65,7 +65,7 @@ fn Game.try_claim(edit self, writer: Str) -> Text? {
 }
 
 fn Game.try_letting_in(edit self, writer: Str) -> Bool {
-  moderation.forgive(edit @db, "mo", "key", writer) catch _ { return false }
+  moderation.let_back_in_as(edit @db, "mo", "key", writer) catch _ { return false }
   true
 }
 
@@ -228,7 +228,7 @@ fn play_by_ledger(rounds: [(Writer, Deed)]) -> Ledger {
       :has_last_shown_to_di if number > 1 and ledger.authors.last() != "di" => {
         key = game.case_for(writer, number - 1)
         game.make(:hand_back)
-        judging.show_to(edit game.db, "di", key, game.now)
+        judging.show_words_as(edit game.db, "di", key, game.now)
         ledger.has_di_peeked = true
       }
       else => game.make(:hand_back)

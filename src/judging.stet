@@ -1,4 +1,5 @@
-// What moderators do about reported passages.
+// What moderators do about reported passages. A function whose name ends in `_as` is the body of
+// the mutation above it. fair_play.tests calls those, since a test can't make a Staff.
 import calls
 import server/backend { Staff, Tx }
 import server/members { Members }
@@ -79,11 +80,10 @@ export mutation show_words(_: Staff, edit db: State, edit tx: Tx, key: CaseKey) 
   claim db.cases.differs_only_at(old db.cases, (key.story_id, key.number))
   claim db.peeked.differs_only_at(old db.peeked, (key.story_id, old tx.user_id))
 
-  show_to(edit db, tx.user_id, key, tx.now)
+  show_words_as(edit db, tx.user_id, key, tx.now)
 }
 
-// fair_play.tests calls this, since a test can't make a Staff.
-pub fn show_to(edit db: State, moderator_id: Str, key: CaseKey, now: Moment) {
+pub fn show_words_as(edit db: State, moderator_id: Str, key: CaseKey, now: Moment) {
   var case = open_case(db, moderator_id, key)
   if not access.may_peek(db, moderator_id, key.story_id) { fail Refusal.holds_reported.for_page() }
   if not case.shown_to.has(moderator_id) { case.shown_to.push(moderator_id) }
@@ -148,7 +148,6 @@ export mutation strike(_: Staff, edit db: State, edit tx: Tx, key: CaseKey) {
   strike_as(edit db, tx.user_id, key)
 }
 
-// fair_play.tests calls this too.
 pub fn strike_as(edit db: State, moderator_id: Str, key: CaseKey) {
   _ = open_case(db, moderator_id, key)
   (id, number) = (key.story_id, key.number)

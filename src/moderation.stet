@@ -1,4 +1,5 @@
-// What moderators do to stories.
+// What moderators do to stories. A function whose name ends in `_as` is the body of the mutation
+// above it. fair_play.tests calls those, since a test can't make a Staff.
 import calls { Seen }
 import server/backend { Staff, Tx }
 import server/members { Members }
@@ -124,11 +125,10 @@ export mutation let_back_in(_: Staff, edit db: State, edit tx: Tx, id: Text, wri
   claim identical(db, State { ..old db, forgiven: db.forgiven })
   claim db.forgiven.differs_only_at(old db.forgiven, (id, writer_id))
 
-  forgive(edit db, tx.user_id, id, writer_id)
+  let_back_in_as(edit db, tx.user_id, id, writer_id)
 }
 
-// fair_play.tests calls this, since a test can't make a Staff.
-pub fn forgive(edit db: State, moderator_id: Str, id: Str, writer_id: Str) {
+pub fn let_back_in_as(edit db: State, moderator_id: Str, id: Str, writer_id: Str) {
   if not access.may_let_back_in(moderator_id, writer_id) {
     fail calls.forbidden("Another moderator has to let you back in.")
   }
@@ -144,23 +144,11 @@ export mutation delete(_: Staff, edit db: State, seen: Seen<Status>) {
   claim db.stories.differs_only_at(old db.stories, seen.value.id)
 
   id = seen.value.id
-  story = unchanged_story(db, seen)
-  if story.is_finished() {
+  if unchanged_story(db, seen).is_finished() {
     fail calls.forbidden("A finished tale belongs to its authors, and can't be deleted.")
   }
 
-  for number in 1..=story.turns.size {
-    invariant every key: (Text, Int) {
-      if key.0 == id and 1 <= key.1 < number {
-        db.passages.row(key) is none
-      } else {
-        identical(db.passages.row(key), (old db.passages).row(key))
-      }
-    }
-
-    db.passages.remove((id, number))
-  }
-
+  _ = db.passages.remove_range(:under(id))
   _ = db.claimed.remove_range(:under(id))
   _ = db.forgiven.remove_range(:under(id))
   _ = db.cases.remove_range(:under(id))
