@@ -133,7 +133,7 @@ test "a moderator sees where each story stands, frees one and deletes one" with 
     expect tab.texts(css("tbody a")) == ["Done", "Held"]
     expect tab.texts(css("tbody .written")) == ["2 of 2", "1 of 12"]
     expect tab.texts(css("tbody .status")) == ["Finished", "Being written"]
-    expect tab.texts(css("tbody .holder")) == ["ann"]
+    expect tab.texts(css(".holder .pen-name")) == ["ann"]
     expect tab.texts(css("tbody small")) == ["Due in 40 minutes"]
     expect not tab.is_visible("Delete Done")
     expect mo.send(Server.moderation.delete(seen_by(mo))) fails e and e.kind is :forbidden
@@ -157,7 +157,7 @@ test "a moderator can tell which of two Anns holds a story, and a writer can't" 
     tab = signed_in("admin").open_tab("/moderate")
     bo.send(Server.turns.claim_story(id))
     wait(10s)
-    expect tab.texts(css("tbody .holder, tbody .address")) == ["Ann", "bo@example.com"]
+    expect tab.texts(css("tbody .pen-name, tbody .address")) == ["Ann", "bo@example.com"]
 
     for reply in [
       cy.post_call(Server.stories.lobby()),

@@ -1,5 +1,4 @@
-a, .holder, .address, .shut-out { white-space: normal; overflow-wrap: anywhere }
-.address { display: block; font-size: .8125rem }
+a, .shut-out { white-space: normal; overflow-wrap: anywhere }
 .shut-out { display: grid; gap: .75rem; margin: 0; padding: 0; list-style: none }
 .shut-out li { margin: 0 }
 .shut-out button { margin-top: .25rem }

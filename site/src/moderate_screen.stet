@@ -4,11 +4,12 @@ import fields
 import extra/data_table
 import widgets/dialog
 import widgets/relative_time { RelativeTime }
-import ../../src/moderation { Account, Listing, ShutOut, Status }
+import ../../src/judging
+import ../../src/moderation { Listing, ShutOut, Status }
 import ./reported_passages { ReportedPassages }
 import ./shell { Shell }
 import ./start_story { StartStory }
-import ../../src/judging
+import ./writer_account { WriterAccount, describe }
 
 // What the table sorts, searches and filters by.
 data Row {
@@ -22,8 +23,6 @@ data Row {
 }
 
 Row is fields.Fields
-
-pub fn describe(writer: Account) -> Text { "{writer.name} ({writer.email})" }
 
 fn row_of(listing: Listing) -> Row {
   story = listing.status
@@ -97,9 +96,8 @@ view Cell(listing: Listing, field: Str) {
     "stage" => <span class="status {@stage.tone}">{@stage.label}</span>
     "written" => <span class="written">"{story.written} of {story.length}"</span>
     "holder" => if story.holder is some(holder) and listing.holder is some(account) {
-      <span>
-        <span class="holder">{holder.name}</span>
-        <span class="address muted">{account.email}</span>
+      <span class="holder">
+        <WriterAccount account={account}/>
         <small class="muted">"Due " <RelativeTime at={holder.until}/></small>
       </span>
     }
@@ -126,8 +124,7 @@ view ShutOutWriter(story: Status, entry: ShutOut) {
   }
 
   <li>
-    <span>{entry.writer.name}</span>
-    <span class="address muted">{entry.writer.email}</span>
+    <WriterAccount account={entry.writer}/>
     if entry.may_let_back_in {
       <button
         class="small"

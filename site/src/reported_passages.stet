@@ -4,8 +4,7 @@ import extra/data_table
 import widgets/dialog
 import widgets/relative_time { RelativeTime }
 import ../../src/judging { CaseKey, ListedCase }
-import ../../src/moderation { Account }
-import ./moderate_screen { describe }
+import ./writer_account { WriterAccount, describe }
 
 // What the table sorts and searches by.
 data Row { id: Text, title: Text, author: Text, reports: Text, opened_ms: Int }
@@ -48,22 +47,17 @@ view Cell(case: ListedCase, field: Str) {
       <span class="detail muted">"Passage {case.key.number}"</span>
       if case.is_shown { <ShownWords case_key={case.key}/> } else { <ShowButton case={case}/> }
     </div>
-    "author" => <span class="author"><Writer account={case.author}/></span>
+    "author" => <span class="author"><WriterAccount account={case.author}/></span>
     "reports" => <ul class="reporters">
       for report in case.reports key report.reporter.id {
         <li>
-          <span class="badge">{report.reason.label}</span> " " <Writer account={report.reporter}/>
+          <span class="badge">{report.reason.label}</span> " " <WriterAccount account={report.reporter}/>
         </li>
       }
     </ul>
     "opened_ms" => <RelativeTime at={case.opened_at} is_past={true}/>
     else => <Decisions case={case}/>
   }
-}
-
-view Writer(account: Account) {
-  <span>{account.name}</span>
-  <span class="detail muted">{account.email}</span>
 }
 
 fn subject_of(case: ListedCase) -> Text { "passage {case.key.number} of {case.title}" }

@@ -1,0 +1,2 @@
+.pen-name, .address { white-space: normal; overflow-wrap: anywhere }
+.address { display: block; font-size: .8125rem }
