@@ -2,19 +2,23 @@ import server/access_test { Customer }
 import server/backend { fake_user }
 import server/scenarios { anonymous, checkpoint, wait }
 import server/two_worlds
-import ./account { joined, mailed_code, signed_in }
-import ./judging { CaseKey, first_case, moderator }
+import ./account
+import ./judging { CaseKey }
 import ./main { play }
-import ./people { id_of, invited }
-import ./turns { add_passage, ready_to_write, started }
-import ./moderation { seen_by, shut_out }
-import ./turns
-import ./reports { Cast, send_report }
+import ./moderation
+import ./people
+import ./reports
 import ./reset
 import ./search
+import ./stories
 import ./story { new_story, take_turn }
 import ./tales
-import ./stories
+import ./turns
+import ./helpers/accounts { id_of, invited, joined, mailed_code, moderator, signed_in }
+import ./helpers/cast { Cast }
+import ./helpers/moves {
+  add_passage, first_case, ready_to_write, seen_by, send_report, shut_out, started,
+}
 
 // This fails if a user can see or change what's another's, or use what's only for staff. It finds
 // each export by itself.

@@ -1,12 +1,12 @@
 // What becomes of the thread that a draft has chosen, when a strike changes the desk under it.
 import test_tabs { BrowserTab, css }
 import server/scenarios { TestClient, wait }
-import ./account { signed_in }
 import ./main { play }
 import ./new_text { NewThread }
-import ./reports { Cast }
-import ./strikes { report_and_strike }
-import ./turns { Desk, Submission, add_passage, desk_of, started }
+import ./turns { Desk, Submission }
+import ./helpers/accounts { signed_in }
+import ./helpers/cast { Cast }
+import ./helpers/moves { add_passage, desk_of, report_and_strike, started }
 
 with scenarios, test_tabs
 

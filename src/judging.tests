@@ -1,20 +1,14 @@
 import tasks
 import test_tabs { css }
 import server/scenarios { TestClient, kill, start, wait }
-import ./account { signed_in }
 import ./main { play }
-import ./moderation { seen_by, shut_out }
-import ./people { id_of, invited }
-import ./reports { Cast, send_report }
 import ./stories
-import ./turns { add_passage, started }
+import ./turns
+import ./helpers/accounts { id_of, moderator, signed_in }
+import ./helpers/cast { Cast }
+import ./helpers/moves { add_passage, first_case, seen_by, send_report, shut_out, started }
 
 with scenarios
-
-pub fn moderator(name: Str) -> TestClient { invited(name, :moderator).0 }
-
-// The case that has waited longest.
-pub fn first_case(judge: TestClient) -> CaseKey { judge.send(Server.judging.list())[0].key }
 
 test "a dismissed passage can be reported by another writer, and a late decision leaves that open" {
   play(() => {

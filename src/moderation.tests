@@ -1,17 +1,15 @@
 import tasks
 import test_tabs { css }
 import server/scenarios { TestClient, anonymous, kill, wait }
-import ./account { joined, signed_in }
 import ./main { play }
-import ./people { id_of, invited }
-import ./turns { add_passage, claim_and_hand_back, ready_to_write, started }
+import ./people
+import ./turns
+import ./helpers/accounts { id_of, invited, joined, signed_in }
+import ./helpers/moves {
+  add_passage, claim_and_hand_back, ready_to_write, seen_by, shut_out, started,
+}
 
 with scenarios
-
-// The newest story, as a moderator sees it now.
-pub fn seen_by(moderator: TestClient) -> Seen<Status> {
-  Seen.of(moderator.send(Server.moderation.list())[0].status)
-}
 
 test "a writer or a visitor can't start a story" {
   play(() => {
@@ -171,17 +169,6 @@ test "a moderator can tell which of two Anns holds a story, and a writer can't" 
 }
 
 // ## Letting a writer back in
-
-// Writes the first five passages, of which `bo` misses the second and the last.
-pub fn shut_out(id: Str, bo: TestClient, ann: TestClient, cy: TestClient) {
-  add_passage(ann, id, "One.")
-  claim_and_hand_back(bo, id)
-  add_passage(cy, id, "Two.")
-  add_passage(bo, id, "Three.")
-  add_passage(cy, id, "Four.")
-  claim_and_hand_back(bo, id)
-  add_passage(ann, id, "Five.")
-}
 
 // Bo is shut out of this story of eight passages.
 data Group {

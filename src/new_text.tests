@@ -1,11 +1,12 @@
 // Some calls here are written out as JSON, since the page's types wouldn't let them be made.
 import test_tabs { css }
 import server/scenarios { Reply, anonymous, checkpoint }
-import ./account { joined, mailed_code, signed_in }
 import ./main { play }
 import ./reset
-import ./turns { started }
 import ./stories
+import ./turns
+import ./helpers/accounts { joined, mailed_code, signed_in }
+import ./helpers/moves { started }
 
 with scenarios
 

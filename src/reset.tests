@@ -1,15 +1,8 @@
 import test_tabs { open_tab }
-import server/scenarios { TestClient, anonymous, checkpoint }
-import ./account { joined, mailed_code, sign_in_by_form, signed_in }
+import server/scenarios { anonymous, checkpoint }
+import ./account
 import ./main { play }
-
-// In a test, no password matches a hash that a real server made.
-pub fn with_new_password(name: Str) -> TestClient {
-  since = checkpoint()
-  anonymous().send(Server.reset.send_link("{name}@example.com"))
-  anonymous().send(Server.reset.set_password(mailed_code(name, since), "a-password"))
-  signed_in(name)
-}
+import ./helpers/accounts { joined, mailed_code, sign_in_by_form }
 
 test "a mailed link replaces a forgotten password, and works once" with scenarios, test_tabs {
   play(() => {

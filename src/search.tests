@@ -2,15 +2,16 @@
 import test_tabs { BrowserTab, css, open_tab }
 import server/backend { fake_user }
 import server/scenarios { TestClient, anonymous, becomes_true, wait }
-import ./account { joined, signed_in }
-import ./judging { first_case }
+import ./judging
 import ./main { play }
-import ./moderation { seen_by }
-import ./reports { Cast, send_report }
-import ./story { new_story }
-import ./turns { add_passage, started }
-import ./tales
+import ./moderation
 import ./stories
+import ./story { new_story }
+import ./tales
+import ./turns
+import ./helpers/accounts { joined, signed_in }
+import ./helpers/cast { Cast }
+import ./helpers/moves { add_passage, first_case, seen_by, send_report, started }
 
 with scenarios, test_tabs
 

@@ -1,11 +1,12 @@
 // What the lobby and a story's own screen show.
 import test_tabs { css, open_tab }
 import server/scenarios { becomes_true, wait }
-import ./account { join_by_form, joined, signed_in }
 import ./main { play }
-import ./moderation { seen_by }
-import ./people { id_of }
-import ./turns { add_passage, started }
+import ./moderation
+import ./people
+import ./turns
+import ./helpers/accounts { id_of, join_by_form, joined, signed_in }
+import ./helpers/moves { add_passage, seen_by, started }
 
 with scenarios, test_tabs
 

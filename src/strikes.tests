@@ -2,28 +2,19 @@
 import tasks
 import test_tabs { css }
 import server/scenarios { TestClient, kill, start, wait }
-import ./account { joined }
-import ./judging { CaseKey, first_case, moderator }
+import ./judging { CaseKey }
 import ./main { play }
-import ./moderation { seen_by }
-import ./reports { Cast, send_report }
-import ./reset { with_new_password }
+import ./moderation
 import ./stories
 import ./tales
-import ./turns { Submission, add_passage, desk_of, started }
+import ./turns { Submission }
+import ./helpers/accounts { joined, moderator, with_new_password }
+import ./helpers/cast { Cast }
+import ./helpers/moves {
+  add_passage, desk_of, first_case, report_and_strike, seen_by, send_report, standing, started,
+}
 
 with scenarios
-
-pub fn report_and_strike(reporter: TestClient, judge: TestClient, id: Str, number: Int) {
-  send_report(reporter, id, number)
-  judge.send(Server.judging.strike(first_case(judge)))
-}
-
-// Its number of passages, its number of open threads, and its holder.
-fn standing(reader: TestClient, id: Str) -> (Int, Int, Text?) {
-  story = reader.send(Server.stories.progress(id)).summary
-  (story.written, story.open_threads, story.holder?.name)
-}
 
 // The last passage, and then the open threads.
 fn on_desk(writer: TestClient, id: Str) -> List<Text> {

@@ -1,8 +1,9 @@
 import test_tabs { BoundingBox, BrowserTab, css }
 import server/scenarios { TestClient, becomes_true, kill, start, wait }
-import ./account { joined, signed_in }
 import ./main { play }
-import ./turns { add_passage, started }
+import ./turns
+import ./helpers/accounts { joined, signed_in }
+import ./helpers/moves { add_passage, started }
 
 with scenarios, test_tabs
 

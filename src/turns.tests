@@ -1,45 +1,14 @@
 // The first scenes call the server directly, as anyone could. The rest use the page.
-import calls { ExportCall }
 import tasks
 import test_tabs { BrowserTab, css }
 import server/scenarios { TestClient, anonymous, kill, start, wait }
-import ./account { joined, signed_in }
 import ./main { play }
-import ./moderation { seen_by }
+import ./moderation
 import ./stories
+import ./helpers/accounts { joined, signed_in }
+import ./helpers/moves { add_passage, desk_of, ready_to_write, seen_by, started }
 
 with scenarios
-
-// Has the admin start a story, and returns its id.
-pub fn started(length: Int, title: Str = "The Key") -> Text {
-  signed_in("admin").send(Server.moderation.start(title, length))
-}
-
-// Claims a story, and returns the call that would add this passage to it.
-pub fn ready_to_write(
-  writer: TestClient,
-  id: Str,
-  text: Str,
-  opens: Str = "",
-  resolves: Int? = none,
-) -> ExportCall<()> {
-  writer.send(Server.turns.claim_story(id))
-  submission = Submission { text, opens: NewThread.of(opens), resolves }
-  Server.turns.write(id, desk_of(writer, id).number, submission)
-}
-
-pub fn add_passage(writer: TestClient, id: Str, text: Str, opens: Str = "", resolves: Int? = none) {
-  writer.send(ready_to_write(writer, id, text, opens, resolves))
-}
-
-pub fn claim_and_hand_back(writer: TestClient, id: Str) {
-  writer.send(Server.turns.claim_story(id))
-  writer.send(Server.turns.hand_back(id, desk_of(writer, id).number))
-}
-
-pub fn desk_of(writer: TestClient, id: Str) -> Desk {
-  writer.send(Server.turns.desk(id)) else panic("they don't hold it")
-}
 
 fn holder_seen_by(writer: TestClient) -> Text? {
   writer.send(Server.stories.lobby())[0].holder?.name

@@ -51,7 +51,8 @@ view Cell(case: ListedCase, field: Str) {
     "reports" => <ul class="reporters">
       for report in case.reports key report.reporter.id {
         <li>
-          <span class="badge">{report.reason.label}</span> " " <WriterAccount account={report.reporter}/>
+          <span class="badge">{report.reason.label}</span> " "
+          <WriterAccount account={report.reporter}/>
         </li>
       }
     </ul>
