@@ -14,7 +14,7 @@ import ./stories
 import ./story { new_story, take_turn }
 import ./tales
 import ./turns
-import ./helpers/accounts { id_of, invited, joined, mailed_code, moderator, signed_in }
+import ./helpers/accounts { accept, id_of, invited, joined, mailed_code, moderator, signed_in }
 import ./helpers/cast { Cast }
 import ./helpers/moves {
   add_passage, first_case, ready_to_write, seen_by, send_report, shut_out, started,
@@ -66,7 +66,7 @@ test "no writer can tell the address of a holder, or of someone who is shut out"
 
     is_amy = admin.send(Server.people.list()).any(person => person.email == "amy@example.com")
     mailbox = if is_amy { "amy" } else { "ann" }
-    anonymous().send(Server.reset.set_password(mailed_code(mailbox, since), "a-password"))
+    expect accept(mailed_code(mailbox, since))
     ann = signed_in(mailbox)
     shut_out(stranded, ann, bo, cy)
     ann.send(Server.turns.claim_story(held))
@@ -226,8 +226,7 @@ test "a moderator can't tell what a passage says unless they themselves were sho
     with scenarios {
   set_time_limit(5m)
   two_worlds.run(play, except: ["POST /_calls/judging/show_words"], worlds => {
-    (id, Cast { ann, bo, cy, .. }, mo, admin) =
-      (started(6), Cast(), moderator("mo"), signed_in("admin"))
+    (id, Cast { admin, ann, bo, cy, .. }, mo) = (started(6), Cast(), moderator("mo"))
     _ = worlds.secretly_either(
       owner: ann,
       outsiders: [copy mo],
@@ -322,8 +321,7 @@ const only_for_admins = """
 fn set_up_users(name: Str) -> Customer {
   (user, signed_out, admin) = (joined(name), joined("old-{name}"), signed_in("admin"))
   expect signed_out.post("/_calls/sign_out", "").status() == 204
-  ((clerk, _), (leaver, leaver_id)) =
-    (invited("clerk-{name}", :moderator), invited("left-{name}", :moderator))
+  (clerk, (leaver, leaver_id)) = (moderator("clerk-{name}"), invited("left-{name}", :moderator))
   _ = clerk.send(Server.moderation.start("A Mistake", 2))
   clerk.send(Server.moderation.free(seen_by(clerk)))
   clerk.send(Server.moderation.delete(seen_by(clerk)))

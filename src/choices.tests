@@ -4,7 +4,6 @@ import server/scenarios { TestClient, wait }
 import ./main { play }
 import ./new_text { NewThread }
 import ./turns { Desk, Submission }
-import ./helpers/accounts { signed_in }
 import ./helpers/cast { Cast }
 import ./helpers/moves { add_passage, desk_of, report_and_strike, started }
 
@@ -41,7 +40,7 @@ fn Cast.come_back(
 
 // The third passage is struck and written afresh, and Cy claims the fourth on another device.
 fn Cast.rewrite_third(self, id: Str, opens: Str, resolves: Int? = none) {
-  report_and_strike(@cy, signed_in("admin"), id, 3)
+  report_and_strike(@cy, @admin, id, 3)
   wait(10s)
   add_passage(@ann, id, "Three.", opens, resolves)
   @cy.send(Server.turns.claim_story(id))
@@ -146,7 +145,7 @@ test "after any strike, a desk shows and resolves just the compulsory thread or 
 
     first = cast.begin_draft(id, pick else "")
     tab = cast.come_back(id, first, each(Whereabouts.open, :closed), () => {
-      report_and_strike(cast.cy, signed_in("admin"), id, struck)
+      report_and_strike(cast.cy, cast.admin, id, struck)
       if struck == 3 {
         write_next(cast.ann, id, "The boat", resolves_oldest: each(false, true))
         cast.cy.send(Server.turns.claim_story(id))
@@ -168,7 +167,7 @@ test "a thread is chosen for a writer just while it's compulsory" {
     first = cast.begin_draft(id, "")
     expect chosen_in(first) == ["The key"]
     tab = cast.come_back(id, first, each(Whereabouts.open, :closed, :offline), () => {
-      report_and_strike(cast.cy, signed_in("admin"), id, 2)
+      report_and_strike(cast.cy, cast.admin, id, 2)
     })
 
     expect tab.value("Your passage") == "He rowed out." and chosen_in(tab) == []

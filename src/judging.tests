@@ -4,7 +4,7 @@ import server/scenarios { TestClient, kill, start, wait }
 import ./main { play }
 import ./stories
 import ./turns
-import ./helpers/accounts { id_of, moderator, signed_in }
+import ./helpers/accounts { id_of, moderator }
 import ./helpers/cast { Cast }
 import ./helpers/moves { add_passage, first_case, seen_by, send_report, shut_out, started }
 
@@ -55,7 +55,7 @@ test "each reported passage is listed once, longest wait first, but not to its a
     send_report(cast.eve, tale, 2)
     wait(10s)
     expect tab.texts(css("nav .badge")) == ["3 waiting"]
-    expect signed_in("admin").send(Server.judging.waiting()) == 4
+    expect cast.admin.send(Server.judging.waiting()) == 4
     expect tab.texts(css(".subject a, .subject .detail"))
       == ["The Tale", "Passage 3", "The Key", "Passage 3", "The Tale", "Passage 2"]
     expect tab.texts(css(".author span"))
@@ -103,7 +103,7 @@ test "a moderator who asks gets just that passage and its thread, until its repo
 
 test "no dismissal, letting-in or restart lets a moderator claim a story that they've read in" {
   play(() => {
-    (Cast { ann, bo, cy, .. }, mo, admin) = (Cast(), moderator("mo"), signed_in("admin"))
+    (Cast { admin, ann, bo, cy, .. }, mo) = (Cast(), moderator("mo"))
     id = started(8)
     shut_out(id, mo, ann, cy)
     bo.send(Server.turns.claim_story(id))

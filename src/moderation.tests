@@ -4,7 +4,8 @@ import server/scenarios { TestClient, anonymous, kill, wait }
 import ./main { play }
 import ./people
 import ./turns
-import ./helpers/accounts { id_of, invited, joined, signed_in }
+import ./helpers/accounts { id_of, joined, moderator, signed_in }
+import ./helpers/cast { Cast }
 import ./helpers/moves {
   add_passage, claim_and_hand_back, ready_to_write, seen_by, shut_out, started,
 }
@@ -119,7 +120,7 @@ test "a writer who was away when their story was deleted finds their words" with
 
 test "a moderator sees where each story stands, frees one and deletes one" with test_tabs {
   play(() => {
-    ((mo, _), ann) = (invited("mo", :moderator), joined("ann"))
+    (mo, ann) = (moderator("mo"), joined("ann"))
     (held, done) = (started(12, "Held"), started(2, "Done"))
     add_passage(mo, held, "One.")
     add_passage(mo, done, "One.")
@@ -170,30 +171,15 @@ test "a moderator can tell which of two Anns holds a story, and a writer can't" 
 
 // ## Letting a writer back in
 
-// Bo is shut out of this story of eight passages.
-data Group {
-  id: Text,
-  admin: TestClient,
-  ann: TestClient,
-  bo: TestClient,
-  bo_id: Text,
-  cy: TestClient,
-}
-
-fn Group.new() -> Group {
-  (id, admin) = (started(8), signed_in("admin"))
-  (ann, bo, cy) = (joined("ann"), joined("bo"), joined("cy"))
-  shut_out(id, bo, ann, cy)
-  Group { id, admin, ann, bo, bo_id: id_of(admin, "bo"), cy }
-}
-
 fn is_kept_out(writer: TestClient, id: Str) -> Bool {
   writer.post_call(Server.turns.claim_story(id)).contains("seen_too_much")
 }
 
 test "a writer who is let back in plays by the usual rules, even after a restart" {
   play(() => {
-    Group { id, admin, ann, bo, bo_id, .. } = Group()
+    cast = Cast()
+    Cast { admin, ann, bo, .. } = cast
+    (id, bo_id) = (cast.bo_shut_out(), id_of(admin, "bo"))
     admin.send(Server.people.set_disabled(id_of(admin, "cy"), true))
     expect is_kept_out(bo, id)
     admin.send(Server.moderation.let_back_in(id, bo_id))
@@ -218,7 +204,9 @@ test "a writer who is let back in plays by the usual rules, even after a restart
 
 test "one more missed turn shuts a writer out again, and they can be let back in again" {
   play(() => {
-    Group { id, admin, bo, bo_id, cy, .. } = Group()
+    cast = Cast()
+    Cast { admin, bo, cy, .. } = cast
+    (id, bo_id) = (cast.bo_shut_out(), id_of(admin, "bo"))
     for author in [joined("di"), cy] {
       admin.send(Server.moderation.let_back_in(id, bo_id))
       claim_and_hand_back(bo, id)
@@ -230,9 +218,10 @@ test "one more missed turn shuts a writer out again, and they can be let back in
 
 test "two moderators who let a writer back in at once give one more chance" {
   play(() => {
-    Group { id, admin, bo, bo_id, cy, .. } = Group()
-    (moderators, letting_in) =
-      ([admin, invited("mo", :moderator).0], Server.moderation.let_back_in(id, bo_id))
+    cast = Cast()
+    Cast { admin, bo, cy, .. } = cast
+    (id, bo_id) = (cast.bo_shut_out(), id_of(admin, "bo"))
+    (moderators, letting_in) = ([admin, moderator("mo")], Server.moderation.let_back_in(id, bo_id))
     simulate(only: [], () => {
       replies = tasks.map_index(2, i => moderators[i].post_call(letting_in))
       expect replies.count(reply => reply.status() == 200) == 1
@@ -247,7 +236,9 @@ test "two moderators who let a writer back in at once give one more chance" {
 
 test "nobody is let back in who isn't shut out, or to a finished or deleted story" {
   play(() => {
-    Group { id, admin, ann, bo, bo_id, cy } = Group()
+    cast = Cast()
+    Cast { admin, ann, bo, cy, .. } = cast
+    (id, bo_id) = (cast.bo_shut_out(), id_of(admin, "bo"))
     for other_id in [id_of(admin, "ann"), "nobody"] {
       expect admin.send(Server.moderation.let_back_in(id, other_id)) fails e
         and e.code == "not_shut_out"
@@ -268,8 +259,7 @@ test "nobody is let back in who isn't shut out, or to a finished or deleted stor
 
 test "only another moderator lets an admin back in" {
   play(() => {
-    (id, admin, ann, (mo, _)) =
-      (started(8), signed_in("admin"), joined("ann"), invited("mo", :moderator))
+    (id, admin, ann, mo) = (started(8), signed_in("admin"), joined("ann"), moderator("mo"))
     shut_out(id, admin, ann, mo)
     letting_in = Server.moderation.let_back_in(id, id_of(admin, "admin"))
     expect admin.send(letting_in) fails e and e.kind is :forbidden
@@ -283,9 +273,10 @@ test "only another moderator lets an admin back in" {
 test "of two moderators who see that Bo is shut out, only the first lets him back in"
     with test_tabs {
   play(() => {
-    Group { id, admin, ann, bo, cy, .. } = Group()
-    (first, second) =
-      (admin.open_tab("/moderate"), invited("mo", :moderator).0.open_tab("/moderate"))
+    cast = Cast()
+    Cast { admin, ann, bo, cy, .. } = cast
+    id = cast.bo_shut_out()
+    (first, second) = (admin.open_tab("/moderate"), moderator("mo").open_tab("/moderate"))
     button = "Let back in: bo@example.com, to The Key"
     expect first.texts(css(".shut-out span")) == ["bo", "bo@example.com"]
     first.click(button)
@@ -315,7 +306,9 @@ test "of two moderators who see that Bo is shut out, only the first lets him bac
 test "a shut-out admin has no button for herself, and letting in another leaves her out"
     with test_tabs {
   play(() => {
-    Group { id, admin, ann, cy, .. } = Group()
+    cast = Cast()
+    Cast { admin, ann, cy, .. } = cast
+    id = cast.bo_shut_out()
     for author in [cy, ann] {
       claim_and_hand_back(admin, id)
       add_passage(author, id, "More.")

@@ -1,11 +1,10 @@
 // Some calls here are written out as JSON, since the page's types wouldn't let them be made.
 import test_tabs { css }
-import server/scenarios { Reply, anonymous, checkpoint }
+import server/scenarios { Reply, anonymous }
 import ./main { play }
-import ./reset
 import ./stories
 import ./turns
-import ./helpers/accounts { joined, mailed_code, signed_in }
+import ./helpers/accounts { joined, signed_in, with_new_password }
 import ./helpers/moves { started }
 
 with scenarios
@@ -69,11 +68,7 @@ test "a story that was saved with nothing to see can be finished and read" with 
     bo.click("Finish the tale")
     expect bo.texts(css(".tale .prose")) == ["\u{200E}", "The end."]
 
-    // In a test, no password matches a hash that a real server made.
-    since = checkpoint()
-    anonymous().send(Server.reset.send_link("ann@example.com"))
-    anonymous().send(Server.reset.set_password(mailed_code("ann", since), "a-password"))
-    ann = signed_in("ann").open_tab("/tales")
+    ann = with_new_password("ann").open_tab("/tales")
     ann.click("Read it")
     expect ann.texts(css("h1")) == ["\u{200E}"]
     expect ann.texts(css(".tale .prose")) == ["\u{200E}", "The end."]

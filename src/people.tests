@@ -1,11 +1,13 @@
 import tasks
 import test_tabs { css }
-import server/scenarios { TestClient, anonymous, checkpoint, kill, move_clock, start }
+import server/scenarios { TestClient, checkpoint, kill, move_clock, start }
 import ./main { play }
 import ./people
-import ./reset
 import ./roles { Role }
-import ./helpers/accounts { id_of, invited, joined, mailed_code, signed_in, with_new_password }
+import ./helpers/accounts {
+  accept, id_of, invited, joined, listed_person, mailed_code, moderator, send_invitation, signed_in,
+  with_new_password,
+}
 
 test "an admin invites someone as a moderator, demotes them, and disables them"
     with scenarios, test_tabs {
@@ -16,7 +18,7 @@ test "an admin invites someone as a moderator, demotes them, and disables them"
     office.type("Their email", "ann@example.com")
     office.type("Their role", "moderator")
     office.click("Invite")
-    anonymous().send(Server.reset.set_password(mailed_code("ann", since), "a-password"))
+    expect accept(mailed_code("ann", since))
 
     ann = signed_in("ann")
     expect ann.send(Server.people.list()).size == 2
@@ -32,9 +34,8 @@ test "an admin invites someone as a moderator, demotes them, and disables them"
 
 test "a moderator invites a writer, and disables them" with scenarios {
   play(() => {
-    ((mo, _), since) = (invited("mo", :moderator), checkpoint())
-    mo.send(Server.people.invite("ann", "ann@example.com", :writer))
-    anonymous().send(Server.reset.set_password(mailed_code("ann", since), "a-password"))
+    mo = moderator("mo")
+    expect accept(send_invitation(mo, "ann"))
     ann = signed_in("ann")
     expect not ann.send(Server.account.is_moderator())
     mo.send(Server.people.set_disabled(id_of(mo, "ann"), true))
@@ -44,7 +45,7 @@ test "a moderator invites a writer, and disables them" with scenarios {
 
 test "moderators can't give a role, or change their equals or an admin" with scenarios {
   play(() => {
-    ((ann, _), _) = (invited("ann", :moderator), invited("bo", :moderator))
+    (ann, _) = (moderator("ann"), moderator("bo"))
     inviting = Server.people.invite("cy", "cy@example.com", :moderator)
     expect ann.send(inviting) fails e and e.kind is :forbidden
     for person in ann.send(Server.people.list()) {
@@ -64,24 +65,6 @@ test "an admin can disable another, even the first, but not themselves" with sce
 
 // ## Invitations whose senders lose their standing
 
-// Returns the code in the link.
-fn send_invitation(staff: TestClient, name: Str, role: Role = :writer) -> Text {
-  since = checkpoint()
-  staff.send(Server.people.invite(name, "{name}@example.com", role))
-  mailed_code(name, since)
-}
-
-// Returns false if the link is refused.
-fn accept(code: Str) -> Bool {
-  reply = anonymous().post_call(Server.reset.set_password(code, "a-password"))
-  expect reply.status() == 200 or reply.contains("bad-link")
-  reply.status() == 200
-}
-
-fn listed(staff: TestClient, name: Str) -> Person? {
-  staff.send(Server.people.list()).first_where(it => it.email == "{name}@example.com")
-}
-
 test "a withdrawn invitation's link is refused, and its address can join as a writer"
     with scenarios, test_tabs {
   play(() => {
@@ -92,7 +75,7 @@ test "a withdrawn invitation's link is refused, and its address can join as a wr
     office.click("Withdraw invitation")
     expect not office.is_visible("di@example.com") and not accept(code)
     _ = joined("di")
-    expect listed(admin, "di")?.role == Role.writer
+    expect listed_person(admin, "di")?.role == Role.writer
   })
 }
 
@@ -114,7 +97,7 @@ test "disabling someone withdraws just their own unaccepted invitations, for goo
     expect not accept(a)
 
     _ = joined("a")
-    expect listed(admin, "a")?.role == Role.writer
+    expect listed_person(admin, "a")?.role == Role.writer
     expect signed_in("b").send(Server.account.my_name()) == "b"
     _ = with_new_password("b")
     expect accept(c)
@@ -130,7 +113,7 @@ test "lowering a role withdraws the invitations that they sent last, and raising
     d = send_invitation(admin, "d", :moderator)
     admin.send(Server.people.set_role(mo_id, :moderator))
     expect not accept(a)
-    expect accept(d) and listed(admin, "d")?.role == Role.moderator
+    expect accept(d) and listed_person(admin, "d")?.role == Role.moderator
 
     e = send_invitation(signed_in("mo"), "e")
     admin.send(Server.people.set_role(mo_id, :admin))
@@ -197,7 +180,7 @@ fn Office.end_all_from(edit self, sender: Sender) {
 
 // This leaves out the invitations that a sender isn't allowed to make.
 fn Office.invite(edit self, admin: TestClient, sender: Sender, guest: Guest, role: Role) {
-  outranks = listed(admin, guest.name)?.role is none | some(:writer)
+  outranks = listed_person(admin, guest.name)?.role is none | some(:writer)
   is_admin = @roles.get(sender) == Role.admin
   is_allowed = is_admin or (@roles.get(sender) == Role.moderator and outranks)
   if not is_allowed or @members.has(guest) { return }
@@ -246,7 +229,7 @@ test "whatever happens to the staff, a link works just if its sender has kept th
       office.undergo(admin, event)
       for other in Guest.all {
         is_listed = office.pending.has(other) or office.members.has(other)
-        expect (listed(admin, other.name) is not none) == is_listed
+        expect (listed_person(admin, other.name) is not none) == is_listed
       }
     }
 
@@ -268,7 +251,7 @@ test "an invitation that's sent just as its sender loses their standing doesn't 
         admin.post_call(removal)
       })
 
-      expect replies[1].status() == 200 and listed(admin, "a") is none
+      expect replies[1].status() == 200 and listed_person(admin, "a") is none
     })
   })
 }
@@ -286,7 +269,7 @@ test "a link that's used just as its sender is disabled either makes a member or
       })
 
       expect worked[1]
-      expect listed(admin, "a")?.is_invited == if worked[0] { some(false) } else { none }
+      expect listed_person(admin, "a")?.is_invited == if worked[0] { some(false) } else { none }
     })
   })
 }

@@ -4,7 +4,6 @@ import server/scenarios { TestClient }
 import ./main { play }
 import ./moderation
 import ./turns
-import ./helpers/accounts { signed_in }
 import ./helpers/cast { Cast }
 import ./helpers/moves { seen_by, send_report }
 
@@ -26,7 +25,7 @@ test "only the holder reports the last passage, and only once, and the game goes
   play(() => {
     cast = Cast()
     id = cast.spam_at_end()
-    for other in [copy cast.ann, copy cast.eve, signed_in("admin")] {
+    for other in [copy cast.ann, copy cast.eve, copy cast.admin] {
       expect report_all(other, id) == []
     }
 
@@ -52,7 +51,7 @@ test "a finished tale's authors report each other's passages, and nobody else do
     cast = Cast()
     id = cast.spam_in_tale()
     expect report_all(cast.ann, id) == [1, 3] and report_all(cast.bo, id) == [1, 2]
-    expect report_all(cast.cy, id) == [] and report_all(signed_in("admin"), id) == []
+    expect report_all(cast.cy, id) == [] and report_all(cast.admin, id) == []
   })
 }
 
@@ -70,10 +69,10 @@ test "a writer who reports a passage twice at once has reported it once" {
 
 test "deleting a story removes its reports, and no others" {
   play(() => {
-    (cast, admin) = (Cast(), signed_in("admin"))
+    cast = Cast()
     send_report(cast.ann, cast.spam_in_tale(), 1)
     send_report(cast.cy, cast.spam_at_end(), 3)
-    admin.send(Server.moderation.delete(seen_by(admin)))
+    cast.admin.send(Server.moderation.delete(seen_by(cast.admin)))
     expect scenarios.stored_rows("cases").size == 1 and scenarios.stored_rows("reported").size == 1
   })
 }

@@ -11,7 +11,7 @@ import ./tales
 import ./turns
 import ./helpers/accounts { joined, signed_in }
 import ./helpers/cast { Cast }
-import ./helpers/moves { add_passage, first_case, seen_by, send_report, started }
+import ./helpers/moves { add_passage, first_case, report_and_strike, seen_by, send_report, started }
 
 with scenarios, test_tabs
 
@@ -69,7 +69,7 @@ test "anyone finds a finished tale by its title, but only its authors by its wor
     cast = Cast()
     _ = cast.spam_in_tale()
     expect found_by(cast.ann, "t") == ["The Tale, 2: Two."]
-    for outsider in [copy cast.cy, signed_in("admin")] {
+    for outsider in [copy cast.cy, copy cast.admin] {
       expect found_by(outsider, "t") == ["The Tale"] and found_by(outsider, "pills") == []
     }
   })
@@ -77,14 +77,17 @@ test "anyone finds a finished tale by its title, but only its authors by its wor
 
 test "a moderator doesn't find reported words, and nobody finds struck ones" {
   play(() => {
-    (cast, admin) = (Cast(), signed_in("admin"))
+    cast = Cast()
     id = cast.spam_in_tale()
     send_report(cast.ann, id, 1)
-    admin.send(Server.judging.show_words(first_case(admin)))
-    expect found_by(admin, "pills") == []
+    cast.admin.send(Server.judging.show_words(first_case(cast.admin)))
+    expect found_by(cast.admin, "pills") == []
     expect found_by(cast.eve, "pills") == ["The Tale, 1: Cheap pills!"]
-    admin.send(Server.judging.strike(first_case(admin)))
-    for reader in [copy cast.ann, copy cast.eve, admin] { expect found_by(reader, "pills") == [] }
+    cast.admin.send(Server.judging.strike(first_case(cast.admin)))
+    for reader in [copy cast.ann, copy cast.eve, copy cast.admin] {
+      expect found_by(reader, "pills") == []
+    }
+
     expect found_by(cast.eve, "two") == ["The Tale, 2: Two."]
   })
 }
@@ -102,13 +105,12 @@ test "writing in a story brings it to the top, but claiming it doesn't" {
 
 test "a passage that's taken back no longer brings its story to the top" {
   play(() => {
-    (cast, admin) = (Cast(), signed_in("admin"))
+    cast = Cast()
     (id, _) = (started(4, "Round 1"), started(4, "Round 2"))
     add_passage(cast.eve, id, "Cheap pills!")
     expect found_by(cast.ann, "round") == ["Round 1", "Round 2"]
     cast.cy.send(Server.turns.claim_story(id))
-    send_report(cast.cy, id, 1)
-    admin.send(Server.judging.strike(first_case(admin)))
+    report_and_strike(cast.cy, cast.admin, id, 1)
     expect found_by(cast.ann, "round") == ["Round 2", "Round 1"]
   })
 }
@@ -148,7 +150,7 @@ fn look_for(tab: BrowserTab, text: Str) -> List<Text> {
 const none_found: List<Text> = ["No story matches."]
 const one_found = "1 story matches."
 
-// The next four are the ticket's cases 1 to 4, which share a site.
+// The next four are the steps of one scene, and each goes on from the stories that are there.
 fn find_new_tale(ann: TestClient, bo: TestClient) {
   id = started(3, "The Lighthouse Keeper")
   add_passage(ann, id, "Mara found the lamp room locked.", opens: "The missing key")
@@ -345,11 +347,10 @@ test "while a search is unanswered, no story is listed for text that it doesn't 
 
 test "words that are struck leave the results that are on a screen" {
   play(() => {
-    (cast, admin) = (Cast(), signed_in("admin"))
+    cast = Cast()
     (id, tab) = (cast.spam_at_end(), cast.eve.open_tab("/"))
     expect look_for(tab, "cheap") == [one_found, "The Key", "Passage 3", "Cheap pills!"]
-    send_report(cast.cy, id, 3)
-    admin.send(Server.judging.strike(first_case(admin)))
+    report_and_strike(cast.cy, cast.admin, id, 3)
     expect becomes_true(10s, () => results_in(tab) == none_found)
   })
 }

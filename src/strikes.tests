@@ -55,7 +55,7 @@ test "a struck last passage is taken back, with the claim that followed it, even
 test "a late strike spares the passage that was written in the struck one's place" {
   play(() => {
     (cast, mo, max) = (Cast(), moderator("mo"), moderator("max"))
-    Cast { ann, bo, cy, eve } = cast
+    Cast { ann, bo, cy, eve, .. } = cast
     id = cast.spam_at_end()
     send_report(cy, id, 3)
     striking = Server.judging.strike(first_case(max))

@@ -6,7 +6,7 @@ import ./main { play }
 import ./moderation
 import ./stories
 import ./helpers/accounts { joined, signed_in }
-import ./helpers/moves { add_passage, desk_of, ready_to_write, seen_by, started }
+import ./helpers/moves { add_passage, desk_of, ready_to_write, seen_by, standing, started }
 
 with scenarios
 
@@ -263,10 +263,6 @@ test "a writer follows on from the last passage, and chooses a thread" with test
   })
 }
 
-fn passages_in(reader: TestClient, id: Str) -> Int {
-  reader.send(Server.stories.progress(id)).summary.written
-}
-
 const enter_keys: List<Text> = ["enter", "shift+enter", "ctrl+enter", "alt+enter", "meta+enter"]
 
 test "Enter in a thread's field sends nothing, whatever is held with it" with test_tabs {
@@ -278,19 +274,19 @@ test "Enter in a thread's field sends nothing, whatever is held with it" with te
     tab.type("Open a thread", "Who knock")
     for key in enter_keys {
       tab.press_in("Open a thread", key)
-      expect passages_in(bo, id) == 1
+      expect standing(bo, id) == (1, 1, some("bo"))
     }
 
     tab.click("The key")
     for key in enter_keys {
       tab.press_in("The key", key)
-      expect passages_in(bo, id) == 1
+      expect standing(bo, id) == (1, 1, some("bo"))
     }
 
     expect tab.value("Your passage") == "She opened the door and"
     expect tab.value("Open a thread") == "Who knock" and tab.is_checked("The key")
     tab.press_in("Pass it on", "enter")
-    expect passages_in(bo, id) == 2
+    expect standing(bo, id).0 == 2
   })
 }
 
@@ -301,9 +297,9 @@ test "Shift+Enter on the compulsory thread doesn't finish the tale" with test_ta
     tab = at_desk(bo, id)
     tab.type("Your ending", "She opened the door and")
     tab.press_in("The key", "shift+enter")
-    expect passages_in(bo, id) == 1
+    expect standing(bo, id) == (1, 1, some("bo"))
     tab.press_in("Finish the tale", "space")
-    expect passages_in(bo, id) == 2
+    expect standing(bo, id).0 == 2
   })
 }
 
@@ -320,7 +316,7 @@ test "no key on any of the desk's other controls sends the passage" with test_ta
       for key in enter_keys + ["ctrl+shift+enter", "space", "shift+space"] {
         tab.press(key)
         tab.press("escape")  // The key may have opened a menu.
-        expect passages_in(bo, id) == 1
+        expect standing(bo, id) == (1, 1, some("bo"))
       }
 
       tab.press("tab")
@@ -328,9 +324,9 @@ test "no key on any of the desk's other controls sends the passage" with test_ta
 
     // A browser may submit a form by itself, as at a phone's Go key.
     tab.fire_event(css(".desk"), "submit")
-    expect passages_in(bo, id) == 1
+    expect standing(bo, id) == (1, 1, some("bo"))
     tab.press("enter")
-    expect passages_in(bo, id) == 2
+    expect standing(bo, id).0 == 2
   })
 }
 

@@ -5,7 +5,7 @@ import server/scenarios {
 }
 import ../../share/joining { anyone_may_join }
 import ../account
-import ../people
+import ../people { Person }
 import ../reset
 import ../roles { Role }
 
@@ -70,17 +70,34 @@ pub fn with_new_password(name: Str) -> TestClient {
 
 // ## Invitations
 
+// Returns the code in the link.
+pub fn send_invitation(staff: TestClient, name: Str, role: Role = :writer) -> Text {
+  since = checkpoint()
+  staff.send(Server.people.invite(name, "{name}@example.com", role))
+  mailed_code(name, since)
+}
+
+// Returns false if the link is refused.
+pub fn accept(code: Str) -> Bool {
+  reply = anonymous().post_call(Server.reset.set_password(code, "a-password"))
+  expect reply.status() == 200 or reply.contains("bad-link")
+  reply.status() == 200
+}
+
 // Returns someone whom the admin has invited, and their account's id.
 pub fn invited(name: Str, role: Role = :writer) -> (TestClient, Text) {
-  (admin, since) = (signed_in("admin"), checkpoint())
-  admin.send(Server.people.invite(name, "{name}@example.com", role))
-  anonymous().send(Server.reset.set_password(mailed_code(name, since), "a-password"))
+  admin = signed_in("admin")
+  expect accept(send_invitation(admin, name, role))
   (signed_in(name), id_of(admin, name))
 }
 
-pub fn id_of(staff: TestClient, name: Str) -> Text {
-  everyone = staff.send(Server.people.list())
-  copy (everyone.first_where(it => it.email == "{name}@example.com") else panic("not listed")).id
+pub fn moderator(name: Str) -> TestClient { invited(name, :moderator).0 }
+
+// Their row on the People screen.
+pub fn listed_person(staff: TestClient, name: Str) -> Person? {
+  staff.send(Server.people.list()).first_where(it => it.email == "{name}@example.com")
 }
 
-pub fn moderator(name: Str) -> TestClient { invited(name, :moderator).0 }
+pub fn id_of(staff: TestClient, name: Str) -> Text {
+  listed_person(staff, name)?.id else panic("they aren't listed")
+}

@@ -2,14 +2,26 @@
 import server/scenarios { TestClient }
 import ../tales
 import ../turns
-import ./accounts { joined }
-import ./moves { add_passage, started }
+import ./accounts { joined, signed_in }
+import ./moves { add_passage, shut_out, started }
 
-// The writers of the three stories below, in each of which Eve has written spam.
-pub data Cast { ann: TestClient, bo: TestClient, cy: TestClient, eve: TestClient }
+// The people in the stories below. Where there's spam, Eve has written it.
+pub data Cast {
+  admin: TestClient,
+  ann: TestClient,
+  bo: TestClient,
+  cy: TestClient,
+  eve: TestClient,
+}
 
 pub fn Cast.new() -> Cast {
-  Cast { ann: joined("ann"), bo: joined("bo"), cy: joined("cy"), eve: joined("eve") }
+  Cast {
+    admin: signed_in("admin"),
+    ann: joined("ann"),
+    bo: joined("bo"),
+    cy: joined("cy"),
+    eve: joined("eve"),
+  }
 }
 
 // Cy holds the fourth passage of six.
@@ -38,5 +50,12 @@ pub fn Cast.spam_in_tale(self) -> Text {
   add_passage(@ann, id, "Two.", resolves: 1)
   add_passage(@bo, id, "Three.")
   @bo.send(Server.tales.set_applause(id, 1, true))
+  id
+}
+
+// Five passages of eight are written, the last by Ann.
+pub fn Cast.bo_shut_out(self) -> Text {
+  id = started(8)
+  shut_out(id, @bo, @ann, @cy)
   id
 }
