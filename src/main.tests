@@ -1,9 +1,13 @@
-// Scenes run the real main on a simulated network, disk and clock.
+// Scenes run the real main on a simulated network, disk and clock. Their helpers are in helpers/.
 import server/scenarios
-import ./helpers/accounts { joined }  // so that stet eval has it
+import ./helpers/accounts { joined, signed_in }  // so that stet eval has them
+import ./helpers/moves { add_passage, started }  // and these
 
-// Starts the server and runs a scene. `files` are on its disk from the start.
-pub fn play(files: [(Str, [u8])] = [], scene: fn()) {
+// Starts the server and runs a scene. `stet eval` only finds this if a scene is all that it takes.
+pub fn play(scene: fn()) { play_on([], scene) }
+
+// The same, with these files in the server's data folder.
+pub fn play_on(saved: [(Str, [u8])], scene: fn()) {
   settings: [Str] = [
     "ADMIN_EMAIL=admin@example.com",
     "ADMIN_PASSWORD=a-password",
@@ -12,5 +16,7 @@ pub fn play(files: [(Str, [u8])] = [], scene: fn()) {
     "SITE_URL=https://app.example",
   ]
 
+  paths = saved.map(((name, _)) => "data/{name}")
+  files = List.filled_by(saved.size, i => (paths[i][..], saved[i].1))
   scenarios.run(main, settings: settings, files: files, scene)
 }

@@ -1,11 +1,12 @@
 // Some calls here are written out as JSON, since the page's types wouldn't let them be made.
 import test_tabs { css }
 import server/scenarios { Reply, anonymous }
-import ./main { play }
+import ./main { play, play_on }
 import ./stories
 import ./turns
 import ./helpers/accounts { joined, signed_in, with_new_password }
 import ./helpers/moves { started }
+import ./helpers/old_data
 
 with scenarios
 
@@ -54,13 +55,9 @@ test "the server itself refuses illegible titles and pen names" {
 }
 
 // ## Text that was saved before it had to show
-// An earlier release wrote these files. They have one story of two passages. Its title, its first
-// passage, that one's thread and the pen name of its author, ann@example.com, are each just U+200E.
-const old_header: [u8] = embed "../test/old_data/state.0"
-const old_journal: [u8] = embed "../test/old_data/state.1"
 
 test "a story that was saved with nothing to see can be finished and read" with test_tabs {
-  play(files: [("data/state.0", old_header), ("data/state.1", old_journal)], () => {
+  play_on(old_data.before_legible_text, () => {
     bo = joined("bo").open_tab("/")
     bo.click(css("#waiting button"))
     expect bo.texts(css(".last-passage .prose, .thread strong")) == ["\u{200E}", "\u{200E}"]

@@ -1,13 +1,14 @@
 import tasks
 import test_tabs { css }
 import server/scenarios { TestClient, checkpoint, kill, move_clock, start }
-import ./main { play }
+import ./main { play, play_on }
 import ./people
 import ./roles { Role }
 import ./helpers/accounts {
   accept, id_of, invited, joined, listed_person, mailed_code, moderator, send_invitation, signed_in,
   with_new_password,
 }
+import ./helpers/old_data
 
 test "an admin invites someone as a moderator, demotes them, and disables them"
     with scenarios, test_tabs {
@@ -121,30 +122,24 @@ test "lowering a role withdraws the invitations that they sent last, and raising
   })
 }
 
-// The last release that didn't save senders wrote these files, 52 days before a scene starts. Mo,
-// an admin, has invited a@example.com as an admin.
-const old_header: [u8] = embed "../test/data_before_senders/state.0"
-const old_journal: [u8] = embed "../test/data_before_senders/state.1"
-const old_code = "eefb6148569832dfe87fb0db83ad234n"
-
 test "an invitation whose sender isn't known stands, unless it has been sent again" with scenarios {
-  play(files: [("data/state.0", old_header), ("data/state.1", old_journal)], () => {
+  play_on(old_data.before_senders, () => {
     move_clock(-24h * 51)
     (admin, is_sent_again) = (with_new_password("admin"), each(false, true))
-    code = if is_sent_again { send_invitation(with_new_password("mo"), "a") } else { old_code }
+    code = if is_sent_again {
+      send_invitation(with_new_password("mo"), "a")
+    } else {
+      old_data.code_before_senders
+    }
+
     admin.send(Server.people.set_disabled(id_of(admin, "mo"), true))
     expect accept(code) != is_sent_again
   })
 }
 
-// The last release that called revocations demotions wrote these files, on the same day. Mo, an
-// admin, was disabled and enabled, and then invited a@example.com as an admin.
-const counted_state_0: [u8] = embed "../test/data_before_revocations/state.0"
-const counted_state_1: [u8] = embed "../test/data_before_revocations/state.1"
-
 test "an invitation that was saved with its sender's count works until they're disabled again"
     with scenarios {
-  play(files: [("data/state.0", counted_state_0), ("data/state.1", counted_state_1)], () => {
+  play_on(old_data.before_revocations, () => {
     move_clock(-24h * 51)
     (admin, is_disabled) = (with_new_password("admin"), each(false, true))
     expect scenarios.stored_rows("demotions").size == 1
@@ -152,7 +147,7 @@ test "an invitation that was saved with its sender's count works until they're d
       admin.send(Server.people.set_disabled(id_of(admin, "mo"), true))
     }
 
-    expect accept("87e27dd3392e995a8fb4a9b208a0d39n") != is_disabled
+    expect accept(old_data.code_before_revocations) != is_disabled
   })
 }
 

@@ -3,7 +3,7 @@ import tasks
 import test_tabs { css }
 import server/scenarios { TestClient, kill, start, wait }
 import ./judging { CaseKey }
-import ./main { play }
+import ./main { play, play_on }
 import ./moderation
 import ./stories
 import ./tales
@@ -13,6 +13,7 @@ import ./helpers/cast { Cast }
 import ./helpers/moves {
   add_passage, desk_of, first_case, report_and_strike, seen_by, send_report, standing, started,
 }
+import ./helpers/old_data
 
 with scenarios
 
@@ -322,13 +323,9 @@ test "a holder who was away when a thread stopped being compulsory can go on wit
 }
 
 // ## Data from before there were reports
-// The last release without them wrote these files. Ann and Bo have finished a tale. Bo also holds
-// passage 4 of another story, to which he was let back in after missing passages 2 and 3.
-const old_header: [u8] = embed "../test/data_before_reports/state.0"
-const old_journal: [u8] = embed "../test/data_before_reports/state.1"
 
 test "an old tale, hold and letting-in are as they were, and old passages can be struck" {
-  play(files: [("data/state.0", old_header), ("data/state.1", old_journal)], () => {
+  play_on(old_data.before_reports, () => {
     (admin, bo) = (with_new_password("admin"), with_new_password("bo"))
     [held, finished] = admin.send(Server.moderation.list()) else panic("there are two stories")
     (id, reading) = (held.status.id, Server.tales.read(finished.status.id))
