@@ -1,6 +1,6 @@
 // What becomes of the thread that a draft has chosen, when a strike changes the desk under it.
 import test_tabs { BrowserTab, css }
-import server/scenarios { TestClient, wait }
+import server/scenarios { TestClient, kill, start, wait }
 import ./main { play }
 import ./new_text { NewThread }
 import ./turns { Desk, Submission }
@@ -34,7 +34,7 @@ fn Cast.come_back(
   change()
   if whereabouts is :closed { return @cy.open_tab("/stories/{id}") }
   tab.set_network(:ok)
-  wait(1m)
+  wait(if whereabouts is :offline { 1m } else { 10s })
   tab
 }
 
@@ -52,10 +52,11 @@ fn chosen_in(tab: BrowserTab) -> List<Text> {
 
 // Passes the draft on, and returns the threads that the next writer gets.
 fn Cast.pass_on(self, id: Str, tab: BrowserTab) -> List<Text> {
+  number = desk_of(@cy, id).number
   tab.click("Pass it on")
   @bo.send(Server.turns.claim_story(id))
   desk = desk_of(@bo, id)
-  expect desk.last_passage == "He rowed out."
+  expect desk.number == number + 1 and desk.last_passage == "He rowed out."
   desk.threads.map(thread => thread.text)
 }
 
@@ -85,6 +86,29 @@ test "the choice of a struck thread doesn't pass to the one that's opened in its
     tab = cast.come_back(id, first, whereabouts, () => cast.rewrite_third(id, opens: fresh))
     expect tab.value("Your passage") == "He rowed out." and chosen_in(tab) == []
     expect cast.pass_on(id, tab) == ["The key", fresh]
+  })
+}
+
+test "a struck thread that was chosen is named among the unsent words, and not at the next turn" {
+  play(() => {
+    cast = Cast()
+    id = cast.spam_at_end()
+    tab = cast.begin_draft(id, "Buy pills")
+    report_and_strike(cast.cy, cast.admin, id, 3)
+    kill()
+    start([])
+    wait(1m)
+    expect tab.is_visible("2 of 6 passages") and tab.is_visible("He rowed out.")
+
+    // The draft on his own device quotes the thread that he chose. Nothing else names it.
+    quoted = "Resolve a thread\nBuy pills\n[Discard]"
+    expect tab.screen().contains(quoted) and not tab.screen().replace(quoted, "").contains("pills")
+
+    add_passage(cast.ann, id, "Three.", resolves: 1)
+    wait(10s)
+    tab.click("Claim The Key")
+    expect tab.value("Your passage") == "He rowed out." and not tab.screen().contains("pills")
+    expect cast.pass_on(id, tab) == []
   })
 }
 
@@ -159,19 +183,23 @@ test "after any strike, a desk shows and resolves just the compulsory thread or 
   })
 }
 
-test "a thread is chosen for a writer just while it's compulsory" {
+test "a thread is chosen for a writer just while it's compulsory, whichever thread is struck" {
   set_time_limit(2m)
   play(() => {
     cast = Cast()
     id = cast.spam_in_middle()
     first = cast.begin_draft(id, "")
     expect chosen_in(first) == ["The key"]
+    (struck, left) = each((1, "Buy pills"), (2, "The key"))
     tab = cast.come_back(id, first, each(Whereabouts.open, :closed, :offline), () => {
-      report_and_strike(cast.cy, cast.admin, id, 2)
+      report_and_strike(cast.cy, cast.admin, id, struck)
     })
 
-    expect tab.value("Your passage") == "He rowed out." and chosen_in(tab) == []
-    expect cast.pass_on(id, tab) == ["The key"]
+    expect tab.texts(css(".thread strong")) == [left] and chosen_in(tab) == []
+    expect not tab.screen().contains("The ending is near")
+    expect tab.value("Your passage") == "He rowed out."
+    expect cast.pass_on(id, tab) == [left]
+    expect tab.texts(css(".legs .prose"))[struck - 1] == "Struck by a moderator"
   })
 }
 

@@ -1,4 +1,5 @@
-// What a strike does to a story, its writers and its readers.
+// What a strike does to a story, its writers and its readers. choices.tests has what it does to the
+// thread that a draft has chosen.
 import tasks
 import test_tabs { css }
 import server/scenarios { TestClient, kill, start, wait }
@@ -233,7 +234,6 @@ test "a moderator strikes after confirming, and the holder is offered their unse
     id = cast.spam_at_end()
     desk = cast.cy.open_tab("/stories/{id}")
     desk.type("Your passage", "Hard-won words.")
-    desk.click("Buy pills")
     send_report(cast.cy, id, 3)
     tab = moderator("mo").open_tab("/moderate")
     tab.click("Strike: passage 3 of The Key")
@@ -247,17 +247,7 @@ test "a moderator strikes after confirming, and the holder is offered their unse
     start([])
     wait(1m)
     expect desk.is_visible("2 of 6 passages") and desk.is_visible("Hard-won words.")
-
-    // The draft on his own device quotes the thread that he chose. Nothing else names it.
-    expect not desk.screen().replace("Resolve a thread\nBuy pills\n[Discard]", "").contains("pills")
-
-    // When his turn comes again, his draft no longer resolves the thread that's gone.
-    add_passage(cast.ann, id, "Three.", resolves: 1)
-    wait(10s)
-    desk.click("Claim The Key")
-    expect desk.value("Your passage") == "Hard-won words." and not desk.screen().contains("pills")
-    desk.click("Pass it on")
-    expect standing(cast.cy, id) == (4, 0, none)
+    expect not desk.screen().contains("pills")
   })
 }
 
@@ -282,43 +272,6 @@ test "a question that was left open doesn't strike the next passage to be report
     }
 
     expect on_desk(cast.cy, id) == ["Three.", "The key"]
-  })
-}
-
-test "a holder goes on writing when a thread is struck, even the one that they'd chosen"
-    with test_tabs {
-  play(() => {
-    cast = Cast()
-    id = cast.spam_in_middle()
-    tab = cast.cy.open_tab("/stories/{id}")
-    tab.type("Your passage", "Four.")
-    expect tab.is_checked("The key")
-    (number, left) = each((1, "Buy pills"), (2, "The key"))
-    report_and_strike(cast.cy, moderator("mo"), id, number)
-    wait(10s)
-    expect tab.texts(css(".thread strong")) == [left]
-    expect not tab.screen().contains("The ending is near")
-    expect not tab.is_checked(left)
-    tab.click("Pass it on")
-    expect standing(cast.cy, id) == (4, 1, none)
-    expect tab.texts(css(".legs .prose"))[number - 1] == "Struck by a moderator"
-  })
-}
-
-test "a holder who was away when a thread stopped being compulsory can go on with their draft"
-    with test_tabs {
-  play(() => {
-    cast = Cast()
-    id = cast.spam_in_middle()
-    first = cast.cy.open_tab("/stories/{id}")
-    first.type("Your passage", "Four.")
-    wait(5s)
-    first.close()
-    report_and_strike(cast.cy, moderator("mo"), id, 1)
-    tab = cast.cy.open_tab("/stories/{id}")
-    expect tab.value("Your passage") == "Four."
-    tab.click("Pass it on")
-    expect standing(cast.cy, id) == (4, 1, none)
   })
 }
 
