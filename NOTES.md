@@ -21,9 +21,6 @@ Other rules:
 This must always hold:
 - Disabling someone or lowering their role withdraws, for good, just the invitations that they sent and that haven't been accepted. An address that was invited more than once counts as invited by whoever did so last, and an invitation that was saved without its sender counts as nobody's.
 
-Other rules:
-- Up to 10,000 of those are removed at once. Any more are refused too, but stay listed and hold their addresses until they're withdrawn, or their sender is disabled again.
-
 ### Secrets
 These must always hold:
 - Until the end, a writer can read only their own passages, and the last passage and open threads of the story that they hold. A moderator can read no more than that, apart from what they've been shown of an open report. No reply or refusal depends on any other words.
@@ -41,7 +38,6 @@ These must always hold:
 - A passage that isn't struck keeps its words, its author and its place. A finished tale stays finished, and is never deleted.
 
 Other rules:
-- A story has 2 to 40 passages, and turns of 15 minutes, an hour or a day.
 - For its first minute, a story is said to have been passed on "just now".
 
 ### Turns
@@ -86,8 +82,6 @@ This must always hold:
 
 Other rules:
 - A compulsory thread is chosen for the writer just while it's compulsory. Otherwise their own choice stands for as long as that very thread is open. If it's struck, the choice is dropped, even if another thread takes its number or its name. A passage that was sent with it is refused, and they keep their turn.
-- Unsent words that are offered to copy still name the thread that was chosen, even if it's struck.
-- A draft from a release that knew threads only by number keeps its words, but not its choice of thread.
 
 ### Text
 These must always hold:
@@ -95,7 +89,6 @@ These must always hold:
 - The server starts on text that was saved earlier and breaks that rule. It doesn't alter that text, and its stories can be finished and read.
 
 Other rules:
-- A passage has up to 2,000 characters, and a title or a thread's name up to 80.
 - Invisible characters that aren't control characters are kept among visible ones.
 - Refused text is explained beside its field, and the writer keeps their turn and what they typed.
 
@@ -138,7 +131,6 @@ Other rules:
 - The Moderate screen asks before a strike.
 - A struck passage that keeps its place reads "Struck by a moderator" on the story's screen, the shelf, the tale and its download.
 - A claim on the passage that's next after a strike is a missed turn only once someone else has written it afresh. That goes for the struck passage's author too, and claiming it again gives no time.
-- A desk that was left open from before a strike works again if its writer claims a passage of the same number, and then follows on from, or reports, whatever was written afresh.
 
 ### Searching
 These must always hold:
@@ -146,9 +138,9 @@ These must always hold:
 - Searching changes nothing: no hold, deadline, missed turn or unsent word, and a new tale stays new.
 
 Other rules:
-- The search box on the Stories screen finds stories, finished or not, as the writer types. A box that has only white space shows the lobby. Otherwise more than 80 characters, counted as typed, are refused beside the box, which keeps them.
+- The search box on the Stories screen finds stories, finished or not, as the writer types. A box that has only white space shows the lobby. Otherwise text that's too long, counted as typed, is refused beside the box, which keeps it.
 - The text matches as one phrase within a title, a passage or a thread's name, even inside a word. White space at its ends is ignored, and any other run of it counts as one space.
 - Capitals don't matter, letter for letter, so "ss" doesn't find "ß". Accents do, whether they were typed as part of their letter or after it. ' ‘ and ’ count as one character, and " “ and ” as another. Every other character stands for itself.
-- A search lists 20 stories at most, the one written in or started most recently first, and says how many matched in all, or "No story matches." A passage that was taken back no longer counts as writing in it.
+- A search lists first the story that was written in or started most recently, and says how many matched in all, or "No story matches." A passage that was taken back no longer counts as writing in it.
 - Each story is listed once, with its title and the number of its earliest passage whose words or thread's name match. It shows up to 150 characters of the words, with their quotes as they were written, including the match and a "…" at each cut, or the thread's name if only that matches. If only the title matches, it shows no passage.
 - Choosing a result opens the tale if it's on the writer's shelf, and otherwise the story's screen. The search is in the page's address, so Back returns to it.

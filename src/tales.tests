@@ -1,8 +1,8 @@
-import test_tabs { BoundingBox, BrowserTab, css }
+import test_tabs { BoundingBox, BrowserTab, css, open_tab }
 import server/scenarios { TestClient, becomes_true, kill, start, wait }
 import ./main { play }
 import ./turns
-import ./helpers/accounts { joined, signed_in }
+import ./helpers/accounts { join_by_form, joined, sign_in_by_form, signed_in }
 import ./helpers/moves { add_passage, started }
 
 with scenarios, test_tabs
@@ -16,6 +16,37 @@ fn write_tale(ann: TestClient, bo: TestClient) -> Text {
   add_passage(ann, id, "Four.", resolves: 1)
   add_passage(bo, id, "Five.", resolves: 3)
   id
+}
+
+test "the short tale in README.md plays as it's told there" {
+  play(() => {
+    first = open_tab("/")
+    sign_in_by_form(first, "admin", "a-password")
+    first.click("Start a story")
+    first.type("Title", "The Lighthouse")
+    first.type("Passages", "2")
+    first.click("Start")
+    first.click("Claim The Lighthouse")
+    first.type("Your passage", "Mara found the lamp room locked.")
+    first.type("Open a thread", "The missing key")
+    first.click("Pass it on")
+
+    second = open_tab("/", browser: "private")
+    join_by_form(second, "Ann")
+    second.click("Claim The Lighthouse")
+    expect second.is_checked("The missing key")
+    second.type("Your ending", "The key was in her pocket all along.")
+    second.click("Finish the tale")
+    expect becomes_true(10s, () => first.is_visible("Unfold the whole tale"))
+    first.click("Unfold the whole tale")
+    for tab in [first, second] {
+      expect tab.texts(css("h1, .byline, .passage .prose, figure strong")) == [
+        "The Lighthouse", "By Admin and Ann",
+        "Mara found the lamp room locked.", "The key was in her pocket all along.",
+        "The missing key",
+      ]
+    }
+  })
 }
 
 test "each author reads the whole tale, with who wrote what, even after a restart" {
