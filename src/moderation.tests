@@ -218,10 +218,12 @@ test "one more missed turn shuts a writer out again, and they can be let back in
 
 test "two moderators who let a writer back in at once give one more chance" {
   play(() => {
-    cast = Cast()
-    Cast { admin, bo, cy, .. } = cast
-    (id, bo_id) = (cast.bo_shut_out(), id_of(admin, "bo"))
-    (moderators, letting_in) = ([admin, moderator("mo")], Server.moderation.let_back_in(id, bo_id))
+    // A race is tried in more orders if its scene is short, so this has no Cast.
+    (id, admin, mo) = (started(8), signed_in("admin"), moderator("mo"))
+    (bo, cy) = (joined("bo"), joined("cy"))
+    shut_out(id, bo, mo, cy)
+    letting_in = Server.moderation.let_back_in(id, id_of(admin, "bo"))
+    moderators = [admin, mo]
     simulate(only: [], () => {
       replies = tasks.map_index(2, i => moderators[i].post_call(letting_in))
       expect replies.count(reply => reply.status() == 200) == 1
